@@ -1,0 +1,15 @@
+# Notes
+
+## Open questions about the spec
+- **Are negative numbers "whole numbers"?** They're spelled if a set has a row for them, and its handoffs work on the number without its sign.
+- **What should reading return if several numbers spell to the same text?** `read` fails and names two of them, so that it never guesses. `read_all` lists them.
+- **May a variant have rows of its own?** No. A variant only changes a row's wording, so the row that a number uses never depends on the variant.
+- **Is a table with a loop or a missing set refused as a whole?** No. `check` lists its problems, and only the numbers that run into one fail.
+
+## Rules that must always hold
+1. A number uses its exact exception if it has one, and otherwise the row with the greatest starting value that doesn't exceed it, at every handoff.
+2. The derivation is the truth: it shows the rows that were used and the numbers that were handed on, and its parts add up to the text.
+3. Circular rules give an error that names the loop. No table or text makes a call hang or crash.
+4. Any number returned by reading back spells to exactly the text given.
+5. Reading never misses a number: it doesn't call a text unreadable if some number spells to it, or pick one number if two do.
+6. A table that passes the check never runs into a missing set or a loop, and every loop that the check reports is real.
