@@ -1,0 +1,122 @@
+// The wording of a row, such as "<q> hundred[ and <r>]", and its parser.
+
+import scan { Scanner }
+
+// What a handoff passes on: the number divided by the row's divisor, what that leaves, or the
+// number itself.
+pub type Operand = quotient | remainder | whole
+
+pub data Handoff { operand: Operand, set: Text }
+pub type Piece = literal(Text) | handoff(Handoff)
+
+// Brackets are resolved as a template is parsed, which leaves one list of pieces for the numbers
+// that have a remainder, and one for those that don't.
+pub type Template = refusal | wording(List<Piece>, List<Piece>)
+
+pub data Malformed { message: Text }
+
+// Returns none if the template refuses to spell its numbers.
+pub fn Template.pieces(self, has_remainder: Bool) -> [Piece]? {
+  :wording(with_remainder, without) = self else return none
+  if has_remainder { with_remainder[..] } else { without[..] }
+}
+
+// Where the parser is, in "outside[with remainder|without remainder]".
+type Branch = outside | with_remainder | without_remainder
+
+const special = ascii_set(`<>[]|\"`)
+
+// Parses a template. A handoff that names no set goes to `own_set`.
+pub fn parse(source: Str, own_set: Str) -> Template fails Malformed {
+  if source.trim() == "<none>" { return :refusal }
+
+  var input = scan.new(source.trim()), branch = Branch.outside
+  var with_remainder = List<Piece>(), without = List<Piece>()
+  is_quoted = input.eat(`"`)
+  while not input.is_at_end() and not (is_quoted and input.rest == `"`) {
+    decreases input.remaining()
+
+    if branch is :outside and input.eat("[") {
+      branch = :with_remainder
+    } else if branch is :with_remainder and input.eat("|") {
+      branch = :without_remainder
+    } else if branch is not :outside and input.eat("]") {
+      branch = :outside
+    } else {
+      piece = parse_piece(edit input, own_set)
+
+      // Whether such a handoff loops would depend on what divides the number. The check for loops
+      // could then no longer be exact by trying one number from each row's range.
+      if branch is not :outside and piece is :handoff(Handoff { operand: :whole, .. }) {
+        fail Malformed { message: "<n> can't be inside brackets" }
+      }
+
+      if branch is not :without_remainder { append(edit with_remainder, piece) }
+      if branch is not :with_remainder { append(edit without, piece) }
+    }
+  }
+
+  if branch is not :outside { fail Malformed { message: "[ has no closing ]" } }
+  if is_quoted and input.is_at_end() { fail Malformed { message: "the closing quote is missing" } }
+  :wording(with_remainder, without)
+}
+
+fn parse_piece(edit input: Scanner, own_set: Str) -> Piece fails Malformed {
+  claim if succeeds { input.remaining() < (old input).remaining() }
+
+  if input.eat("<") {
+    inside = input.eat_until('>')
+    if not input.eat(">") { fail Malformed { message: "< has no closing >" } }
+    return :handoff(parse_handoff(inside, own_set))
+  }
+
+  is_escaped = input.eat(`\`)
+  start = input.offset()
+  next = input.next() else fail Malformed { message: `\ has nothing after it` }
+  is_special = next is '<' | '>' | '[' | ']' | '|' | '\\' | '"'
+  if is_special and not is_escaped {
+    fail Malformed { message: "unexpected {next}: write \\{next} for the character itself" }
+  }
+
+  // Someone who writes \n or \u would otherwise silently get the letter.
+  if is_escaped and not is_special { fail Malformed { message: "\\{next} isn't an escape" } }
+
+  _ = input.eat_until_one_of(special)
+  :literal(input.text_since(start))
+}
+
+fn parse_handoff(inside: Str, own_set: Str) -> Handoff fails Malformed {
+  words = inside.words().list()
+  operand: Operand = match words {
+    ["q", ..] => :quotient
+    ["r", ..] => :remainder
+    ["n", ..] => :whole
+    ["none"] => fail Malformed { message: "<none> has to be the whole wording" }
+    else => fail Malformed { message: "<{inside}> has to begin with q, r or n" }
+  }
+
+  match words[1..] {
+    [] => Handoff { operand, set: own_set }
+    [set] => Handoff { operand, set: parse_name(set) }
+    else => fail Malformed { message: "<{inside}> can name only one set" }
+  }
+}
+
+pub fn parse_name(word: Str) -> Text fails Malformed {
+  is_name = not word.is_empty()
+    and word.bytes.all(byte => byte.is_letter() or byte is '0'..='9' | '-' | '_' | 0x80..=0xff)
+  if not is_name {
+    fail Malformed { message: "\"{word}\" isn't a name: use letters, digits, - and _" }
+  }
+
+  word
+}
+
+// Joins neighboring literals, so that a derivation doesn't show where brackets and escapes were.
+fn append(edit pieces: List<Piece>, piece: Piece) {
+  if piece is :literal(more) and edit pieces.last() is some(:literal(text)) {
+    text.add(more)
+  } else {
+    pieces.push(piece)
+  }
+}

@@ -1,0 +1,48 @@
+fn to(operand: Operand, set: Str) -> Piece { :handoff(Handoff { operand, set }) }
+
+test "brackets give one wording for a remainder, and another for none" {
+  template = parse("<q cardinal> hundred[ and <r>|th]", "ordinal")
+  hundreds = to(:quotient, "cardinal")
+  expect template.pieces(true) == [hundreds, :literal(" hundred and "), to(:remainder, "ordinal")]
+  expect template.pieces(false) == [hundreds, :literal(" hundredth")]
+}
+
+test "a handoff can pass on the whole number" {
+  expect parse("< n  digits >.", "a").pieces(each(true, false))
+    == [to(:whole, "digits"), :literal(".")]
+}
+
+test "spaces at the ends are kept only in quotes" {
+  expect parse("  vingt et un ", "a").pieces(true) == [:literal("vingt et un")]
+  expect parse(` " et " `, "a").pieces(true) == [:literal(" et ")]
+  expect parse(each("", `""`), "a") == :wording([], [])
+}
+
+test "a backslash makes a special character plain" {
+  expect parse(`\<\>\[\]\|\\\"é`, "a").pieces(true) == [:literal(`<>[]|\"é`)]
+  expect parse(`"\""`, "a").pieces(true) == [:literal(`"`)]
+}
+
+expect parse("<none>", "a").pieces(true) is none
+
+test "a malformed template is refused with its reason" {
+  (source, message) = each(
+    ("a[b", "[ has no closing ]"),
+    ("<q", "< has no closing >"),
+    (`"a`, "the closing quote is missing"),
+    (`"a\"`, "the closing quote is missing"),
+    (`a\`, `\ has nothing after it`),
+    (`a\n`, `\n isn't an escape`),
+    ("a]", `unexpected ]: write \] for the character itself`),
+    ("a|b", `unexpected |: write \| for the character itself`),
+    ("[[a]]", `unexpected [: write \[ for the character itself`),
+    ("[a|b|c]", `unexpected |: write \| for the character itself`),
+    ("<x>", "<x> has to begin with q, r or n"),
+    ("a<none>", "<none> has to be the whole wording"),
+    ("<q a b>", "<q a b> can name only one set"),
+    ("<q a:b>", `"a:b" isn't a name: use letters, digits, - and _`),
+    ("[<n b>]", "<n> can't be inside brackets"),
+  )
+
+  expect parse(source, "a") fails Malformed { message }
+}
