@@ -1,15 +1,23 @@
 // The rows of one rule set, and the choice of the row that governs a number.
 
+import ./template { Template }
+
 // A number that's being spelled. It's wider than an Int because the smallest Int has no Int for
 // its magnitude.
 pub type Number = i128 where -(1 << 63) <= it <= 1 << 63
 
+// A divisor of 1 would hand on the same number as its quotient, and never leave a remainder.
+pub type Divisor = Int where it >= 2
+
 // An exception governs only `start`. Any other row takes over from there.
-pub data Row { start: Int, is_exception: Bool, line: Int }
+pub data Row { start: Int, is_exception: Bool, divisor: Divisor, template: Template, line: Int }
 
 pub type RuleSet { pub readonly rows: List<Row> = [], pub readonly exceptions: List<Row> = [] }
   claim is_rising(@rows) and every row in @rows { not row.is_exception }
   claim is_rising(@exceptions) and every row in @exceptions { row.is_exception }
+
+// All of a table's rule sets, by name.
+pub data Table { sets: Map<Text, RuleSet> }
 
 // Another row of the same kind, on this line, already has that starting value.
 pub data Taken { line: Int }

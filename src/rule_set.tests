@@ -1,5 +1,5 @@
 fn row(start: Int, is_exception: Bool = false, line: Int = 1) -> Row {
-  Row { start, is_exception, line }
+  Row { start, is_exception, divisor: 10, template: :refusal, line }
 }
 
 test "a row takes over at its start, and an exception covers one number" {

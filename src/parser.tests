@@ -1,0 +1,55 @@
+test "a table has sets, rows, exceptions and comments" {
+  table = parse("""
+    # French, in part.
+    set cardinal
+      80/20: quatre-vingt[-<r>|s]
+      1_000: mille
+
+      = 71 : soixante et onze
+      negative: moins <n>
+    set empty
+    """)
+
+  expect table.sets.keys() == ["cardinal", "empty"]
+  cardinal = table.sets["cardinal"]
+  expect cardinal.rows.map(row => (row.start, Int(row.divisor), row.line))
+    == [(Int.min_value(), 10, 7), (80, 20, 3), (1000, 1000, 4)]
+  expect cardinal.exceptions.map(row => (row.start, row.line)) == [(71, 6)]
+}
+
+test "a file from Windows is read the same" {
+  expect parse("\u{feff}set a\r\n0: x\r\n").sets["a"].rows == parse("set a\n0: x").sets["a"].rows
+}
+
+test "a colon or a # in the wording is plain text" {
+  expect parse("set a\n0: #1: x").sets["a"].rows[0].template.pieces(true) == [:literal("#1: x")]
+}
+
+test "the default divisor is a power of ten" {
+  expect default_divisor(each(Int.min_value(), 0, 9, 10, 99)) == 10
+  expect default_divisor(each(100, 999)) == 100
+  expect default_divisor(Int.max_value()) == 1_000_000_000_000_000_000
+}
+
+test "a mistake is reported with its line" {
+  (source, line, message) = each(
+    ("0: zero", 1, `expected "set NAME"`),
+    ("set a\nzero", 2, `expected "set NAME" or "START: WORDING"`),
+    ("set a<b", 1, `"a<b" isn't a name: use letters, digits, - and _`),
+    ("set a\n\nset a", 3, "there's already a set named a"),
+    ("set a\n1: x\n1/5: y", 3, "line 2 already has a row with this start"),
+    ("set a\n=1: x\n1: y\n=1: z", 4, "line 2 already has an exception for this number"),
+    ("set a\n1.5: x", 2, `"1.5" isn't a whole number that fits in 64 bits`),
+    ("set a\n=negative: x", 2, `"negative" isn't a whole number that fits in 64 bits`),
+    (
+      "set a\n9223372036854775808: x",
+      2,
+      `"9223372036854775808" isn't a whole number that fits in 64 bits`,
+    ),
+    ("set a\n5/1: x", 2, "a divisor has to be at least 2"),
+    ("set a\n5/0: x", 2, "a divisor has to be at least 2"),
+    ("set a\n5: [x", 2, "[ has no closing ]"),
+  )
+
+  expect parse(source) fails SyntaxError { line, message }
+}
