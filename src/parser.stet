@@ -1,6 +1,6 @@
 // Parses the text of a table. README.md describes the format.
 
-import ./rule_set { Divisor, Row, RuleSet, Table }
+import ./rule_set { Divisor, Heading, Row, RuleSet, Table }
 import ./template { Malformed }
 
 // Lines are counted from 1.
@@ -46,7 +46,12 @@ fn add_set(edit table: Table, word: Str) -> Text fails Malformed {
 }
 
 fn add_row(edit set: RuleSet, take row: Row) fails Malformed {
-  kind = if row.is_exception { "an exception for this number" } else { "a row with this start" }
+  kind = match row.heading {
+    :starts_at(_) => "a row with this start"
+    :exactly(_) => "an exception for this number"
+    :negative => "a row for negative numbers"
+  }
+
   set.add(row) catch taken {
     fail Malformed { message: "line {taken.line} already has {kind}" }
   }
@@ -54,25 +59,30 @@ fn add_row(edit set: RuleSet, take row: Row) fails Malformed {
 
 // Parses a line such as "80/20: quatre-vingt[-<r>|s]" or "=100: cien".
 fn parse_row(text: Str, own_set: Str, line: Int) -> Row fails Malformed {
-  (heading, after_colon) = text.cut(':')
+  (before_colon, after_colon) = text.cut(':')
   wording = after_colon
     else fail Malformed { message: "expected \"set NAME\" or \"START: WORDING\"" }
-  (start_text, divisor_text) = heading.trim_prefix("=").cut('/')
-  is_exception = heading.starts_with("=")
-  start = if start_text.trim() == "negative" and not is_exception {
-    Int.min_value()
-  } else {
-    parse_number(start_text.trim())
-  }
-
+  (heading_text, divisor_text) = before_colon.cut('/')
+  heading = parse_heading(heading_text.trim())
   divisor = if divisor_text is some(written) {
     Divisor.of(parse_number(written.trim()))
       else fail Malformed { message: "a divisor has to be at least 2" }
   } else {
-    default_divisor(start)
+    default_divisor(heading)
   }
 
-  Row { start, is_exception, divisor, template: template.parse(wording, own_set), line }
+  Row { heading, divisor, template: template.parse(wording, own_set), line }
+}
+
+fn parse_heading(text: Str) -> Heading fails Malformed {
+  if text == "negative" { return :negative }
+  if text.strip_prefix("=") is some(number) { return :exactly(parse_number(number.trim())) }
+  start = parse_number(text)
+  if start < 0 {
+    fail Malformed { message: "a row can't start below 0: use \"negative\"" }
+  }
+
+  :starts_at(start)
 }
 
 fn parse_number(text: Str) -> Int fails Malformed {
@@ -80,8 +90,9 @@ fn parse_number(text: Str) -> Int fails Malformed {
     else fail Malformed { message: "\"{text}\" isn't a whole number that fits in 64 bits" }
 }
 
-// Returns the greatest power of ten that doesn't exceed `start`, but at least 10.
-fn default_divisor(start: Int) -> Divisor {
+// Returns the greatest power of ten that doesn't exceed the row's number, but at least 10.
+fn default_divisor(heading: Heading) -> Divisor {
+  :starts_at(start) | :exactly(start) = heading else return 10
   var divisor: Divisor = 10
   while divisor <= start / 10 {
     decreases Int.max_value() - divisor

@@ -12,9 +12,10 @@ test "a table has sets, rows, exceptions and comments" {
 
   expect table.sets.keys() == ["cardinal", "empty"]
   cardinal = table.sets["cardinal"]
-  expect cardinal.rows.map(row => (row.start, Int(row.divisor), row.line))
-    == [(Int.min_value(), 10, 7), (80, 20, 3), (1000, 1000, 4)]
-  expect cardinal.exceptions.map(row => (row.start, row.line)) == [(71, 6)]
+  expect cardinal.rows.map(row => (row.start(), Int(row.divisor), row.line))
+    == [(80, 20, 3), (1000, 1000, 4)]
+  expect cardinal.exceptions.map(row => (row.start(), row.line)) == [(71, 6)]
+  expect cardinal.negative?.line == 7
 }
 
 test "a file from Windows is read the same" {
@@ -26,9 +27,10 @@ test "a colon or a # in the wording is plain text" {
 }
 
 test "the default divisor is a power of ten" {
-  expect default_divisor(each(Int.min_value(), 0, 9, 10, 99)) == 10
-  expect default_divisor(each(100, 999)) == 100
-  expect default_divisor(Int.max_value()) == 1_000_000_000_000_000_000
+  expect default_divisor(:starts_at(each(0, 9, 10, 99))) == 10
+  expect default_divisor(:negative) == 10
+  expect default_divisor(:exactly(each(100, 999))) == 100
+  expect default_divisor(:starts_at(Int.max_value())) == 1_000_000_000_000_000_000
 }
 
 test "a mistake is reported with its line" {
@@ -39,6 +41,8 @@ test "a mistake is reported with its line" {
     ("set a\n\nset a", 3, "there's already a set named a"),
     ("set a\n1: x\n1/5: y", 3, "line 2 already has a row with this start"),
     ("set a\n=1: x\n1: y\n=1: z", 4, "line 2 already has an exception for this number"),
+    ("set a\nnegative: x\nnegative: y", 3, "line 2 already has a row for negative numbers"),
+    ("set a\n-5: x", 2, `a row can't start below 0: use "negative"`),
     ("set a\n1.5: x", 2, `"1.5" isn't a whole number that fits in 64 bits`),
     ("set a\n=negative: x", 2, `"negative" isn't a whole number that fits in 64 bits`),
     (

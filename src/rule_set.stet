@@ -1,6 +1,6 @@
 // The rows of one rule set, and the choice of the row that governs a number.
 
-import ./template { Template }
+import ./template { Operand, Piece, Template }
 
 // A number that's being spelled. It's wider than an Int because the smallest Int has no Int for
 // its magnitude.
@@ -9,45 +9,87 @@ pub type Number = i128 where -(1 << 63) <= it <= 1 << 63
 // A divisor of 1 would hand on the same number as its quotient, and never leave a remainder.
 pub type Divisor = Int where it >= 2
 
-// An exception governs only `start`. Any other row takes over from there.
-pub data Row { start: Int, is_exception: Bool, divisor: Divisor, template: Template, line: Int }
+// Which numbers a row is for. The row for negative numbers isn't just one with a very low start,
+// since that would also govern zero in a set that begins at one.
+pub type Heading = starts_at(Int) | exactly(Int) | negative
 
-pub type RuleSet { pub readonly rows: List<Row> = [], pub readonly exceptions: List<Row> = [] }
-  claim is_rising(@rows) and every row in @rows { not row.is_exception }
-  claim is_rising(@exceptions) and every row in @exceptions { row.is_exception }
+pub data Row { heading: Heading, divisor: Divisor, template: Template, line: Int }
+
+pub type RuleSet {
+  pub readonly rows: List<Row> = [],
+  pub readonly exceptions: List<Row> = [],
+  pub readonly negative: Row? = none,
+}
+  claim is_rising(@rows) and every row in @rows { row.heading is :starts_at(start) and start >= 0 }
+  claim is_rising(@exceptions) and every row in @exceptions { row.heading is :exactly(_) }
+  claim if @negative is some(row) { row.heading is :negative }
 
 // All of a table's rule sets, by name.
 pub data Table { sets: Map<Text, RuleSet> }
 
-// Another row of the same kind, on this line, already has that starting value.
+// The row on this line already has that heading.
 pub data Taken { line: Int }
+
+// Returns the lowest number that the row is for.
+pub fn Row.start(self) -> Int {
+  match @heading {
+    :starts_at(start) => start
+    :exactly(number) => number
+    :negative => Int.min_value()
+  }
+}
+
+// Returns the row's wording for a number, or none if the row refuses it.
+pub fn Row.pieces_for(self, number: Number) -> [Piece]? {
+  @template.pieces(@operand(:remainder, number) != 0)
+}
+
+// Returns what the row hands on for a number. The sign is left for the row's own words to express.
+pub fn Row.operand(self, operand: Operand, number: Number) -> Number {
+  magnitude = number.abs()
+  match operand {
+    :quotient => magnitude / @divisor
+    :remainder => magnitude % @divisor
+    :whole => magnitude
+  }
+}
 
 pub fn RuleSet.new() -> RuleSet { RuleSet {} }
 
 // Adds a row. The order in which rows are added makes no difference.
 pub fn RuleSet.add(edit self, take row: Row) fails Taken {
-  if row.is_exception { insert(edit @exceptions, row) } else { insert(edit @rows, row) }
+  require if row.heading is :starts_at(start) { start >= 0 }
+
+  match row.heading {
+    :starts_at(_) => insert(edit @rows, row)
+    :exactly(_) => insert(edit @exceptions, row)
+    :negative => {
+      if @negative is some(other) { fail Taken { line: other.line } }
+      @negative = row
+    }
+  }
 }
 
 fn insert(edit rows: List<Row>, take row: Row) fails Taken {
   proved require is_rising(rows)
   claim is_rising(rows)
 
-  at = count_up_to(rows, row.start)
-  if at > 0 and rows[at - 1].start == row.start { fail Taken { line: rows[at - 1].line } }
+  at = count_up_to(rows, row.start())
+  if at > 0 and rows[at - 1].start() == row.start() { fail Taken { line: rows[at - 1].line } }
   rows.insert(at, row)
 }
 
-// Returns the row that governs a number, or none if the number is below all of them.
+// Returns the row that governs a number, or none if the set has no row for it.
 pub fn RuleSet.row_for(self, number: Number) -> read Row? {
   claim if result is some(row) { @governs(row, number) }
   claim (result is none) == not @covers(number)
 
   exceptions_up_to = count_up_to(@exceptions, number)
-  if exceptions_up_to > 0 and @exceptions[exceptions_up_to - 1].start == number {
+  if exceptions_up_to > 0 and @exceptions[exceptions_up_to - 1].start() == number {
     return @exceptions[exceptions_up_to - 1]
   }
 
+  if number < 0 { return try @negative }
   rows_up_to = count_up_to(@rows, number)
   if rows_up_to > 0 { @rows[rows_up_to - 1] } else { none }
 }
@@ -56,30 +98,33 @@ pub fn RuleSet.row_for(self, number: Number) -> read Row? {
 fn count_up_to(rows: [Row], number: Number) -> Size {
   proved require is_rising(rows)
   claim result <= rows.size
-  claim every at, row in rows { (row.start <= number) == (at < result) }
+  claim every at, row in rows { (row.start() <= number) == (at < result) }
 
-  rows.partition_point(row => row.start <= number)
+  rows.partition_point(row => row.start() <= number)
 }
 
 // The claims are written in these terms, which follow the words of SPEC.md.
 
 pub spec fn RuleSet.governs(self, row: Row, number: Number) -> Bool {
-  if any exception in @exceptions { exception.start == number } {
-    @exceptions.has(row) and row.start == number
+  if any exception in @exceptions { exception.start() == number } {
+    @exceptions.has(row) and row.start() == number
+  } else if number < 0 {
+    @negative == some(row)
   } else {
-    @rows.has(row) and row.start <= number and every other in @rows {
-      if other.start <= number { other.start <= row.start }
+    @rows.has(row) and row.start() <= number and every other in @rows {
+      if other.start() <= number { other.start() <= row.start() }
     }
   }
 }
 
 pub spec fn RuleSet.covers(self, number: Number) -> Bool {
-  (any exception in @exceptions { exception.start == number })
-    or any row in @rows { row.start <= number }
+  (any exception in @exceptions { exception.start() == number })
+    or (number < 0 and @negative is not none)
+    or any row in @rows { row.start() <= number }
 }
 
 spec fn is_rising(rows: [Row]) -> Bool {
   every later in 0..rows.size {
-    every earlier in 0..later { rows[earlier].start < rows[later].start }
+    every earlier in 0..later { rows[earlier].start() < rows[later].start() }
   }
 }

@@ -1,35 +1,43 @@
-fn row(start: Int, is_exception: Bool = false, line: Int = 1) -> Row {
-  Row { start, is_exception, divisor: 10, template: :refusal, line }
+fn row(heading: Heading, line: Int = 1) -> Row {
+  Row { heading, divisor: 10, template: :refusal, line }
 }
 
 test "a row takes over at its start, and an exception covers one number" {
   var set = RuleSet.new()
-  for added in [row(20), row(1), row(20, true), row(12, true)] { set.add(added) }
+  headings: List<Heading> = [:starts_at(20), :starts_at(1), :exactly(20), :exactly(12), :negative]
+  for heading in headings { set.add(row(heading)) }
 
+  expect set.row_for(-1)?.heading == :negative
   expect set.row_for(0) is none
-  expect set.row_for(each(1, 11, 13, 19)) == row(1)
-  expect set.row_for(12) == row(12, true)
-  expect set.row_for(20) == row(20, true)
-  expect set.row_for(each(21, 1 << 63)) == row(20)
+  expect set.row_for(each(1, 11, 13, 19))?.heading == :starts_at(1)
+  expect set.row_for(12)?.heading == :exactly(12)
+  expect set.row_for(20)?.heading == :exactly(20)
+  expect set.row_for(each(21, 1 << 63))?.heading == :starts_at(20)
 }
 
-test "two rows can't start at the same value" {
-  is_exception = each(false, true)
+test "two rows can't have the same heading" {
+  (heading, number) =
+    each((Heading.starts_at(5), 5), (Heading.exactly(5), 5), (Heading.negative, -5))
   var set = RuleSet.new()
-  set.add(row(5, is_exception, line: 3))
-  expect set.add(row(5, is_exception, line: 4)) fails Taken { line: 3 }
-  expect set.row_for(5)?.line == 3
+  set.add(row(heading, line: 3))
+  expect set.add(row(heading, line: 4)) fails Taken { line: 3 }
+  expect set.row_for(number)?.line == 3
 }
 
-type Small = Int where -4 <= it <= 4
+type Small = Int where 0 <= it <= 8
 
 test "rows in any order give what a plain search does" (added: List<(Small, Bool)>, n: Small) {
   var set = RuleSet.new()
   for (start, is_exception) in added {
-    set.add(row(start, is_exception)) catch _ {}
+    set.add(row(if is_exception { :exactly(start) } else { :starts_at(start) })) catch _ {}
   }
 
   greatest = added.filter(((start, is_exception)) => not is_exception and start <= n).max()
-  expected = if added.has((n, true)) { some((Int(n), true)) } else { greatest }
-  expect set.row_for(n).map(found => (found.start, found.is_exception)) == expected
+  expected = if added.has((n, true)) {
+    some(Heading.exactly(n))
+  } else {
+    greatest.map(((start, _)) => Heading.starts_at(start))
+  }
+
+  expect set.row_for(n)?.heading == expected
 }

@@ -1,0 +1,84 @@
+const small = """
+  set words
+    negative: minus <n>
+    1: one
+    2: two
+    3: many
+    20: twenty[-<r>]
+    100: <q> hundred[ and <r>]
+    1000: <none>
+    =22: two little ducks
+  set loud
+    0: <n words>!
+  """
+
+test "quotients and remainders are spelled in turn" {
+  rules = parse(small)
+  expect rules.sets() == ["words", "loud"]
+  expect rules.spell("words", 221).text == "two hundred and twenty-one"
+  expect rules.spell("words", 200).text == "two hundred"
+  expect rules.spell("words", -20).text == "minus twenty"
+  expect rules.spell("loud", 19).text == "many!"
+}
+
+test "an exception applies to its own number, wherever that comes up" {
+  rules = parse(small)
+  expect rules.spell("words", 122).text == "one hundred and two little ducks"
+  expect rules.spell("words", 23).text == "twenty-many"
+}
+
+test "a derivation shows each row that was used" {
+  expect parse(small).spell("words", -122).explain() == """
+    -122 by words, row negative (line 2): "minus one hundred and two little ducks"
+      whole 122 by words, row 100 (line 7): "one hundred and two little ducks"
+        quotient 1 by words, row 1 (line 3): "one"
+        remainder 22 by words, exception 22 (line 9): "two little ducks"
+    """
+}
+
+test "the smallest Int can be spelled" {
+  rules = parse("set a\nnegative: -<n>\n0: small\n10: <q>.\n=9: nine")
+  expect rules.spell("a", Int.min_value()).text == "-nine" + ".".repeat(18)
+}
+
+test "a number with no row, or whose row refuses it, has no spelling" {
+  number = each(0, 1000)
+  expect parse(small).spell("loud", number) fails :no_spelling(Unspelled { set: "words", number })
+}
+
+test "a missing set is named, with the line that wanted it" {
+  rules = parse("set a\n0: zero\n1: <n b>")
+  expect rules.spell("a", 0).text == "zero"
+  expect rules.spell("a", 1) fails :missing_set(Missing { name: "b", line: 3 })
+  expect rules.spell("c", 1) fails :missing_set(Missing { name: "c", line: none })
+}
+
+fn failure_text(rules: Rules, set: Str, number: Int) -> Text {
+  rules.spell(set, number).text catch failure { "{failure}" }
+}
+
+test "a loop is named, without the rows that only lead to it" {
+  rules = parse("set a\n0: <r b>\nset b\n0: x\n5: <n c>\nset c\n0: y<r b>")
+  expect rules.spell("a", 14).text == "x"
+  expect failure_text(rules, "a", 17) == "circular rules for 7: b (line 5) -> c (line 7) -> b"
+  expect failure_text(parse("set a\n0: <q>"), "a", 7) == "circular rules for 0: a (line 2) -> a"
+}
+
+test "using a set twice for the same number isn't a loop" {
+  expect parse("set a\n0: <n b><n b>\nset b\n0: x").spell("a", 1).text == "xx"
+}
+
+test "rules that double their work at each level run out of steps" {
+  rules = parse("set a\n0: x\n2/2: <q><q>")
+  expect rules.spell("a", 8, max_steps: 15).text == "xxxxxxxx"
+  expect rules.spell("a", 8, max_steps: 14) fails :too_many_steps(14)
+  expect rules.spell("a", 1 << 62, max_steps: 5000) fails :too_many_steps(5000)
+}
+
+test "handoffs can be nested a thousand deep" {
+  var source = "set s1000\n0: x\n"
+  for n in 0..1000 { source.add("set s{n}\n0: <n s{n + 1}>\n") }
+  rules = parse(source)
+  expect rules.spell("s1", 0).explain().lines().size == 1000
+  expect rules.spell("s0", 0) fails :too_deep
+}

@@ -1,0 +1,48 @@
+// The record of how a number was spelled.
+
+import ./rule_set { Heading, Number }
+import ./template { Operand }
+
+// `heading`, `divisor` and `line` describe the row that governed `number` in `set`.
+// The texts of the parts, in order, make up `text`.
+pub data Derivation {
+  text: Text,
+  number: Number,
+  set: Text,
+  heading: Heading,
+  divisor: Int,
+  line: Int,
+  parts: List<Part>,
+}
+
+pub type Part = literal(Text) | handoff(Operand, Derivation)
+
+pub fn Part.text(self) -> Str {
+  match self {
+    :literal(text) => text
+    :handoff(_, derivation) => derivation.text
+  }
+}
+
+// Describes the derivation, with one indented line for each row that was used.
+pub fn Derivation.explain(self) -> Text {
+  var lines = List<Text>()
+  @add_lines(edit lines, "", 0)
+  lines.join("\n")
+}
+
+fn Derivation.add_lines(self, edit lines: List<Text>, label: Str, depth: Int) {
+  heading = match @heading {
+    :starts_at(start) => "row {start}"
+    :exactly(number) => "exception {number}"
+    :negative => "row negative"
+  }
+
+  indent = "  ".repeat(depth)
+  lines.push("{indent}{label}{@number} by {@set}, {heading} (line {@line}): \"{@text}\"")
+  for part in @parts {
+    if part is :handoff(operand, inner) {
+      inner.add_lines(edit lines, "{operand.name} ", depth + 1)
+    }
+  }
+}
