@@ -23,6 +23,9 @@ pub type Loop = problem.Loop
 pub type Link = problem.Link
 pub type Unspelled = problem.Unspelled
 
+// The variant that uses each row's own wording.
+pub const plain: Str = rule_set.plain
+
 // Spelling a number in a real language takes fewer than a hundred steps.
 pub const default_max_steps = 1_000_000
 
@@ -34,8 +37,16 @@ pub fn parse(source: Str) -> Rules fails SyntaxError { Rules { table: parser.par
 // Returns the names of the sets, in the order in which they were written.
 pub fn Rules.sets(self) -> List<Text> { @table.sets.keys() }
 
+// Returns the names of the variants, starting with "plain".
+pub fn Rules.variants(self) -> List<Text> { @table.variants.keys() }
+
 // Spells a number by the named set. The result has the text, and the rows that gave it.
-pub fn Rules.spell(self, set: Str, number: Int, max_steps: Int = default_max_steps) -> Derivation
-    fails Problem {
-  spelling.spell(@table, set, number, max_steps)
+pub fn Rules.spell(
+  self,
+  set: Str,
+  number: Int,
+  variant: Str = plain,
+  max_steps: Int = default_max_steps,
+) -> Derivation fails Problem {
+  spelling.spell(@table, set, variant, number, max_steps)
 }

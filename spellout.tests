@@ -43,7 +43,11 @@ test "the smallest Int can be spelled" {
 
 test "a number with no row, or whose row refuses it, has no spelling" {
   number = each(0, 1000)
-  expect parse(small).spell("loud", number) fails :no_spelling(Unspelled { set: "words", number })
+  expect parse(small).spell("loud", number) fails :no_spelling(Unspelled {
+    set: "words",
+    variant: plain,
+    number,
+  })
 }
 
 test "a missing set is named, with the line that wanted it" {
@@ -81,4 +85,47 @@ test "handoffs can be nested a thousand deep" {
   rules = parse(source)
   expect rules.spell("s1", 0).explain().lines().size == 1000
   expect rules.spell("s0", 0) fails :too_deep
+}
+
+const gendered = """
+  set words
+    1: uno
+      @feminine: una
+      @short @clipped: un
+    2: dos
+    200: doscientos[ <r>]
+      @feminine: doscientas[ <r>]
+    1_000_000: <q @short> millones[ <r>]
+  set label
+    0: número <n words @plain>
+  """
+
+test "a variant follows handoffs, until one names another" {
+  rules = parse(gendered)
+  expect rules.variants() == ["plain", "feminine", "short", "clipped"]
+  expect rules.spell("words", 201).text == "doscientos uno"
+  expect rules.spell("words", 201, each("short", "clipped")).text == "doscientos un"
+  expect rules.spell("label", 201, "feminine").text == "número doscientos uno"
+  expect rules.spell("words", 201_000_001, "feminine").explain() == """
+    201000001 by words @feminine, row 1000000 (line 8): "doscientos un millones una"
+      quotient 201 by words @short, row 200 (line 6): "doscientos un"
+        remainder 1 by words @short, row 1 (line 4): "un"
+      remainder 1 by words @feminine, row 1 (line 3): "una"
+    """
+}
+
+test "a variant that no row has is an error" {
+  expect parse(gendered).spell("words", 1, "femenine") fails :missing_variant(Missing {
+    name: "femenine",
+    line: none,
+  })
+
+  expect failure_text(parse("set a\n0: x\n1: <q @b>"), "a", 1)
+    == "line 3: there's no variant named b"
+}
+
+test "the same number in another variant is a loop only if it comes back" {
+  rules = parse("set a\n0: <n @f>s\n@f: x\n1: <n @f>\n@f: <n @plain>")
+  expect rules.spell("a", 0).text == "xs"
+  expect failure_text(rules, "a", 1) == "circular rules for 1: a (line 4) -> a @f (line 5) -> a"
 }

@@ -3,12 +3,13 @@
 import ./rule_set { Heading, Number }
 import ./template { Operand }
 
-// `heading`, `divisor` and `line` describe the row that governed `number` in `set`.
-// The texts of the parts, in order, make up `text`.
+// `heading` and `divisor` are those of the row that governed `number` in `set`, and `line` has the
+// wording that was used. The texts of the parts, in order, make up `text`.
 pub data Derivation {
   text: Text,
   number: Number,
   set: Text,
+  variant: Text,
   heading: Heading,
   divisor: Int,
   line: Int,
@@ -38,8 +39,9 @@ fn Derivation.add_lines(self, edit lines: List<Text>, label: Str, depth: Int) {
     :negative => "row negative"
   }
 
+  source = rule_set.label(@set, @variant)
   indent = "  ".repeat(depth)
-  lines.push("{indent}{label}{@number} by {@set}, {heading} (line {@line}): \"{@text}\"")
+  lines.push("{indent}{label}{@number} by {source}, {heading} (line {@line}): \"{@text}\"")
   for part in @parts {
     if part is :handoff(operand, inner) {
       inner.add_lines(edit lines, "{operand.name} ", depth + 1)

@@ -1,6 +1,6 @@
 // Parses the text of a table. README.md describes the format.
 
-import ./rule_set { Divisor, Heading, Row, RuleSet, Table }
+import ./rule_set { Divisor, Form, Heading, Row, RuleSet, Table }
 import ./template { Malformed }
 
 // Lines are counted from 1.
@@ -10,29 +10,64 @@ SyntaxError is Shown {
   fn text(self) -> Text { "line {@line}: {@message}" }
 }
 
+data Line { number: Int, text: Str }
+
+// A line that starts a set or a row, and the lines of variants that follow it.
+data Entry { line: Line, variant_lines: List<Line> }
+
+fn Line.error(self, message: Str) -> SyntaxError { SyntaxError { line: @number, message } }
+
+const misplaced_variant = "a variant has to follow a row"
+
 pub fn parse(source: Str) -> Table fails SyntaxError {
-  var table = Table { sets: Map() }, open_set: Text? = none
-
-  // Some editors begin a file with a byte order mark.
-  for index, untrimmed in source.trim_prefix("\u{feff}").lines() {
-    text = untrimmed.trim()
-    line = index + 1
-    if text.is_empty() or text.starts_with("#") { continue }
-
-    {
-      if text.words().list() is ["set", name] {
-        open_set = add_set(edit table, name)
-      } else {
-        name = open_set else fail Malformed { message: "expected \"set NAME\"" }
-        edit set = table.sets.get(name) else panic("the open set was added to the table")
-        add_row(edit set, parse_row(text, name, line))
-      }
-    } catch error {
-      fail SyntaxError { line, message: error.message }
+  var table = Table { sets: Map(), variants: Set.of([Text(rule_set.plain)]) }
+  var open_set: Text? = none
+  for entry in entries(source) {
+    line = entry.line
+    if line.text.words().list() is ["set", name] {
+      open_set = add_set(edit table, name) catch error { fail line.error(error.message) }
+      if entry.variant_lines is [first, ..] { fail first.error(misplaced_variant) }
+    } else {
+      name = open_set else fail line.error("expected \"set NAME\"")
+      row = parse_row_and_variants(entry, name)
+      table.variants.extend(row.variants.keys())
+      edit set = table.sets.get(name) else panic("the open set was added to the table")
+      add_row(edit set, row) catch error { fail line.error(error.message) }
     }
   }
 
   table
+}
+
+fn entries(source: Str) -> List<Entry> fails SyntaxError {
+  var found = List<Entry>()
+
+  // Some editors begin a file with a byte order mark.
+  for index, untrimmed in source.trim_prefix("\u{feff}").lines() {
+    line = Line { number: index + 1, text: untrimmed.trim() }
+    if line.text.starts_with("@") {
+      edit above = found.last() else fail line.error(misplaced_variant)
+      above.variant_lines.push(line)
+    } else if not line.text.is_empty() and not line.text.starts_with("#") {
+      found.push(Entry { line, variant_lines: [] })
+    }
+  }
+
+  found
+}
+
+fn parse_row_and_variants(entry: Entry, own_set: Str) -> Row fails SyntaxError {
+  var row = parse_row(entry.line.text, own_set, entry.line.number) catch error {
+    fail entry.line.error(error.message)
+  }
+
+  for line in entry.variant_lines {
+    add_variants(edit row, line.text, own_set, line.number) catch error {
+      fail line.error(error.message)
+    }
+  }
+
+  row
 }
 
 fn add_set(edit table: Table, word: Str) -> Text fails Malformed {
@@ -71,7 +106,22 @@ fn parse_row(text: Str, own_set: Str, line: Int) -> Row fails Malformed {
     default_divisor(heading)
   }
 
-  Row { heading, divisor, template: template.parse(wording, own_set), line }
+  Row { heading, divisor, plain: Form { template: template.parse(wording, own_set), line } }
+}
+
+// Parses a line such as "@feminine @neuter: una" into the row above it.
+fn add_variants(edit row: Row, text: Str, own_set: Str, line: Int) fails Malformed {
+  (names, after_colon) = text.cut(':')
+  wording = after_colon else fail Malformed { message: "expected \"@VARIANT: WORDING\"" }
+  form = Form { template: template.parse(wording, own_set), line }
+  for word in names.words() {
+    name = template.parse_variant(word)
+    if name == rule_set.plain or row.variants.has(name) {
+      fail Malformed { message: "line {row.form(name).line} already has the {name} wording" }
+    }
+
+    row.variants[name] = form
+  }
 }
 
 fn parse_heading(text: Str) -> Heading fails Malformed {

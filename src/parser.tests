@@ -12,10 +12,10 @@ test "a table has sets, rows, exceptions and comments" {
 
   expect table.sets.keys() == ["cardinal", "empty"]
   cardinal = table.sets["cardinal"]
-  expect cardinal.rows.map(row => (row.start(), Int(row.divisor), row.line))
+  expect cardinal.rows.map(row => (row.start(), Int(row.divisor), row.plain.line))
     == [(80, 20, 3), (1000, 1000, 4)]
-  expect cardinal.exceptions.map(row => (row.start(), row.line)) == [(71, 6)]
-  expect cardinal.negative?.line == 7
+  expect cardinal.exceptions.map(row => (row.start(), row.plain.line)) == [(71, 6)]
+  expect cardinal.negative?.plain.line == 7
 }
 
 test "a file from Windows is read the same" {
@@ -23,7 +23,8 @@ test "a file from Windows is read the same" {
 }
 
 test "a colon or a # in the wording is plain text" {
-  expect parse("set a\n0: #1: x").sets["a"].rows[0].template.pieces(true) == [:literal("#1: x")]
+  expect parse("set a\n0: #1: x").sets["a"].rows[0].plain.template.pieces(true)
+    == [:literal("#1: x")]
 }
 
 test "the default divisor is a power of ten" {
@@ -52,6 +53,12 @@ test "a mistake is reported with its line" {
     ),
     ("set a\n5/1: x", 2, "a divisor has to be at least 2"),
     ("set a\n5/0: x", 2, "a divisor has to be at least 2"),
+    ("@f: x", 1, "a variant has to follow a row"),
+    ("set a\n0: x\nset b\n@f: x", 4, "a variant has to follow a row"),
+    ("set a\n0: x\n@f x", 3, `expected "@VARIANT: WORDING"`),
+    ("set a\n0: x\n@f g: x", 3, "expected @VARIANT, not g"),
+    ("set a\n0: x\n@f: y\n@g @f: z", 4, "line 3 already has the f wording"),
+    ("set a\n0: x\n@plain: y", 3, "line 2 already has the plain wording"),
     ("set a\n5: [x", 2, "[ has no closing ]"),
   )
 

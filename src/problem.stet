@@ -1,9 +1,10 @@
 // What can go wrong with a table that has been parsed.
 
-import ./rule_set { Number }
+import ./rule_set { Number, Table }
 
 pub type Problem =
   | missing_set(Missing)
+  | missing_variant(Missing)
   | circular(Loop)
   | no_spelling(Unspelled)
   | too_many_steps(Int)
@@ -14,10 +15,10 @@ pub data Missing { name: Text, line: Int? }
 
 // Each link hands `number` to the next, and the last hands it back to the first.
 pub data Loop { number: Number, links: List<Link> }
-pub data Link { set: Text, line: Int }
+pub data Link { set: Text, variant: Text, line: Int }
 
 // The set has no row for the number, or the row says <none>.
-pub data Unspelled { set: Text, number: Number }
+pub data Unspelled { set: Text, variant: Text, number: Number }
 
 // This keeps recursion within the stack. The largest number in binary needs 64 levels.
 pub const max_nesting = 1000
@@ -26,8 +27,11 @@ Problem is Shown {
   fn text(self) -> Text {
     match self {
       :missing_set(missing) => missing.describe("set")
+      :missing_variant(missing) => missing.describe("variant")
       :circular(found) => found.describe()
-      :no_spelling(Unspelled { set, number }) => "the set {set} has no spelling for {number}"
+      :no_spelling(Unspelled { set, variant, number }) => {
+        "{rule_set.label(set, variant)} has no spelling for {number}"
+      }
       :too_many_steps(limit) => "this takes more than {limit} steps, which is max_steps"
       :too_deep => "handoffs are nested more than {max_nesting} deep"
     }
@@ -40,8 +44,18 @@ fn Missing.describe(self, kind: Str) -> Text {
 }
 
 fn Loop.describe(self) -> Text {
-  path = @links.map(link => "{link.set} (line {link.line}) -> ").join("")
-  "circular rules for {@number}: {path}{@links[0].set}"
+  path = @links.map(link => "{link.label()} (line {link.line}) -> ").join("")
+  "circular rules for {@number}: {path}{@links[0].label()}"
+}
+
+fn Link.label(self) -> Text { rule_set.label(@set, @variant) }
+
+// Returns the problem if the table lacks a set or a variant. A variant that no row has is probably
+// misspelled, and would silently give the plain wording.
+pub fn missing_name(table: Table, set: Str, variant: Str, line: Int?) -> Problem? {
+  if not table.sets.has(set) { return :missing_set(Missing { name: set, line }) }
+  if not table.variants.has(variant) { return :missing_variant(Missing { name: variant, line }) }
+  none
 }
 
 // Counts work, since a few rows such as "2/2: <q><q>" can ask for an astronomical amount.

@@ -1,6 +1,6 @@
 // The rows of one rule set, and the choice of the row that governs a number.
 
-import ./template { Operand, Piece, Template }
+import ./template { Operand, Template }
 
 // A number that's being spelled. It's wider than an Int because the smallest Int has no Int for
 // its magnitude.
@@ -13,7 +13,12 @@ pub type Divisor = Int where it >= 2
 // since that would also govern zero in a set that begins at one.
 pub type Heading = starts_at(Int) | exactly(Int) | negative
 
-pub data Row { heading: Heading, divisor: Divisor, template: Template, line: Int }
+// A variant changes only the wording, so it never affects which row governs a number.
+pub data Row { heading: Heading, divisor: Divisor, plain: Form, variants: Map<Text, Form> = Map() }
+pub data Form { template: Template, line: Int }
+
+// The variant that always uses a row's own wording.
+pub const plain = "plain"
 
 pub type RuleSet {
   pub readonly rows: List<Row> = [],
@@ -24,11 +29,16 @@ pub type RuleSet {
   claim is_rising(@exceptions) and every row in @exceptions { row.heading is :exactly(_) }
   claim if @negative is some(row) { row.heading is :negative }
 
-// All of a table's rule sets, by name.
-pub data Table { sets: Map<Text, RuleSet> }
+// All of a table's rule sets by name, and the variants that any of their rows have.
+pub data Table { sets: Map<Text, RuleSet>, variants: Set<Text> }
 
 // The row on this line already has that heading.
 pub data Taken { line: Int }
+
+// Names a set and a variant as a handoff would.
+pub fn label(set: Str, variant: Str) -> Text {
+  if variant == plain { set } else { "{set} @{variant}" }
+}
 
 // Returns the lowest number that the row is for.
 pub fn Row.start(self) -> Int {
@@ -39,10 +49,10 @@ pub fn Row.start(self) -> Int {
   }
 }
 
-// Returns the row's wording for a number, or none if the row refuses it.
-pub fn Row.pieces_for(self, number: Number) -> [Piece]? {
-  @template.pieces(@operand(:remainder, number) != 0)
-}
+// Returns the row's wording for a variant, or its plain one if it has none.
+pub fn Row.form(self, variant: Str) -> read Form { @variants.get(variant) else @plain }
+
+pub fn Row.has_remainder(self, number: Number) -> Bool { @operand(:remainder, number) != 0 }
 
 // Returns what the row hands on for a number. The sign is left for the row's own words to express.
 pub fn Row.operand(self, operand: Operand, number: Number) -> Number {
@@ -64,7 +74,7 @@ pub fn RuleSet.add(edit self, take row: Row) fails Taken {
     :starts_at(_) => insert(edit @rows, row)
     :exactly(_) => insert(edit @exceptions, row)
     :negative => {
-      if @negative is some(other) { fail Taken { line: other.line } }
+      if @negative is some(other) { fail Taken { line: other.plain.line } }
       @negative = row
     }
   }
@@ -75,7 +85,7 @@ fn insert(edit rows: List<Row>, take row: Row) fails Taken {
   claim is_rising(rows)
 
   at = count_up_to(rows, row.start())
-  if at > 0 and rows[at - 1].start() == row.start() { fail Taken { line: rows[at - 1].line } }
+  if at > 0 and rows[at - 1].start() == row.start() { fail Taken { line: rows[at - 1].plain.line } }
   rows.insert(at, row)
 }
 

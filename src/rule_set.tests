@@ -1,5 +1,5 @@
 fn row(heading: Heading, line: Int = 1) -> Row {
-  Row { heading, divisor: 10, template: :refusal, line }
+  Row { heading, divisor: 10, plain: Form { template: :refusal, line } }
 }
 
 test "a row takes over at its start, and an exception covers one number" {
@@ -21,7 +21,7 @@ test "two rows can't have the same heading" {
   var set = RuleSet.new()
   set.add(row(heading, line: 3))
   expect set.add(row(heading, line: 4)) fails Taken { line: 3 }
-  expect set.row_for(number)?.line == 3
+  expect set.row_for(number)?.plain.line == 3
 }
 
 type Small = Int where 0 <= it <= 8

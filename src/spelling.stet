@@ -1,42 +1,52 @@
 // Spells a number by following handoffs from one row to the next.
 
 import ./derivation { Derivation, Part }
-import ./problem { Budget, Link, Loop, Missing, Problem, Unspelled }
+import ./problem { Budget, Link, Loop, Problem, Unspelled }
 import ./rule_set { Number, Table }
 
 // A row that's waiting for one of its handoffs to be spelled.
 data Waiting { number: Number, link: Link }
 
-pub fn spell(table: Table, set: Str, number: Number, max_steps: Int) -> Derivation fails Problem {
+pub fn spell(table: Table, set: Str, variant: Str, number: Number, max_steps: Int) -> Derivation
+    fails Problem {
   var waiting = List<Waiting>(), budget = Budget.new(max_steps)
-  derive(table, set, number, edit waiting, edit budget) catch TooDeep(_) { fail Problem.too_deep }
+  derive(table, set, variant, number, edit waiting, edit budget) catch TooDeep(_) {
+    fail Problem.too_deep
+  }
 }
 
 fn derive(
   table: Table,
   set: Str,
+  variant: Str,
   number: Number,
   edit waiting: List<Waiting>,
   edit budget: Budget,
 ) -> Derivation {
   max_depth problem.max_nesting
 
-  if find_loop(waiting, set, number) is some(found) { fail Problem.circular(found) }
+  if problem.missing_name(table, set, variant, waiting.last()?.link.line) is some(missing) {
+    fail missing
+  }
+
+  if find_loop(waiting, set, variant, number) is some(found) { fail Problem.circular(found) }
   budget.spend()
 
-  rule_set = table.sets.get(set)
-    else fail Problem.missing_set(Missing { name: set, line: waiting.last()?.link.line })
-  row = rule_set.row_for(number) else fail Problem.no_spelling(Unspelled { set, number })
-  pieces = row.pieces_for(number) else fail Problem.no_spelling(Unspelled { set, number })
+  row = table.sets[set].row_for(number)
+    else fail Problem.no_spelling(Unspelled { set, variant, number })
+  form = row.form(variant)
+  pieces = form.template.pieces(row.has_remainder(number))
+    else fail Problem.no_spelling(Unspelled { set, variant, number })
 
-  waiting.push(Waiting { number, link: Link { set, line: row.line } })
+  waiting.push(Waiting { number, link: Link { set, variant, line: form.line } })
   var text = "", parts = List<Part>()
   for piece in pieces {
     part: Part = match piece {
       :literal(words) => :literal(words)
       :handoff(to) => {
         handed = row.operand(to.operand, number)
-        :handoff(to.operand, derive(table, to.set, handed, edit waiting, edit budget))
+        inner = derive(table, to.set, to.variant_from(variant), handed, edit waiting, edit budget)
+        :handoff(to.operand, inner)
       }
     }
 
@@ -49,15 +59,19 @@ fn derive(
     text,
     number,
     set,
+    variant,
     heading: row.heading,
     divisor: row.divisor,
-    line: row.line,
+    line: form.line,
     parts,
   }
 }
 
-// A set may hand a smaller number back to itself. It's only a loop if the same number comes back.
-fn find_loop(waiting: [Waiting], set: Str, number: Number) -> Loop? {
-  first = try waiting.find_where(row => row.number == number and row.link.set == set)
+// A set may hand back to itself a smaller number, or the same one in another variant.
+fn find_loop(waiting: [Waiting], set: Str, variant: Str, number: Number) -> Loop? {
+  first = try waiting.find_where(row => {
+    row.number == number and row.link.set == set and row.link.variant == variant
+  })
+
   Loop { number, links: waiting[first..].map(row => row.link) }
 }

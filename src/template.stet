@@ -6,7 +6,7 @@ import scan { Scanner }
 // number itself.
 pub type Operand = quotient | remainder | whole
 
-pub data Handoff { operand: Operand, set: Text }
+pub data Handoff { operand: Operand, set: Text, variant: Text? = none }
 pub type Piece = literal(Text) | handoff(Handoff)
 
 // Brackets are resolved as a template is parsed, which leaves one list of pieces for the numbers
@@ -14,6 +14,11 @@ pub type Piece = literal(Text) | handoff(Handoff)
 pub type Template = refusal | wording(List<Piece>, List<Piece>)
 
 pub data Malformed { message: Text }
+
+// A handoff that names no variant keeps the one that its row was asked for.
+pub fn Handoff.variant_from(self, current: Str) -> Str {
+  if @variant is some(named) { named } else { current }
+}
 
 // Returns none if the template refuses to spell its numbers.
 pub fn Template.pieces(self, has_remainder: Bool) -> [Piece]? {
@@ -97,9 +102,18 @@ fn parse_handoff(inside: Str, own_set: Str) -> Handoff fails Malformed {
 
   match words[1..] {
     [] => Handoff { operand, set: own_set }
+    [variant] if variant.starts_with("@") => {
+      Handoff { operand, set: own_set, variant: parse_variant(variant) }
+    }
     [set] => Handoff { operand, set: parse_name(set) }
-    else => fail Malformed { message: "<{inside}> can name only one set" }
+    [set, variant] => Handoff { operand, set: parse_name(set), variant: parse_variant(variant) }
+    else => fail Malformed { message: "<{inside}> can name only one set and one variant" }
   }
+}
+
+pub fn parse_variant(word: Str) -> Text fails Malformed {
+  name = word.strip_prefix("@") else fail Malformed { message: "expected @VARIANT, not {word}" }
+  parse_name(name)
 }
 
 pub fn parse_name(word: Str) -> Text fails Malformed {

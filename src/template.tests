@@ -39,7 +39,8 @@ test "a malformed template is refused with its reason" {
     ("[a|b|c]", `unexpected |: write \| for the character itself`),
     ("<x>", "<x> has to begin with q, r or n"),
     ("a<none>", "<none> has to be the whole wording"),
-    ("<q a b>", "<q a b> can name only one set"),
+    ("<q a b>", "expected @VARIANT, not b"),
+    ("<q a @b @c>", "<q a @b @c> can name only one set and one variant"),
     ("<q a:b>", `"a:b" isn't a name: use letters, digits, - and _`),
     ("[<n b>]", "<n> can't be inside brackets"),
   )
