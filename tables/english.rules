@@ -1,0 +1,96 @@
+# American English.
+
+set cardinal
+  negative: minus <n>
+  0: zero
+  1: one
+  2: two
+  3: three
+  4: four
+  5: five
+  6: six
+  7: seven
+  8: eight
+  9: nine
+  10: ten
+  11: eleven
+  12: twelve
+  13: thirteen
+  14: fourteen
+  15: fifteen
+  16: sixteen
+  17: seventeen
+  18: eighteen
+  19: nineteen
+  20: twenty[-<r>]
+  30: thirty[-<r>]
+  40: forty[-<r>]
+  50: fifty[-<r>]
+  60: sixty[-<r>]
+  70: seventy[-<r>]
+  80: eighty[-<r>]
+  90: ninety[-<r>]
+  100: <q> hundred[ <r>]
+  1_000: <q> thousand[ <r>]
+  1_000_000: <q> million[ <r>]
+  1_000_000_000: <q> billion[ <r>]
+  1_000_000_000_000: <q> trillion[ <r>]
+  1_000_000_000_000_000: <q> quadrillion[ <r>]
+  1_000_000_000_000_000_000: <q> quintillion[ <r>]
+
+set ordinal
+  0: zeroth
+  1: first
+  2: second
+  3: third
+  4: fourth
+  5: fifth
+  6: sixth
+  7: seventh
+  8: eighth
+  9: ninth
+  10: tenth
+  11: eleventh
+  12: twelfth
+  13: <n cardinal>th
+  20: twent[y-<r>|ieth]
+  30: thirt[y-<r>|ieth]
+  40: fort[y-<r>|ieth]
+  50: fift[y-<r>|ieth]
+  60: sixt[y-<r>|ieth]
+  70: sevent[y-<r>|ieth]
+  80: eight[y-<r>|ieth]
+  90: ninet[y-<r>|ieth]
+  100: <q cardinal> hundred[ <r>|th]
+  1_000: <q cardinal> thousand[ <r>|th]
+  1_000_000: <q cardinal> million[ <r>|th]
+  1_000_000_000: <q cardinal> billion[ <r>|th]
+  1_000_000_000_000: <q cardinal> trillion[ <r>|th]
+  1_000_000_000_000_000: <q cardinal> quadrillion[ <r>|th]
+  1_000_000_000_000_000_000: <q cardinal> quintillion[ <r>|th]
+
+# 1st, 22nd, 113th
+set short-ordinal
+  0: <n digits><n suffix>
+
+set digits
+  0: 0
+  1: 1
+  2: 2
+  3: 3
+  4: 4
+  5: 5
+  6: 6
+  7: 7
+  8: 8
+  9: 9
+  10: <q><r>
+
+set suffix
+  0: th
+  1: st
+  2: nd
+  3: rd
+  4: th
+  20: <r>
+  100: <r>

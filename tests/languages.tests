@@ -1,0 +1,105 @@
+// Tries the sample tables as a user of the package would.
+
+import spellout { Rules }
+
+const english: Str = embed "../tables/english.rules"
+const roman: Str = embed "../tables/roman.rules"
+const spanish: Str = embed "../tables/spanish.rules"
+const russian: Str = embed "../tables/russian.rules"
+const chinese: Str = embed "../tables/chinese.rules"
+
+fn expect_spellings(rules: Rules, set: Str, variant: Str, cases: [(Int, Str)]) {
+  for (number, text) in cases { expect rules.spell(set, number, variant).text == text }
+}
+
+test "English" {
+  rules = spellout.parse(english)
+  expect_spellings(rules, "cardinal", "plain", [
+    (0, "zero"),
+    (-42, "minus forty-two"),
+    (1_000_001, "one million one"),
+    (987_654, "nine hundred eighty-seven thousand six hundred fifty-four"),
+    (
+      Int.min_value(),
+      "minus nine quintillion two hundred twenty-three quadrillion three hundred seventy-two trillion thirty-six billion eight hundred fifty-four million seven hundred seventy-five thousand eight hundred eight",
+    ),
+  ])
+
+  expect_spellings(rules, "ordinal", "plain", [
+    (12, "twelfth"),
+    (19, "nineteenth"),
+    (40, "fortieth"),
+    (101, "one hundred first"),
+    (21_000, "twenty-one thousandth"),
+  ])
+
+  expect_spellings(rules, "short-ordinal", "plain", [
+    (1, "1st"),
+    (22, "22nd"),
+    (113, "113th"),
+    (1003, "1003rd"),
+  ])
+}
+
+test "Spanish" {
+  rules = spellout.parse(spanish)
+  expect_spellings(rules, "cardinal", "plain", [
+    (24, "veinticuatro"),
+    (100, "cien"),
+    (101, "ciento uno"),
+    (100_100, "cien mil cien"),
+    (21_526, "veintiún mil quinientos veintiséis"),
+    (1_000_000_000, "mil millones"),
+  ])
+
+  expect_spellings(rules, "cardinal", "feminine", [
+    (731, "setecientas treinta y una"),
+    (200_200_021, "doscientos millones doscientas mil veintiuna"),
+  ])
+}
+
+test "Russian" {
+  rules = spellout.parse(russian)
+  expect_spellings(rules, "cardinal", "plain", [
+    (2_002, "две тысячи два"),
+    (11_000, "одиннадцать тысяч"),
+    (321_000, "триста двадцать одна тысяча"),
+    (22_000_000, "двадцать два миллиона"),
+    (112_000_000, "сто двенадцать миллионов"),
+  ])
+
+  expect_spellings(rules, "cardinal", "neuter", [
+    (1_001_061, "один миллион одна тысяча шестьдесят одно"),
+  ])
+}
+
+test "Chinese" {
+  expect_spellings(spellout.parse(chinese), "cardinal", "plain", [
+    (15, "十五"),
+    (105, "一百零五"),
+    (115, "一百一十五"),
+    (10_0010, "十万零一十"),
+    (3_0500_2000, "三亿零五百万二千"),
+  ])
+}
+
+// This is the usual way to write Roman numerals, which has nothing in common with the table's.
+fn roman_by_subtraction(number: Int) -> Text {
+  values = [1000, 900, 500, 400, 100, 90, 50, 40, 10, 9, 5, 4, 1]
+  var text = "", left = number
+  for at, letters in "M CM D CD C XC L XL X IX V IV I".words().list() {
+    text.add(letters.repeat(left / values[at]))
+    left %= values[at]
+  }
+
+  text
+}
+
+test "every Roman numeral" {
+  rules = spellout.parse(roman)
+  for number in 1..4000 {
+    expect_spellings(rules, "roman", "plain", [(number, roman_by_subtraction(number))])
+  }
+
+  expect rules.spell("roman", each(-1, 0, 4000)) fails :no_spelling(_)
+}
