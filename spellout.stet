@@ -2,6 +2,7 @@
 
 pub module
 
+import ./src/checking
 import ./src/derivation
 import ./src/parser
 import ./src/problem
@@ -39,6 +40,10 @@ pub fn Rules.sets(self) -> List<Text> { @table.sets.keys() }
 
 // Returns the names of the variants, starting with "plain".
 pub fn Rules.variants(self) -> List<Text> { @table.variants.keys() }
+
+// Lists the missing sets and variants, and the loops. If there are none, then no number can run
+// into one.
+pub fn Rules.check(self) -> List<Problem> { checking.check(@table) }
 
 // Spells a number by the named set. The result has the text, and the rows that gave it.
 pub fn Rules.spell(

@@ -52,6 +52,8 @@ pub fn Row.start(self) -> Int {
 // Returns the row's wording for a variant, or its plain one if it has none.
 pub fn Row.form(self, variant: Str) -> read Form { @variants.get(variant) else @plain }
 
+pub fn Row.forms(self) -> List<Form> { [@plain] + @variants.values() }
+
 pub fn Row.has_remainder(self, number: Number) -> Bool { @operand(:remainder, number) != 0 }
 
 // Returns what the row hands on for a number. The sign is left for the row's own words to express.
@@ -65,6 +67,12 @@ pub fn Row.operand(self, operand: Operand, number: Number) -> Number {
 }
 
 pub fn RuleSet.new() -> RuleSet { RuleSet {} }
+
+pub fn RuleSet.all_rows(self) -> List<Row> {
+  var all = @rows + @exceptions
+  if @negative is some(row) { all.push(row) }
+  all
+}
 
 // Adds a row. The order in which rows are added makes no difference.
 pub fn RuleSet.add(edit self, take row: Row) fails Taken {

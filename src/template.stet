@@ -26,6 +26,16 @@ pub fn Template.pieces(self, has_remainder: Bool) -> [Piece]? {
   if has_remainder { with_remainder[..] } else { without[..] }
 }
 
+// Returns the handoffs of both wordings, so those outside brackets come twice.
+pub fn Template.handoffs(self) -> List<Handoff> {
+  :wording(with_remainder, without) = self else return []
+  handoffs_in(with_remainder) + handoffs_in(without)
+}
+
+pub fn handoffs_in(pieces: [Piece]) -> List<Handoff> {
+  pieces.filter_map(piece => if piece is :handoff(to) { some(to) } else { none })
+}
+
 // Where the parser is, in "outside[with remainder|without remainder]".
 type Branch = outside | with_remainder | without_remainder
 

@@ -12,6 +12,8 @@ fn expect_spellings(rules: Rules, set: Str, variant: Str, cases: [(Int, Str)]) {
   for (number, text) in cases { expect rules.spell(set, number, variant).text == text }
 }
 
+expect spellout.parse(each(english, roman, spanish, russian, chinese)).check().is_empty()
+
 test "English" {
   rules = spellout.parse(english)
   expect_spellings(rules, "cardinal", "plain", [

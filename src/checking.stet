@@ -1,0 +1,106 @@
+// Finds a table's missing names and loops, without spelling anything.
+//
+// A handoff never makes a magnitude grow, so every row on a loop hands on the very number that it
+// was given. Whether a row does that only changes at a few numbers, so trying those is exact.
+
+import graph { Graph }
+import ./problem { Link, Loop, Problem }
+import ./rule_set { Number, Table }
+import ./template
+
+// Returns the missing names in the order of their lines, and then the loops.
+pub fn check(table: Table) -> List<Problem> {
+  missing_names(table) + loops(table).map(found => Problem.circular(found))
+}
+
+fn missing_names(table: Table) -> List<Problem> {
+  var found = Set<(Int, Problem)>()
+  for _, set in table.sets {
+    for form in set.all_rows().flat_map(row => row.forms()) {
+      for to in form.template.handoffs() {
+        variant = to.variant_from(rule_set.plain)
+        if problem.missing_name(table, to.set, variant, form.line) is some(missing) {
+          found.add((form.line, missing))
+        }
+      }
+    }
+  }
+
+  found.keys().sorted_by(((line, _)) => line).map(((_, missing)) => missing)
+}
+
+// The same lines usually loop for many numbers and variants, and are reported for the first.
+fn loops(table: Table) -> List<Loop> {
+  var by_lines = Map<List<Int>, Loop>()
+  for group in groups(table) {
+    for number in turning_points(table, group) {
+      for found in loops_for(table, group, number) {
+        _ = by_lines.get_or_insert(found.links.map(link => link.line).sorted(), found)
+      }
+    }
+  }
+
+  by_lines.values().sorted_by(found => found.links[0].line)
+}
+
+// Divides the sets into groups that no loop can leave. In most tables each set is alone, which
+// saves trying every set at every other set's turning points.
+fn groups(table: Table) -> List<List<Text>> {
+  var edges = List<(Text, Text)>()
+  for name, set in table.sets {
+    for row in set.all_rows() {
+      for to in row.forms().flat_map(form => form.template.handoffs()) {
+        // If a row hands on any number unchanged, it does so with its lowest.
+        if table.sets.has(to.set) and row.operand(to.operand, row.start()) == row.start() {
+          edges.push((name, to.set))
+        }
+      }
+    }
+  }
+
+  graph.strongly_connected_components(table.sets.keys(), edges)
+}
+
+// Returns the numbers at which a loop can begin: where another row takes over, and 1, which is the
+// first to have a remainder. A row's divisor isn't one, since loops can only end there.
+fn turning_points(table: Table, group: [Text]) -> List<Number> {
+  var points: List<Number> = [0, 1]
+  for name in group {
+    set = table.sets[name]
+    for row in set.rows { points.push(row.start()) }
+    for row in set.exceptions { points.extend([row.start(), Number(i128(row.start()) + 1)]) }
+  }
+
+  points.sort()
+  points.dedup()
+  points.filter(point => 0 <= point <= Int.max_value())
+}
+
+// Returns one loop from each knot of sets and variants that hand this number round.
+fn loops_for(table: Table, group: [Text], number: Number) -> List<Loop> {
+  var links = List<Link>(), node_of = Map<(Text, Text), Int>(), targets = List<List<(Text, Text)>>()
+  for set in group {
+    row = table.sets[set].row_for(number) else continue
+    for variant in table.variants {
+      form = row.form(variant)
+      pieces = form.template.pieces(row.has_remainder(number)) else continue
+      unchanged =
+        template.handoffs_in(pieces).filter(to => row.operand(to.operand, number) == number)
+      node_of[(set, variant)] = links.size
+      links.push(Link { set, variant, line: form.line })
+      targets.push(unchanged.map(to => (to.set, Text(to.variant_from(variant)))))
+    }
+  }
+
+  handoffs = Graph.of_lists(targets.map(each => each.filter_map(target => node_of.get(target))))
+  var found = List<Loop>(), reported = Set<Int>()
+  for node, knot in handoffs.cycles() {
+    root = knot else continue
+    if reported.has(root) { continue }
+    reported.add(root)
+    path = handoffs.shortest_path(node, next => next == node) else panic("the node is on a cycle")
+    found.push(Loop { number, links: path[..path.size - 1].map(step => links[step]) })
+  }
+
+  found
+}

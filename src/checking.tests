@@ -1,0 +1,69 @@
+import ./parser
+
+fn report(source: Str) -> List<Text> { check(parser.parse(source)).map(found => "{found}") }
+
+test "each missing name is reported once for each line that uses it" {
+  source = """
+    set a
+      =5: <q b>[<r b>|<r c>]
+      0: x
+        @f @g: <n d>
+      negative: <n a @h>
+    """
+
+  expect report(source) == [
+    "line 2: there's no set named b",
+    "line 2: there's no set named c",
+    "line 4: there's no set named d",
+    "line 5: there's no variant named h",
+  ]
+}
+
+test "a loop is reported once, with the first number that goes round it" {
+  source = """
+    set a
+      0: x
+        @f: y
+      1_000: <n b>
+    set b
+      0: z
+      5_000: <n a>
+      =5_000: z
+    set c
+      0: <q>
+    """
+
+  expect report(source) == [
+    "circular rules for 5001: a (line 4) -> b (line 7) -> a",
+    "circular rules for 0: c (line 10) -> c",
+  ]
+}
+
+test "sets may hand on to each other, if no number comes back" {
+  source = each(
+    "set a\n0: x\n10: <n b>\nset b\n0: <n a>\n10: y",
+    "set a\n0: x\n10: <n b>\nset b\n0: <q a><r a>",
+    "set a\nnegative: <n>\n=-1: <n>\n0: x",
+    "set a\n0: [<q>|x]",
+    "set a\n0: <n @f>\n@f: x",
+  )
+
+  expect report(source).is_empty()
+}
+
+test "a remainder loops below its divisor" {
+  expect report("set a\n0: x\n5: V[<r>]") == ["circular rules for 5: a (line 3) -> a"]
+  expect report("set a\n0: [<r>|x]") == ["circular rules for 1: a (line 2) -> a"]
+  expect report("set a\n0: x\n5/5: V[<r>]").is_empty()
+}
+
+test "a loop may be in one variant, or pass through several" {
+  expect report("set a\n0: x\n@f: <n>") == ["circular rules for 0: a @f (line 3) -> a @f"]
+  expect report("set a\n0: <n @f>\n@f: <n @plain>")
+    == ["circular rules for 0: a (line 2) -> a @f (line 3) -> a"]
+}
+
+test "a loop is found at the largest number" {
+  expect report("set a\n0: x\n=9223372036854775807: <n>")
+    == ["circular rules for 9223372036854775807: a (line 3) -> a"]
+}
