@@ -1,0 +1,106 @@
+// Sets of magnitudes, described by what their quotients and remainders have to be.
+//
+// Reading needs these because a piece of text needn't stand for one number. The "nd" in "42nd"
+// stands for most of those that end in 2, which are far too many to list.
+
+import ./problem { Budget, Problem }
+import ./rule_set { Divisor }
+import ./template { Operand }
+
+// Both ends are included.
+pub data Range { low: i128, high: i128 }
+
+pub type Id = index of NumberSets.unions
+
+// This operand of a number has to be in that set.
+pub data Condition { operand: Operand, set: Id }
+
+// The numbers in `range` that have a remainder in `remainders`, and meet all of the conditions.
+pub data Pattern { range: Range, divisor: Divisor, remainders: Range, conditions: List<Condition> }
+
+// Each set is a union of patterns. Sets share their parts, so without `answers`, a search would
+// take exponential time.
+pub type NumberSets { unions: List<List<Pattern>> = [], answers: Map<(Id, i128), i128?> = Map() }
+
+pub fn NumberSets.new() -> NumberSets { NumberSets {} }
+
+pub fn NumberSets.add(edit self, take patterns: List<Pattern>) -> Id {
+  @unions.push(patterns)
+  Id.at(@unions, @unions.size - 1)
+}
+
+// Returns the least member of a set that's at least `from`.
+pub fn NumberSets.least(edit self, set: Id, from: i128, edit budget: Budget) -> i128?
+    fails Problem | TooDeep {
+  max_depth problem.max_nesting
+
+  if @answers.get((set, from)) is some(answer) { return answer }
+
+  var best: i128? = none
+  for at in 0..@unions[set].size {
+    budget.spend()
+    pattern = @unions[set][at]
+    if best is some(found) and found <= pattern.range.low { continue }
+    if @least_of_pattern(pattern, from, edit budget) is some(found) {
+      best = min(found, best else found)
+    }
+  }
+
+  @answers[(set, from)] = best
+  best
+}
+
+// Each kind of condition in turn moves the number up to the next that it allows, until all agree.
+fn NumberSets.least_of_pattern(
+  edit self,
+  pattern: Pattern,
+  from: i128,
+  edit budget: Budget,
+) -> i128? {
+  Pattern { range, divisor, remainders, conditions } = pattern
+  var number = max(from, range.low)
+  while number <= range.high {
+    decreases range.high - number
+
+    quotients = Range { low: number / divisor, high: range.high / divisor }
+    quotient = try @least_in_all(conditions, :quotient, quotients, edit budget)
+    base = quotient * divisor
+    remainders_left = Range { ..remainders, low: max(remainders.low, number - base) }
+    remainder = @least_in_all(conditions, :remainder, remainders_left, edit budget) else {
+      // If every remainder was tried, then a larger quotient won't help.
+      if remainders_left == remainders { return none }
+      number = base + divisor
+      continue
+    }
+
+    proposed = base + remainder
+    number = try @least_in_all(conditions, :whole, Range { ..range, low: proposed }, edit budget)
+    if number == proposed { return number }
+  }
+
+  none
+}
+
+// Returns the least value in a range that meets all of the conditions on one operand.
+fn NumberSets.least_in_all(
+  edit self,
+  conditions: [Condition],
+  operand: Operand,
+  range: Range,
+  edit budget: Budget,
+) -> i128? {
+  var value = range.low
+  while value <= range.high {
+    decreases range.high - value
+
+    budget.spend()
+    proposed = value
+    for condition in conditions {
+      if condition.operand == operand { value = try @least(condition.set, value, edit budget) }
+    }
+
+    if value == proposed { return value }
+  }
+
+  none
+}
