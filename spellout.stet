@@ -6,6 +6,7 @@ import ./src/checking
 import ./src/derivation
 import ./src/parser
 import ./src/problem
+import ./src/reading
 import ./src/rule_set
 import ./src/spelling
 import ./src/template
@@ -54,4 +55,32 @@ pub fn Rules.spell(
   max_steps: Int = default_max_steps,
 ) -> Derivation fails Problem {
   spelling.spell(@table, set, variant, number, max_steps)
+}
+
+// Returns the one number that spells to exactly this text. It fails if none does, or several do.
+pub fn Rules.read(
+  self,
+  set: Str,
+  text: Str,
+  variant: Str = plain,
+  max_steps: Int = default_max_steps,
+) -> Int fails Problem {
+  match @read_all(set, text, 2, variant, max_steps) {
+    [] => fail :unreadable
+    [number] => number
+    [first, second, ..] => fail :ambiguous(first, second)
+  }
+}
+
+// Returns the first `max_count` numbers that spell to exactly this text, from zero upward and then
+// from -1 downward. There has to be a count, since a row such as "5: many" has no end of them.
+pub fn Rules.read_all(
+  self,
+  set: Str,
+  text: Str,
+  max_count: Size,
+  variant: Str = plain,
+  max_steps: Int = default_max_steps,
+) -> List<Int> fails Problem {
+  reading.read_all(@table, set, variant, text, max_count, max_steps)
 }

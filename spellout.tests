@@ -8,6 +8,7 @@ const small = """
     100: <q> hundred[ and <r>]
     1000: <none>
     =22: two little ducks
+    30: <none>
   set loud
     0: <n words>!
   """
@@ -96,6 +97,7 @@ const gendered = """
     200: doscientos[ <r>]
       @feminine: doscientas[ <r>]
     1_000_000: <q @short> millones[ <r>]
+    300: <none>
   set label
     0: número <n words @plain>
   """
@@ -128,4 +130,41 @@ test "the same number in another variant is a loop only if it comes back" {
   rules = parse("set a\n0: <n @f>s\n@f: x\n1: <n @f>\n@f: <n @plain>")
   expect rules.spell("a", 0).text == "xs"
   expect failure_text(rules, "a", 1) == "circular rules for 1: a (line 4) -> a @f (line 5) -> a"
+}
+
+test "only the exact spelling is read back" {
+  rules = parse(small)
+  expect rules.read("words", "minus two hundred and twenty-one") == -221
+
+  // The rows alone would give the first two, but 22 is an exception and 200 has no remainder.
+  text =
+    each("twenty-two", "two hundred and ", "One", "one ", "twenty-twenty", "minus minus one", "")
+  expect rules.read("words", text) fails :unreadable
+}
+
+test "a text is read in the variant that's asked for" {
+  rules = parse(gendered)
+  expect rules.read("words", "doscientas una", "feminine") == 201
+  expect rules.read("words", "doscientas una") fails :unreadable
+}
+
+test "a text that several numbers share isn't guessed at" {
+  rules = parse("set a\nnegative: <n>\n0: none\n1: one\n2: few\n5: many\n=6: six")
+  expect rules.read("a", "many") fails :ambiguous(5, 7)
+  expect rules.read("a", "one") fails :ambiguous(1, -1)
+  expect rules.read_all("a", "few", 5) == [2, 3, 4, -2, -3]
+  expect rules.read_all("a", "lots", 5).is_empty()
+}
+
+test "reading names a loop or a missing name, unless it finds a number" {
+  rules = parse("set a\n0: zero\n1: <n b>\nset b\n0: <n a>")
+  expect rules.read("a", "zero") == 0
+  expect rules.read("a", "one") fails :circular(Loop {
+    number: 1,
+    links: [Link { set: "a", variant: plain, line: 3 }, Link { set: "b", variant: plain, line: 5 }],
+  })
+
+  expect rules.read("c", "") fails :missing_set(Missing { name: "c", line: none })
+  expect rules.read("a", "zero", "f") fails :missing_variant(Missing { name: "f", line: none })
+  expect parse("set a\n0: <n b>").read("a", "x") fails :missing_set(Missing { name: "b", line: 2 })
 }

@@ -99,7 +99,7 @@ fn loops_for(table: Table, group: [Text], number: Number) -> List<Loop> {
     if reported.has(root) { continue }
     reported.add(root)
     path = handoffs.shortest_path(node, next => next == node) else panic("the node is on a cycle")
-    found.push(Loop { number, links: path[..path.size - 1].map(step => links[step]) })
+    found.push(Loop.new(number, path[..path.size - 1].map(step => links[step])))
   }
 
   found

@@ -22,6 +22,15 @@ pub data Pattern { range: Range, divisor: Divisor, remainders: Range, conditions
 // take exponential time.
 pub type NumberSets { unions: List<List<Pattern>> = [], answers: Map<(Id, i128), i128?> = Map() }
 
+// Returns a range that has this operand of each of the pattern's numbers.
+pub fn Pattern.range_of(self, operand: Operand) -> Range {
+  match operand {
+    :quotient => Range { low: @range.low / @divisor, high: @range.high / @divisor }
+    :remainder => @remainders
+    :whole => @range
+  }
+}
+
 pub fn NumberSets.new() -> NumberSets { NumberSets {} }
 
 pub fn NumberSets.add(edit self, take patterns: List<Pattern>) -> Id {

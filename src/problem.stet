@@ -7,6 +7,8 @@ pub type Problem =
   | missing_variant(Missing)
   | circular(Loop)
   | no_spelling(Unspelled)
+  | unreadable
+  | ambiguous(Int, Int)
   | too_many_steps(Int)
   | too_deep
 
@@ -32,10 +34,18 @@ Problem is Shown {
       :no_spelling(Unspelled { set, variant, number }) => {
         "{rule_set.label(set, variant)} has no spelling for {number}"
       }
+      :unreadable => "no number is spelled that way"
+      :ambiguous(first, second) => "both {first} and {second} are spelled that way"
       :too_many_steps(limit) => "this takes more than {limit} steps, which is max_steps"
       :too_deep => "handoffs are nested more than {max_nesting} deep"
     }
   }
+}
+
+// Starts the loop at its first line, so that it has the same name wherever it was entered.
+pub fn Loop.new(number: Number, links: [Link]) -> Loop {
+  first = links.find_min_by(link => link.line) else panic("a loop has a link")
+  Loop { number, links: links[first..] + links[..first] }
 }
 
 fn Missing.describe(self, kind: Str) -> Text {
@@ -63,7 +73,7 @@ pub type Budget { limit: Int, used: Int }
 
 pub fn Budget.new(max_steps: Int) -> Budget { Budget { limit: max_steps, used: 0 } }
 
-pub fn Budget.spend(edit self) fails Problem {
-  if @used >= @limit { fail :too_many_steps(@limit) }
-  @used += 1
+pub fn Budget.spend(edit self, steps: Size = 1) fails Problem {
+  if i128(@used) + steps > @limit { fail :too_many_steps(@limit) }
+  @used += steps
 }

@@ -112,6 +112,20 @@ pub fn RuleSet.row_for(self, number: Number) -> read Row? {
   if rows_up_to > 0 { @rows[rows_up_to - 1] } else { none }
 }
 
+// Returns how far up from a number the set keeps using the same row, or keeps having none.
+pub fn RuleSet.last_with_same_row(self, number: Number) -> Number {
+  if @row_for(number)?.heading is some(:exactly(_)) { return number }
+
+  var last: Number = if number < 0 { -1 } else { 1 << 63 }
+  for rows in [@rows[..], @exceptions[..]] {
+    if rows.get(count_up_to(rows, number)) is some(next) {
+      last = min(last, i128(next.start()) - 1)
+    }
+  }
+
+  last
+}
+
 // Counts the rows that start at or below a number.
 fn count_up_to(rows: [Row], number: Number) -> Size {
   proved require is_rising(rows)

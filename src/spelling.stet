@@ -73,5 +73,5 @@ fn find_loop(waiting: [Waiting], set: Str, variant: Str, number: Number) -> Loop
     row.number == number and row.link.set == set and row.link.variant == variant
   })
 
-  Loop { number, links: waiting[first..].map(row => row.link) }
+  Loop.new(number, waiting[first..].map(row => row.link))
 }

@@ -9,7 +9,10 @@ const russian: Str = embed "../tables/russian.rules"
 const chinese: Str = embed "../tables/chinese.rules"
 
 fn expect_spellings(rules: Rules, set: Str, variant: Str, cases: [(Int, Str)]) {
-  for (number, text) in cases { expect rules.spell(set, number, variant).text == text }
+  for (number, text) in cases {
+    expect rules.spell(set, number, variant).text == text
+    expect rules.read(set, text, variant) == number
+  }
 }
 
 expect spellout.parse(each(english, roman, spanish, russian, chinese)).check().is_empty()

@@ -1,0 +1,173 @@
+// Matches a text against a table, and describes all the numbers that could have been spelled so.
+
+import ./number_sets { Condition, Id, NumberSets, Pattern, Range }
+import ./problem { Budget, Link, Loop, Problem }
+import ./rule_set { Row, Table }
+import ./template { Piece }
+
+// Asks which numbers in a range have a spelling that's found at this offset in the text. The range
+// shrinks with each quotient, which is what ends the recursion in a row such as "<q> hundred".
+data Goal { set: Text, variant: Text, range: Range, offset: Size }
+
+// The magnitudes of the numbers whose spelling runs from a goal's offset to `end`.
+data Match { end: Size, numbers: Id }
+
+// The first few pieces of a row's wording match up to `end`, given these conditions.
+data Partial { end: Size, conditions: List<Condition> }
+
+// A row that's waiting for one of its handoffs to be matched.
+data Waiting { range: Range, link: Link }
+
+pub type Matcher {
+  table: read Table,
+  text: Str,
+  pub sets: NumberSets = NumberSets.new(),
+
+  // The first loop or missing name that was met. The numbers behind it have no spelling.
+  pub readonly obstacle: Problem? = none,
+  matches: Map<Goal, List<Match>> = Map(),
+  waiting: List<Waiting> = [],
+}
+
+pub fn Matcher.new(table: Table, text: Str) -> Matcher { Matcher { table, text } }
+
+// Returns the magnitudes of the numbers in a range that spell to the whole text. The range can't
+// have both signs.
+pub fn Matcher.match_all(
+  edit self,
+  set: Str,
+  variant: Str,
+  range: Range,
+  edit budget: Budget,
+) -> Id? fails Problem | TooDeep {
+  require range.low >= 0 or range.high < 0
+
+  matches = @match_goal(Goal { set, variant, range, offset: 0 }, edit budget)
+  matches.first_where(found => found.end == @text.size)?.numbers
+}
+
+fn Matcher.match_goal(edit self, goal: Goal, edit budget: Budget) -> List<Match>
+    fails Problem | TooDeep {
+  max_depth problem.max_nesting
+
+  if @matches.get(goal) is some(known) { return known }
+  if @obstacle_at(goal) is some(obstacle) {
+    if @obstacle is none { @obstacle = obstacle }
+    return []
+  }
+
+  table = @table
+  set = table.sets[goal.set]
+  var by_end = Map<Size, List<Pattern>>(), low = goal.range.low
+  while low <= goal.range.high {
+    budget.spend()
+    high = min(set.last_with_same_row(low), goal.range.high)
+    if set.row_for(low) is some(row) {
+      magnitudes = if low >= 0 { Range { low, high } } else { Range { low: -high, high: -low } }
+      @match_row(goal, row, magnitudes, edit by_end, edit budget)
+    }
+
+    low = high + 1
+  }
+
+  var found = List<Match>()
+  for end, patterns in take by_end { found.push(Match { end, numbers: @sets.add(patterns) }) }
+  @matches[goal] = found
+  found
+}
+
+// A range only comes back unchanged if every number in it was handed on unchanged. So all of them
+// are on the loop, and no spelling is lost by giving up on the goal.
+fn Matcher.obstacle_at(self, goal: Goal) -> Problem? {
+  line = @waiting.last()?.link.line
+  if problem.missing_name(@table, goal.set, goal.variant, line) is some(missing) { return missing }
+
+  first = try @waiting.find_where(row => {
+    row.range == goal.range and row.link.set == goal.set and row.link.variant == goal.variant
+  })
+
+  :circular(Loop.new(goal.range.low, @waiting[first..].map(row => row.link)))
+}
+
+// Adds a pattern to `by_end` for each way in which the row's wording matches.
+fn Matcher.match_row(
+  edit self,
+  goal: Goal,
+  row: Row,
+  range: Range,
+  edit by_end: Map<Size, List<Pattern>>,
+  edit budget: Budget,
+) {
+  form = row.form(goal.variant)
+  for has_remainder in [false, true] {
+    pieces = form.template.pieces(has_remainder) else return
+    remainders = remainders_in(range, row.divisor, has_remainder) else continue
+    if pieces is [:literal(words), ..] and not @has_at(words, goal.offset) { continue }
+
+    pattern = Pattern { range, divisor: row.divisor, remainders, conditions: [] }
+    link = Link { set: goal.set, variant: goal.variant, line: form.line }
+    @waiting.push(Waiting { range: goal.range, link })
+    var partials: List<Partial> = [Partial { end: goal.offset, conditions: [] }]
+    for piece in pieces {
+      partials = @extend(partials, piece, goal.variant, pattern, edit budget)
+    }
+
+    _ = @waiting.pop()
+
+    for Partial { end, conditions } in take partials {
+      by_end.get_or_insert(end, []).push(Pattern { ..pattern, conditions })
+    }
+  }
+}
+
+// Returns each way in which one more piece can match.
+fn Matcher.extend(
+  edit self,
+  take partials: List<Partial>,
+  piece: Piece,
+  variant: Str,
+  pattern: Pattern,
+  edit budget: Budget,
+) -> List<Partial> {
+  var extended = List<Partial>()
+  for partial in take partials {
+    match piece {
+      :literal(words) => if @has_at(words, partial.end) {
+        extended.push(Partial { ..partial, end: partial.end + words.size })
+      }
+      :handoff(to) => {
+        range = pattern.range_of(to.operand)
+        goal = Goal { set: to.set, variant: to.variant_from(variant), range, offset: partial.end }
+        for found in @match_goal(goal, edit budget) {
+          conditions = partial.conditions + [Condition { operand: to.operand, set: found.numbers }]
+          budget.spend(conditions.size)
+          extended.push(Partial { end: found.end, conditions })
+        }
+      }
+    }
+  }
+
+  extended
+}
+
+fn Matcher.has_at(self, words: Str, offset: Size) -> Bool {
+  @text.bytes[offset..].starts_with(words)
+}
+
+// Returns a range that has the numbers' remainders, either those above zero or just zero. It's
+// none if there aren't any.
+fn remainders_in(numbers: Range, divisor: Int, has_remainder: Bool) -> Range? {
+  all = if numbers.low / divisor == numbers.high / divisor {
+    Range { low: numbers.low % divisor, high: numbers.high % divisor }
+  } else {
+    Range { low: 0, high: divisor - 1 }
+  }
+
+  wanted = if has_remainder {
+    Range { ..all, low: max(all.low, 1) }
+  } else {
+    Range { ..all, high: 0 }
+  }
+
+  if wanted.low <= wanted.high { wanted } else { none }
+}
