@@ -108,3 +108,45 @@ test "every Roman numeral" {
 
   expect rules.spell("roman", each(-1, 0, 4000)) fails :no_spelling(_)
 }
+
+test "every number reads back as itself" (number: Int, digits: u8) {
+  // Generated numbers lean toward the small and the extreme, so this also makes dense ones.
+  dense = Int((u64.wrap(number) *% 0x9e37_79b9_7f4a_7c15) >> (1 + digits % 63))
+  (source, set, variant, low, high) = each(
+    (english, "cardinal", "plain", Int.min_value(), Int.max_value()),
+    (english, "ordinal", "plain", 0, Int.max_value()),
+    (english, "short-ordinal", "plain", 0, Int.max_value()),
+    (spanish, "cardinal", "feminine", Int.min_value(), Int.max_value()),
+    (russian, "cardinal", "plain", -999_999_999_999, 999_999_999_999),
+    (chinese, "cardinal", "plain", -999_999_999_999, 999_999_999_999),
+  )
+
+  rules = spellout.parse(source)
+  for tried in [number, dense, -dense] {
+    if low <= tried <= high {
+      expect rules.read(set, rules.spell(set, tried, variant).text, variant) == tried
+    } else {
+      expect rules.spell(set, tried, variant) fails :no_spelling(_)
+    }
+  }
+}
+
+test "what's nearly a spelling isn't read" {
+  (source, set, text) = each(
+    (english, "cardinal", "twelve hundred"),
+    (english, "cardinal", "one thousand zero"),
+    (english, "cardinal", "one thousand one million"),
+    (english, "cardinal", "minus zero"),
+    (english, "short-ordinal", "11st"),
+    (english, "short-ordinal", "01st"),
+    (english, "short-ordinal", "9223372036854775808th"),
+    (roman, "roman", "IIII"),
+    (roman, "roman", "IC"),
+    (roman, "roman", "MMMM"),
+    (spanish, "cardinal", "veinte y uno"),
+    (russian, "cardinal", "две тысяча"),
+    (chinese, "cardinal", "一百五"),
+  )
+
+  expect spellout.parse(source).read(set, text) fails :unreadable
+}

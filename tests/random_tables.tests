@@ -75,3 +75,51 @@ test "the check reports a missing set exactly when one is named" (seed: u64) {
 
   for at, line in source.lines() { expect lines.has(at + 1) == line.contains("absent") }
 }
+
+// Returns the numbers up to `highest` that the model spells each text for, in read_all's order.
+fn spellings(rows: [model.Row], set: Str, variant: Str, highest: Int) -> Map<Text, List<Int>> {
+  var numbers_of = Map<Text, List<Int>>()
+  for number in List.filled_by(highest + 1, n => n) + List.filled_by(highest, n => -n - 1) {
+    if by_model(rows, set, variant, number) is :spelled(text) {
+      numbers_of.get_or_insert(text, []).push(number)
+    }
+  }
+
+  numbers_of
+}
+
+// This set passes the numbers from 0 to 60 to set a and refuses the rest, so that the model can try
+// them all.
+const bounded_set = "\nset bounded\n0: <n a>\n61: <none>"
+
+test "reading finds exactly the numbers that the model spells so" (seed: u64) {
+  rows = model.random_table(seed)
+  rules = spellout.parse(model.source(rows) + bounded_set)
+  for variant in model.variants {
+    numbers_of = spellings(rows, "a", variant, 60)
+    for spelled, _ in numbers_of {
+      for text in [spelled, spelled + "x", "y" + spelled, spelled.replace_first("x", "")] {
+        expected = numbers_of.get(text).map(all => all.filter(number => number >= 0)) else []
+        found = rules.read_all("bounded", text, 100, variant) catch problem {
+          expect problem is :circular(_) | :missing_set(_) and not rules.check().is_empty()
+          []
+        }
+
+        expect found == expected
+      }
+    }
+  }
+}
+
+test "reading finds exactly the negative numbers too" (seed: u64) {
+  rows = model.random_table(seed)
+
+  // Here it's the negative numbers that are bounded, by giving each an exception.
+  var source = model.source(rows) + "\nset mirror"
+  for magnitude in 1..=20 { source.add("\n=-{magnitude}: <n a>") }
+  rules = spellout.parse(source)
+  for text, numbers in spellings(rows, "a", "plain", 20) {
+    expected = numbers.filter(number => number > 0).map(number => -number)
+    if not expected.is_empty() { expect rules.read_all("mirror", text, 100) == expected }
+  }
+}
