@@ -168,3 +168,10 @@ test "reading names a loop or a missing name, unless it finds a number" {
   expect rules.read("a", "zero", "f") fails :missing_variant(Missing { name: "f", line: none })
   expect parse("set a\n0: <n b>").read("a", "x") fails :missing_set(Missing { name: "b", line: 2 })
 }
+
+test "a large table is usable, whatever the order of its rows" {
+  var source = "set a\n"
+  for n in reverse 0..50_000 { source.add("={n}: w{n}\n") }
+  rules = parse(source)
+  expect rules.check().is_empty() and rules.read("a", "w777") == 777
+}

@@ -1,6 +1,6 @@
 // Parses the text of a table. README.md describes the format.
 
-import ./rule_set { Divisor, Form, Heading, Row, RuleSet, Table }
+import ./rule_set { Divisor, Duplicate, Form, Heading, Row, RuleSet, Table }
 import ./template { Malformed }
 
 // Lines are counted from 1.
@@ -20,23 +20,30 @@ fn Line.error(self, message: Str) -> SyntaxError { SyntaxError { line: @number, 
 const misplaced_variant = "a variant has to follow a row"
 
 pub fn parse(source: Str) -> Table fails SyntaxError {
-  var table = Table { sets: Map(), variants: Set.of([Text(rule_set.plain)]) }
+  var rows_of = Map<Text, List<Row>>(), variants = Set.of([Text(rule_set.plain)])
   var open_set: Text? = none
   for entry in entries(source) {
     line = entry.line
-    if line.text.words().list() is ["set", name] {
-      open_set = add_set(edit table, name) catch error { fail line.error(error.message) }
+    if line.text.words().list() is ["set", word] {
+      name = template.parse_name(word) catch error { fail line.error(error.message) }
+      if rows_of.has(name) { fail line.error("there's already a set named {name}") }
       if entry.variant_lines is [first, ..] { fail first.error(misplaced_variant) }
+      rows_of[name] = []
+      open_set = name
     } else {
       name = open_set else fail line.error("expected \"set NAME\"")
       row = parse_row_and_variants(entry, name)
-      table.variants.extend(row.variants.keys())
-      edit set = table.sets.get(name) else panic("the open set was added to the table")
-      add_row(edit set, row) catch error { fail line.error(error.message) }
+      variants.extend(row.variants.keys())
+      rows_of[name].push(row)
     }
   }
 
-  table
+  var sets = Map<Text, RuleSet>()
+  for name, rows in take rows_of {
+    sets[name] = RuleSet.of(rows) catch duplicate { fail duplicate_error(duplicate) }
+  }
+
+  Table { sets, variants }
 }
 
 fn entries(source: Str) -> List<Entry> fails SyntaxError {
@@ -70,26 +77,15 @@ fn parse_row_and_variants(entry: Entry, own_set: Str) -> Row fails SyntaxError {
   row
 }
 
-fn add_set(edit table: Table, word: Str) -> Text fails Malformed {
-  name = template.parse_name(word)
-  if table.sets.has(name) {
-    fail Malformed { message: "there's already a set named {name}" }
-  }
-
-  table.sets[name] = RuleSet.new()
-  name
-}
-
-fn add_row(edit set: RuleSet, take row: Row) fails Malformed {
-  kind = match row.heading {
+fn duplicate_error(duplicate: Duplicate) -> SyntaxError {
+  kind = match duplicate.heading {
     :starts_at(_) => "a row with this start"
     :exactly(_) => "an exception for this number"
     :negative => "a row for negative numbers"
   }
 
-  set.add(row) catch taken {
-    fail Malformed { message: "line {taken.line} already has {kind}" }
-  }
+  message = "line {duplicate.first_line} already has {kind}"
+  SyntaxError { line: duplicate.second_line, message }
 }
 
 // Parses a line such as "80/20: quatre-vingt[-<r>|s]" or "=100: cien".

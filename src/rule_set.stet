@@ -21,9 +21,9 @@ pub data Form { template: Template, line: Int }
 pub const plain = "plain"
 
 pub type RuleSet {
-  pub readonly rows: List<Row> = [],
-  pub readonly exceptions: List<Row> = [],
-  pub readonly negative: Row? = none,
+  pub readonly rows: List<Row>,
+  pub readonly exceptions: List<Row>,
+  pub readonly negative: Row?,
 }
   claim is_rising(@rows) and every row in @rows { row.heading is :starts_at(start) and start >= 0 }
   claim is_rising(@exceptions) and every row in @exceptions { row.heading is :exactly(_) }
@@ -32,8 +32,8 @@ pub type RuleSet {
 // All of a table's rule sets by name, and the variants that any of their rows have.
 pub data Table { sets: Map<Text, RuleSet>, variants: Set<Text> }
 
-// The row on this line already has that heading.
-pub data Taken { line: Int }
+// Two rows have the same heading.
+pub data Duplicate { heading: Heading, first_line: Int, second_line: Int }
 
 // Names a set and a variant as a handoff would.
 pub fn label(set: Str, variant: Str) -> Text {
@@ -66,35 +66,41 @@ pub fn Row.operand(self, operand: Operand, number: Number) -> Number {
   }
 }
 
-pub fn RuleSet.new() -> RuleSet { RuleSet {} }
+// Makes a set from rows in any order.
+pub fn RuleSet.of(given: [Row]) -> RuleSet fails Duplicate {
+  require every row in given {
+    if row.heading is :starts_at(start) { start >= 0 }
+  }
+
+  rows = in_order(given.filter(row => row.heading is :starts_at(_)))
+  exceptions = in_order(given.filter(row => row.heading is :exactly(_)))
+  negatives = in_order(given.filter(row => row.heading is :negative))
+  RuleSet { rows, exceptions, negative: negatives.first() }
+}
+
+fn in_order(take rows: List<Row>) -> List<Row> fails Duplicate {
+  claim if succeeds { is_rising(result) and is_permutation(result, old rows) }
+
+  rows.sort_by(row => row.start())
+  for at in 1..rows.size {
+    first = rows[at - 1]
+    second = rows[at]
+    if first.start() == second.start() {
+      fail Duplicate {
+        heading: first.heading,
+        first_line: first.plain.line,
+        second_line: second.plain.line,
+      }
+    }
+  }
+
+  rows
+}
 
 pub fn RuleSet.all_rows(self) -> List<Row> {
   var all = @rows + @exceptions
   if @negative is some(row) { all.push(row) }
   all
-}
-
-// Adds a row. The order in which rows are added makes no difference.
-pub fn RuleSet.add(edit self, take row: Row) fails Taken {
-  require if row.heading is :starts_at(start) { start >= 0 }
-
-  match row.heading {
-    :starts_at(_) => insert(edit @rows, row)
-    :exactly(_) => insert(edit @exceptions, row)
-    :negative => {
-      if @negative is some(other) { fail Taken { line: other.plain.line } }
-      @negative = row
-    }
-  }
-}
-
-fn insert(edit rows: List<Row>, take row: Row) fails Taken {
-  proved require is_rising(rows)
-  claim is_rising(rows)
-
-  at = count_up_to(rows, row.start())
-  if at > 0 and rows[at - 1].start() == row.start() { fail Taken { line: rows[at - 1].plain.line } }
-  rows.insert(at, row)
 }
 
 // Returns the row that governs a number, or none if the set has no row for it.

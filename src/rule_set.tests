@@ -3,9 +3,8 @@ fn row(heading: Heading, line: Int = 1) -> Row {
 }
 
 test "a row takes over at its start, and an exception covers one number" {
-  var set = RuleSet.new()
   headings: List<Heading> = [:starts_at(20), :starts_at(1), :exactly(20), :exactly(12), :negative]
-  for heading in headings { set.add(row(heading)) }
+  set = RuleSet.of(headings.map(heading => row(heading)))
 
   expect set.row_for(-1)?.heading == :negative
   expect set.row_for(0) is none
@@ -16,21 +15,20 @@ test "a row takes over at its start, and an exception covers one number" {
 }
 
 test "two rows can't have the same heading" {
-  (heading, number) =
-    each((Heading.starts_at(5), 5), (Heading.exactly(5), 5), (Heading.negative, -5))
-  var set = RuleSet.new()
-  set.add(row(heading, line: 3))
-  expect set.add(row(heading, line: 4)) fails Taken { line: 3 }
-  expect set.row_for(number)?.plain.line == 3
+  heading = each(Heading.starts_at(5), Heading.exactly(5), Heading.negative)
+  expect RuleSet.of([
+    row(heading, line: 3),
+    row(:starts_at(9)),
+    row(heading, line: 4),
+  ]) fails Duplicate { heading, first_line: 3, second_line: 4 }
 }
 
 type Small = Int where 0 <= it <= 8
 
 test "rows in any order give what a plain search does" (added: List<(Small, Bool)>, n: Small) {
-  var set = RuleSet.new()
-  for (start, is_exception) in added {
-    set.add(row(if is_exception { :exactly(start) } else { :starts_at(start) })) catch _ {}
-  }
+  set = RuleSet.of(Set.of(added).map(((start, is_exception)) => {
+    row(if is_exception { :exactly(start) } else { :starts_at(start) })
+  }))
 
   greatest = added.filter(((start, is_exception)) => not is_exception and start <= n).max()
   expected = if added.has((n, true)) {
