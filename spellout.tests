@@ -80,6 +80,12 @@ test "rules that double their work at each level run out of steps" {
   expect rules.spell("a", 1 << 62, max_steps: 5000) fails :too_many_steps(5000)
 }
 
+test "a long text counts toward the steps" {
+  rules = parse("set a\n0: {"x".repeat(1000)}\n2/2: <q><q>")
+  expect rules.spell("a", 1, max_steps: 11).text.size == 1000
+  expect rules.spell("a", 8, max_steps: 100) fails :too_many_steps(100)
+}
+
 test "handoffs can be nested a thousand deep" {
   var source = "set s1000\n0: x\n"
   for n in 0..1000 { source.add("set s{n}\n0: <n s{n + 1}>\n") }

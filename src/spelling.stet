@@ -4,6 +4,9 @@ import ./derivation { Derivation, Part }
 import ./problem { Budget, Link, Loop, Problem, Unspelled }
 import ./rule_set { Number, Table }
 
+// Text counts as work too, so that max_steps limits memory even if a row's wording is long.
+const bytes_per_step = 100
+
 // A row that's waiting for one of its handoffs to be spelled.
 data Waiting { number: Number, link: Link }
 
@@ -50,6 +53,7 @@ fn derive(
       }
     }
 
+    budget.spend(part.text().size / bytes_per_step)
     text.add(part.text())
     parts.push(part)
   }
