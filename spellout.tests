@@ -91,7 +91,9 @@ test "handoffs can be nested a thousand deep" {
   for n in 0..1000 { source.add("set s{n}\n0: <n s{n + 1}>\n") }
   rules = parse(source)
   expect rules.spell("s1", 0).explain().lines().size == 1000
+  expect rules.read_all("s1", "x", 2) == [0, 1]
   expect rules.spell("s0", 0) fails :too_deep
+  expect rules.read("s0", "x") fails :too_deep
 }
 
 const gendered = """
@@ -180,4 +182,17 @@ test "a large table is usable, whatever the order of its rows" {
   for n in reverse 0..50_000 { source.add("={n}: w{n}\n") }
   rules = parse(source)
   expect rules.check().is_empty() and rules.read("a", "w777") == 777
+}
+
+test "a negative row's quotient and remainder are read back" {
+  rules = parse("set a\nnegative/3: <q b>.<r b>\n=-4: four\nset b\n0: 0\n1: 1\n2/2: <q><r>")
+  number = each(-1, -3, -4, -5, Int.min_value())
+  expect rules.read("a", rules.spell("a", number).text) == number
+  expect rules.read("a", each("1.1", "0.0", "0.11")) fails :unreadable
+}
+
+test "a search with no end in sight runs out of steps" {
+  rules = parse("set a\n0: <n parity><n parity>\nset parity\n0/2: [odd|even]")
+  expect rules.read_all("a", "oddodd", 3) == [1, 3, 5]
+  expect rules.read("a", "oddeven", max_steps: 5000) fails :too_many_steps(5000)
 }

@@ -3,7 +3,7 @@
 import ./number_sets { Condition, Id, NumberSets, Pattern, Range }
 import ./problem { Budget, Link, Loop, Problem }
 import ./rule_set { Row, Table }
-import ./template { Piece }
+import ./template { Piece, Template }
 
 // Asks which numbers in a range have a spelling that's found at this offset in the text. The range
 // shrinks with each quotient, which is what ends the recursion in a row such as "<q> hundred".
@@ -99,9 +99,8 @@ fn Matcher.match_row(
   edit budget: Budget,
 ) {
   form = row.form(goal.variant)
-  for has_remainder in [false, true] {
-    pieces = form.template.pieces(has_remainder) else return
-    remainders = remainders_in(range, row.divisor, has_remainder) else continue
+  for remainders in remainder_cases(range, row.divisor, form.template) {
+    pieces = form.template.pieces(remainders.low > 0) else return
     if pieces is [:literal(words), ..] and not @has_at(words, goal.offset) { continue }
 
     pattern = Pattern { range, divisor: row.divisor, remainders, conditions: [] }
@@ -154,20 +153,17 @@ fn Matcher.has_at(self, words: Str, offset: Size) -> Bool {
   @text.bytes[offset..].starts_with(words)
 }
 
-// Returns a range that has the numbers' remainders, either those above zero or just zero. It's
-// none if there aren't any.
-fn remainders_in(numbers: Range, divisor: Int, has_remainder: Bool) -> Range? {
+// Returns ranges that cover the numbers' remainders, each of which has only one wording.
+fn remainder_cases(numbers: Range, divisor: Int, template: Template) -> List<Range> {
   all = if numbers.low / divisor == numbers.high / divisor {
     Range { low: numbers.low % divisor, high: numbers.high % divisor }
   } else {
     Range { low: 0, high: divisor - 1 }
   }
 
-  wanted = if has_remainder {
-    Range { ..all, low: max(all.low, 1) }
+  if all.low == 0 and all.high > 0 and template.pieces(true) != template.pieces(false) {
+    [Range { low: 0, high: 0 }, Range { low: 1, high: all.high }]
   } else {
-    Range { ..all, high: 0 }
+    [all]
   }
-
-  if wanted.low <= wanted.high { wanted } else { none }
 }
