@@ -4,6 +4,7 @@ pub module
 
 import ./src/checking
 import ./src/derivation
+import ./src/meaning
 import ./src/parser
 import ./src/problem
 import ./src/reading
@@ -54,6 +55,8 @@ pub fn Rules.spell(
   variant: Str = plain,
   max_steps: Int = default_max_steps,
 ) -> Derivation fails Problem {
+  claim if succeeds { meaning.spells(result, @table, set, variant, number) }
+
   spelling.spell(@table, set, variant, number, max_steps)
 }
 
@@ -65,6 +68,8 @@ pub fn Rules.read(
   variant: Str = plain,
   max_steps: Int = default_max_steps,
 ) -> Int fails Problem {
+  claim if succeeds { @spell(set, result, variant, max_steps).text == text }
+
   match @read_all(set, text, 2, variant, max_steps) {
     [] => fail :unreadable
     [number] => number
@@ -82,5 +87,9 @@ pub fn Rules.read_all(
   variant: Str = plain,
   max_steps: Int = default_max_steps,
 ) -> List<Int> fails Problem {
+  claim if succeeds {
+    every number in result { @spell(set, number, variant, max_steps).text == text }
+  }
+
   reading.read_all(@table, set, variant, text, max_count, max_steps)
 }

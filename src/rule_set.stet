@@ -72,6 +72,17 @@ pub fn RuleSet.of(given: [Row]) -> RuleSet fails Duplicate {
     if row.heading is :starts_at(start) { start >= 0 }
   }
 
+  // No row is lost or made up.
+  claim if succeeds {
+    every row in given { result.has(row) }
+  }
+
+  claim if succeeds {
+    every row: Row {
+      if result.has(row) { given.has(row) }
+    }
+  }
+
   rows = in_order(given.filter(row => row.heading is :starts_at(_)))
   exceptions = in_order(given.filter(row => row.heading is :exactly(_)))
   negatives = in_order(given.filter(row => row.heading is :negative))
@@ -142,6 +153,10 @@ fn count_up_to(rows: [Row], number: Number) -> Size {
 }
 
 // The claims are written in these terms, which follow the words of SPEC.md.
+
+spec fn RuleSet.has(self, row: Row) -> Bool {
+  @rows.has(row) or @exceptions.has(row) or @negative == some(row)
+}
 
 pub spec fn RuleSet.governs(self, row: Row, number: Number) -> Bool {
   if any exception in @exceptions { exception.start() == number } {

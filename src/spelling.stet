@@ -1,6 +1,7 @@
 // Spells a number by following handoffs from one row to the next.
 
 import ./derivation { Derivation, Part }
+import ./meaning
 import ./problem { Budget, Link, Loop, Problem, Unspelled }
 import ./rule_set { Number, Table }
 
@@ -12,6 +13,8 @@ data Waiting { number: Number, link: Link }
 
 pub fn spell(table: Table, set: Str, variant: Str, number: Number, max_steps: Int) -> Derivation
     fails Problem {
+  claim if succeeds { meaning.spells(result, table, set, variant, number) }
+
   var waiting = List<Waiting>(), budget = Budget.new(max_steps)
   derive(table, set, variant, number, edit waiting, edit budget) catch TooDeep(_) {
     fail Problem.too_deep
@@ -27,6 +30,7 @@ fn derive(
   edit budget: Budget,
 ) -> Derivation {
   max_depth problem.max_nesting
+  claim if succeeds { meaning.spells(result, table, set, variant, number) }
 
   if problem.missing_name(table, set, variant, waiting.last()?.link.line) is some(missing) {
     fail missing
@@ -43,7 +47,12 @@ fn derive(
 
   waiting.push(Waiting { number, link: Link { set, variant, line: form.line } })
   var text = "", parts = List<Part>()
-  for piece in pieces {
+  for done, piece in pieces {
+    invariant parts.size == done and text.bytes == meaning.joined(parts)
+    invariant every at, part in parts {
+      meaning.fills(part, table, pieces[at], row, variant, number)
+    }
+
     part: Part = match piece {
       :literal(words) => :literal(words)
       :handoff(to) => {

@@ -1,0 +1,59 @@
+// What it means to spell a number by a table. This is only for claims, and is never built.
+
+import ./derivation { Derivation, Part }
+import ./rule_set { Row, Table }
+import ./template { Operand, Piece }
+
+// The derivation uses the row that governs the number, in the variant's wording, and so does each
+// derivation inside it. Its text is that of its parts.
+pub spec fn spells(found: Derivation, table: Table, set: Str, variant: Str, number: Int) -> Bool {
+  rule_set = table.sets.get(set) else return false
+  row = rule_set.row_for(found.number) else return false
+  form = row.variants.get(variant) else row.plain
+  :wording(with_remainder, without) = form.template else return false
+  pieces = if handed(row, :remainder, number) != 0 { with_remainder } else { without }
+
+  found.set == set
+    and found.variant == variant
+    and found.number == number
+    and rule_set.governs(row, found.number)
+    and found.heading == row.heading
+    and found.divisor == row.divisor
+    and found.line == form.line
+    and found.text.bytes == joined(found.parts)
+    and found.parts.size == pieces.size
+    and every at, part in found.parts { fills(part, table, pieces[at], row, variant, number) }
+}
+
+pub spec fn fills(
+  part: Part,
+  table: Table,
+  piece: Piece,
+  row: Row,
+  variant: Str,
+  number: Int,
+) -> Bool {
+  match part {
+    :literal(text) => piece is :literal(words) and text == words
+    :handoff(operand, inner) => piece is :handoff(to)
+      and operand == to.operand
+      and spells(inner, table, to.set, to.variant else variant, handed(row, operand, number))
+  }
+}
+
+spec fn handed(row: Row, operand: Operand, number: Int) -> Int {
+  magnitude = if number < 0 { -number } else { number }
+  match operand {
+    :quotient => magnitude / row.divisor
+    :remainder => magnitude % row.divisor
+    :whole => magnitude
+  }
+}
+
+pub spec fn joined(parts: [Part]) -> [u8] {
+  last = parts.last() else return []
+  joined(parts[..parts.size - 1]) + match last {
+    :literal(text) => text.bytes
+    :handoff(_, inner) => inner.text.bytes
+  }
+}
