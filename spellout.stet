@@ -35,7 +35,11 @@ pub const default_max_steps = 1_000_000
 // A table of named rule sets.
 pub type Rules { table: rule_set.Table }
 
-pub fn parse(source: Str) -> Rules fails SyntaxError { Rules { table: parser.parse(source) } }
+pub fn parse(source: Str) -> Rules fails SyntaxError {
+  claim terminates
+
+  Rules { table: parser.parse(source) }
+}
 
 // Returns the names of the sets, in the order in which they were written.
 pub fn Rules.sets(self) -> List<Text> { @table.sets.keys() }
@@ -45,7 +49,11 @@ pub fn Rules.variants(self) -> List<Text> { @table.variants.keys() }
 
 // Lists the missing sets and variants, and the loops. If there are none, then no number can run
 // into one.
-pub fn Rules.check(self) -> List<Problem> { checking.check(@table) }
+pub fn Rules.check(self) -> List<Problem> {
+  claim terminates
+
+  checking.check(@table)
+}
 
 // Spells a number by the named set. The result has the text, and the rows that gave it.
 pub fn Rules.spell(
@@ -55,6 +63,7 @@ pub fn Rules.spell(
   variant: Str = plain,
   max_steps: Int = default_max_steps,
 ) -> Derivation fails Problem {
+  claim terminates
   claim if succeeds { meaning.spells(result, @table, set, variant, number) }
 
   spelling.spell(@table, set, variant, number, max_steps)
@@ -68,6 +77,7 @@ pub fn Rules.read(
   variant: Str = plain,
   max_steps: Int = default_max_steps,
 ) -> Int fails Problem {
+  claim terminates
   claim if succeeds { @spell(set, result, variant, max_steps).text == text }
 
   match @read_all(set, text, 2, variant, max_steps) {
@@ -87,6 +97,7 @@ pub fn Rules.read_all(
   variant: Str = plain,
   max_steps: Int = default_max_steps,
 ) -> List<Int> fails Problem {
+  claim terminates
   claim if succeeds {
     every number in result { @spell(set, number, variant, max_steps).text == text }
   }

@@ -2,7 +2,7 @@
 
 import ./number_sets { Condition, Id, NumberSets, Pattern, Range }
 import ./problem { Budget, Link, Loop, Problem }
-import ./rule_set { Row, Table }
+import ./rule_set { Divisor, Row, Table }
 import ./template { Piece, Template }
 
 // Asks which numbers in a range have a spelling that's found at this offset in the text. The range
@@ -154,7 +154,7 @@ fn Matcher.has_at(self, words: Str, offset: Size) -> Bool {
 }
 
 // Returns ranges that cover the numbers' remainders, each of which has only one wording.
-fn remainder_cases(numbers: Range, divisor: Int, template: Template) -> List<Range> {
+fn remainder_cases(numbers: Range, divisor: Divisor, template: Template) -> List<Range> {
   all = if numbers.low / divisor == numbers.high / divisor {
     Range { low: numbers.low % divisor, high: numbers.high % divisor }
   } else {

@@ -21,6 +21,9 @@ pub data Pattern { range: Range, divisor: Divisor, remainders: Range, conditions
 // Each set is a union of patterns. Sets share their parts, so without `answers`, a search would
 // take exponential time.
 pub type NumberSets { unions: List<List<Pattern>> = [], answers: Map<(Id, i128), i128?> = Map() }
+  claim every question, answer in @answers {
+    if answer is some(found) { found >= question.1 }
+  }
 
 // Returns a range that has this operand of each of the pattern's numbers.
 pub fn Pattern.range_of(self, operand: Operand) -> Range {
@@ -42,6 +45,7 @@ pub fn NumberSets.add(edit self, take patterns: List<Pattern>) -> Id {
 pub fn NumberSets.least(edit self, set: Id, from: i128, edit budget: Budget) -> i128?
     fails Problem | TooDeep {
   max_depth problem.max_nesting
+  claim if succeeds and result is some(found) { found >= from }
 
   if @answers.get((set, from)) is some(answer) { return answer }
 
@@ -66,6 +70,8 @@ fn NumberSets.least_of_pattern(
   from: i128,
   edit budget: Budget,
 ) -> i128? {
+  claim if succeeds and result is some(found) { found >= from }
+
   Pattern { range, divisor, remainders, conditions } = pattern
   var number = max(from, range.low)
   while number <= range.high {
@@ -98,6 +104,8 @@ fn NumberSets.least_in_all(
   range: Range,
   edit budget: Budget,
 ) -> i128? {
+  claim if succeeds and result is some(found) { found >= range.low }
+
   var value = range.low
   while value <= range.high {
     decreases range.high - value

@@ -16,7 +16,7 @@ pub type Problem =
 pub data Missing { name: Text, line: Int? }
 
 // Each link hands `number` to the next, and the last hands it back to the first.
-pub data Loop { number: Number, links: List<Link> }
+pub data Loop { number: Number, links: List<Link> } where not links.is_empty()
 pub data Link { set: Text, variant: Text, line: Int }
 
 // The set has no row for the number, or the row says <none>.
