@@ -34,13 +34,19 @@ fn loops(table: Table) -> List<Loop> {
   var by_lines = Map<List<Int>, Loop>()
   for group in groups(table) {
     for number in turning_points(table, group) {
-      for found in loops_for(table, group, number) {
-        _ = by_lines.get_or_insert(found.links.map(link => link.line).sorted(), found)
-      }
+      add_new(edit by_lines, loops_for(table, group, number))
     }
   }
 
+  // The smallest Int's magnitude isn't an Int, so it only gets to the sets that it's handed to.
+  add_new(edit by_lines, loops_for(table, table.sets.keys(), Int.min_value()))
   by_lines.values().sorted_by(found => found.links[0].line)
+}
+
+fn add_new(edit by_lines: Map<List<Int>, Loop>, found: [Loop]) {
+  for each in found {
+    _ = by_lines.get_or_insert(each.links.map(link => link.line).sorted(), each)
+  }
 }
 
 // Divides the sets into groups that no loop can leave. In most tables each set is alone, which
@@ -76,30 +82,42 @@ fn turning_points(table: Table, group: [Text]) -> List<Number> {
   points.filter(point => 0 <= point <= Int.max_value())
 }
 
-// Returns one loop from each knot of sets and variants that hand this number round.
-fn loops_for(table: Table, group: [Text], number: Number) -> List<Loop> {
-  var links = List<Link>(), node_of = Map<(Text, Text), Int>(), targets = List<List<(Text, Text)>>()
-  for set in group {
-    row = table.sets[set].row_for(number) else continue
-    for variant in table.variants {
-      form = row.form(variant)
-      pieces = form.template.pieces(row.has_remainder(number)) else continue
-      unchanged =
-        template.handoffs_in(pieces).filter(to => row.operand(to.operand, number) == number)
-      node_of[(set, variant)] = links.size
-      links.push(Link { set, variant, line: form.line })
-      targets.push(unchanged.map(to => (to.set, Text(to.variant_from(variant)))))
+// A set, a variant and a number to spell.
+type Node = (Text, Text, Number)
+
+// Returns one loop from each knot of sets and variants that hand this number round. For a negative
+// number, those are the knots that its magnitude is handed into.
+fn loops_for(table: Table, group: [Text], asked: Number) -> List<Loop> {
+  numbers: List<Number> = if asked < 0 { [asked, -asked] } else { [asked] }
+  var links = List<Link>(), node_of = Map<Node, Int>(), targets = List<List<Node>>()
+  var starts = List<Int>()
+  for number in numbers {
+    for set in group {
+      row = table.sets[set].row_for(number) else continue
+      for variant in table.variants {
+        form = row.form(variant)
+        pieces = form.template.pieces(row.has_remainder(number)) else continue
+        unchanged =
+          template.handoffs_in(pieces).filter(to => row.operand(to.operand, number) == asked.abs())
+        if number == asked { starts.push(links.size) }
+        node_of[(set, variant, number)] = links.size
+        links.push(Link { set, variant, line: form.line })
+        targets.push(
+          unchanged.map(to => (to.set, Text(to.variant_from(variant)), Number(asked.abs())))
+        )
+      }
     }
   }
 
   handoffs = Graph.of_lists(targets.map(each => each.filter_map(target => node_of.get(target))))
+  is_reached = handoffs.reached(starts)
   var found = List<Loop>(), reported = Set<Int>()
   for node, knot in handoffs.cycles() {
     root = knot else continue
-    if reported.has(root) { continue }
+    if reported.has(root) or not is_reached[node] { continue }
     reported.add(root)
     path = handoffs.shortest_path(node, next => next == node) else panic("the node is on a cycle")
-    found.push(Loop.new(number, path[..path.size - 1].map(step => links[step])))
+    found.push(Loop.new(asked.abs(), path[..path.size - 1].map(step => links[step])))
   }
 
   found

@@ -67,3 +67,11 @@ test "a loop is found at the largest number" {
   expect report("set a\n0: x\n=9223372036854775807: <n>")
     == ["circular rules for 9223372036854775807: a (line 3) -> a"]
 }
+
+test "a loop on the smallest Int's magnitude is found, if that's handed into it" {
+  beyond = "set b\n9223372036854775807: <n>\n=9223372036854775807: x\nset c\n0: <n b>\nset a\n"
+  expect report(beyond + each("negative: <n b>", "=-9223372036854775808: <n c>"))
+    == ["circular rules for 9223372036854775808: b (line 2) -> b"]
+  expect report(beyond + each("", "negative: <q b>", "negative: <n b>\n=-9223372036854775808: x"))
+    .is_empty()
+}
