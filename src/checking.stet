@@ -4,7 +4,7 @@
 // was given. Whether a row does that only changes at a few numbers, so trying those is exact.
 
 import graph { Graph }
-import ./problem { Link, Loop, Problem }
+import ./problem { Link, Loop, Missing, Problem }
 import ./rule_set { Number, Table }
 import ./template
 
@@ -18,9 +18,13 @@ fn missing_names(table: Table) -> List<Problem> {
   for _, set in table.sets {
     for form in set.all_rows().flat_map(row => row.forms()) {
       for to in form.template.handoffs() {
-        variant = to.variant_from(rule_set.plain)
-        if problem.missing_name(table, to.set, variant, form.line) is some(missing) {
-          found.add((form.line, missing))
+        line = form.line
+        if not table.sets.has(to.set) {
+          found.add((line, :missing_set(Missing { name: to.set, line })))
+        }
+
+        if to.variant is some(name) and not table.variants.has(name) {
+          found.add((line, :missing_variant(Missing { name, line })))
         }
       }
     }

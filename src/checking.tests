@@ -19,6 +19,11 @@ test "each missing name is reported once for each line that uses it" {
   ]
 }
 
+test "a missing set doesn't hide a missing variant" {
+  expect report("set a\n0: <n b @c>")
+    == ["line 2: there's no set named b", "line 2: there's no variant named c"]
+}
+
 test "a loop is reported once, with the first number that goes round it" {
   source = """
     set a
