@@ -17,7 +17,7 @@
 ## Other rules
 - A set name can be used once in a table, a heading once in a set, and a variant once in a row. A second is a syntax error, and never replaces the first.
 - A divisor is at least 2, and a row can't start below 0.
-- A loop is named starting from its first line in the table. `check` gives the smallest number for which it found that loop.
+- A loop is named starting from its first line in the table, wherever it was entered. If it passes that line in several variants, it starts from the one whose name sorts first. `check` gives the smallest number for which it found that loop.
 - A loop of more than 1,000 links is only named by `check`. Spelling and reading fail with `:too_deep`.
 - If reading finds no number, and met a loop or a missing name on the way, it fails with that problem, even in `read_all`.
 - `max_steps` applies once to reading's search, and again to spelling each number that it finds.

@@ -140,6 +140,14 @@ test "the same number in another variant is a loop only if it comes back" {
   expect failure_text(rules, "a", 1) == "circular rules for 1: a (line 4) -> a @f (line 5) -> a"
 }
 
+test "a loop that passes its first line twice has one name, wherever it's entered" {
+  rules = parse("set a\n0: <n b>\nset b\n0: <n a @f>\n@f: <n a @plain>")
+  expect rules.spell(each("a", "b"), 0, each("plain", "f")) fails failure
+    and rules.check() == [failure]
+    and "{failure}"
+      == "circular rules for 0: a @f (line 2) -> b @f (line 5) -> a (line 2) -> b (line 4) -> a @f"
+}
+
 test "only the exact spelling is read back" {
   rules = parse(small)
   expect rules.read("words", "minus two hundred and twenty-one") == -221

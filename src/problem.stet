@@ -42,9 +42,10 @@ Problem is Shown {
   }
 }
 
-// Starts the loop at its first line, so that it has the same name wherever it was entered.
+// Starts the loop at its first line, so that it has the same name wherever it was entered. A line
+// can be on a loop once for each variant.
 pub fn Loop.new(number: Number, links: [Link]) -> Loop {
-  first = links.find_min_by(link => link.line) else panic("a loop has a link")
+  first = links.find_min_by(link => (link.line, link.variant[..])) else panic("a loop has a link")
   Loop { number, links: links[first..] + links[..first] }
 }
 
