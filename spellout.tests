@@ -96,6 +96,23 @@ test "handoffs can be nested a thousand deep" {
   expect rules.read("s0", "x") fails :too_deep
 }
 
+fn ring(links: Size) -> Rules {
+  parse(List.filled_by(links, n => "set s{n}\n0: <n s{(n + 1) % links}>\n").join(""))
+}
+
+test "a loop of a thousand links is named, and a longer one only by the check" {
+  longest = ring(1000)
+  expect longest.check() is [:circular(found)]
+    and found.links.map(link => link.line) == List.filled_by(1000, n => 2 * n + 2)
+    and longest.spell("s7", 0) fails :circular(found)
+    and longest.read("s7", "x") fails :circular(found)
+
+  longer = ring(1001)
+  expect longer.check() is [:circular(found)] and found.links.size == 1001
+  expect longer.spell("s7", 0) fails :too_deep
+  expect longer.read("s7", "x") fails :too_deep
+}
+
 const gendered = """
   set words
     1: uno

@@ -48,13 +48,20 @@ pub fn Matcher.match_all(
 
 fn Matcher.match_goal(edit self, goal: Goal, edit budget: Budget) -> List<Match>
     fails Problem | TooDeep {
-  max_depth problem.max_nesting
-
   if @matches.get(goal) is some(known) { return known }
   if @obstacle_at(goal) is some(obstacle) {
     if @obstacle is none { @obstacle = obstacle }
     return []
   }
+
+  found = @match_rows(goal, edit budget)
+  @matches[goal] = found
+  found
+}
+
+fn Matcher.match_rows(edit self, goal: Goal, edit budget: Budget) -> List<Match>
+    fails Problem | TooDeep {
+  max_depth problem.max_nesting
 
   table = @table
   set = table.sets[goal.set]
@@ -72,7 +79,6 @@ fn Matcher.match_goal(edit self, goal: Goal, edit budget: Budget) -> List<Match>
 
   var found = List<Match>()
   for end, patterns in take by_end { found.push(Match { end, numbers: @sets.add(patterns) }) }
-  @matches[goal] = found
   found
 }
 

@@ -16,9 +16,7 @@ pub fn spell(table: Table, set: Str, variant: Str, number: Number, max_steps: In
   claim if succeeds { meaning.spells(result, table, set, variant, number) }
 
   var waiting = List<Waiting>(), budget = Budget.new(max_steps)
-  derive(table, set, variant, number, edit waiting, edit budget) catch TooDeep(_) {
-    fail Problem.too_deep
-  }
+  derive(table, set, variant, number, edit waiting, edit budget)
 }
 
 fn derive(
@@ -29,7 +27,8 @@ fn derive(
   edit waiting: List<Waiting>,
   edit budget: Budget,
 ) -> Derivation {
-  max_depth problem.max_nesting
+  decreases problem.max_nesting - waiting.size
+  claim if succeeds { waiting == old waiting }
   claim if succeeds { meaning.spells(result, table, set, variant, number) }
 
   if problem.missing_name(table, set, variant, waiting.last()?.link.line) is some(missing) {
@@ -37,6 +36,7 @@ fn derive(
   }
 
   if find_loop(waiting, set, variant, number) is some(found) { fail Problem.circular(found) }
+  if waiting.size >= problem.max_nesting { fail Problem.too_deep }
   budget.spend()
 
   row = table.sets[set].row_for(number)
@@ -46,8 +46,10 @@ fn derive(
     else fail Problem.no_spelling(Unspelled { set, variant, number })
 
   waiting.push(Waiting { number, link: Link { set, variant, line: form.line } })
+  spec path = waiting
   var text = "", parts = List<Part>()
   for done, piece in pieces {
+    invariant waiting == path
     invariant parts.size == done and text.bytes == meaning.joined(parts)
     invariant every at, part in parts {
       meaning.fills(part, table, pieces[at], row, variant, number)
