@@ -1,171 +1,132 @@
-// Random tables, and a slow, plain speller for them that shares no code with the package.
+// A slow, plain speller that shares no code with the package, only the types of its answers.
 
-import random { Rng }
+import spellout {
+  Derivation, Heading, Link, Loop, Missing, Number, Operand, Part, Problem, Unspelled,
+}
 
-pub type Word = text(Text) | quotient(Target) | remainder(Target) | whole(Target)
-pub data Target { set: Text, variant: Text? }
+pub type Word = text(Text) | handoff(Target)
+pub data Target { operand: Operand, set: Text, variant: Text? = none }
 
 // This is written as "before[if_remainder|otherwise]after".
 pub data Wording {
-  before: List<Word>,
-  if_remainder: List<Word>,
-  otherwise: List<Word>,
-  after: List<Word>,
+  before: List<Word> = [],
+  if_remainder: List<Word> = [],
+  otherwise: List<Word> = [],
+  after: List<Word> = [],
 }
 
-pub type Kind = ordinary | exception | negative
+// One line of a row. A wording of none refuses its numbers, and `line` is set when it's written.
+pub data Form { variants: List<Text> = [], wording: Wording?, line: Int = 0 }
 
-// A wording of none refuses its numbers.
-pub data Row {
-  set: Text,
-  kind: Kind,
-  start: Int,
-  divisor: Int,
-  plain: Wording?,
-  variants: Map<Text, Wording?>,
+// The first form is the row's own.
+pub data Row { set: Text, heading: Heading, divisor: Int = 10, forms: List<Form> }
+pub data Table { sets: List<Text>, variants: List<Text>, rows: List<Row>, source: Text }
+
+pub data Request { set: Text, variant: Text, number: Number }
+pub type Outcome = spelled(Derivation) | failed(Problem)
+
+// Some random tables double their text at each level, and the model is too slow to follow them far.
+pub const max_steps = 2000
+
+pub fn Table.spell(self, set: Str, variant: Str, number: Number) -> Outcome {
+  var steps = 0
+  Outcome.spelled(@derive(Request { set, variant, number }, [], edit steps)) catch problem {
+    :failed(problem)
+  }
 }
 
-pub type Failure = missing | circular | no_spelling
+fn Table.derive(self, request: Request, above: [Request], edit steps: Int) -> Derivation
+    fails Problem {
+  Request { set, variant, number } = request
+  if not @sets.has(set) { fail :missing_set(@missing(set, above)) }
+  if not @variants.has(variant) { fail :missing_variant(@missing(variant, above)) }
+  if above.find(request) is some(first) { fail :circular(@loop_of(above[first..])) }
+  spend(edit steps, 1)
 
-pub const sets: List<Text> = ["a", "b", "c"]
-pub const variants: List<Text> = ["plain", "f"]
-
-// No row starts above this, and no divisor is larger.
-pub const highest_start = 30
-
-pub fn spell(rows: [Row], set: Str, variant: Str, number: Int, seen: [Text] = []) -> Text
-    fails Failure {
-  if not sets.has(set) { fail :missing }
-  here = "{set} {variant} {number}"
-  if seen.has(here) { fail :circular }
-
-  own = rows.filter(row => row.set == set)
-  row = own.first_where(each => each.kind == :exception and each.start == number)
-    else own.first_where(each => each.kind == :negative and number < 0)
-    else own
-      .filter(each => each.kind == :ordinary and each.start <= number)
-      .max_by(each => each.start)
-    else fail :no_spelling
-  wording = (if row.variants.has(variant) { row.variants[variant] } else { row.plain })
-    else fail :no_spelling
-
-  size = number.abs()
-  middle = if size % row.divisor != 0 { wording.if_remainder } else { wording.otherwise }
-  var text = ""
-  for word in wording.before + middle + wording.after {
-    (target, handed) = match word {
+  row = @row_for(request) else fail :no_spelling(Unspelled { set, variant, number })
+  words = row.words(request) else fail :no_spelling(Unspelled { set, variant, number })
+  var text = "", parts = List<Part>()
+  for word in words {
+    match word {
       :text(letters) => {
         text.add(letters)
-        continue
+        if edit parts.last() is some(:literal(earlier)) {
+          earlier.add(letters)
+        } else {
+          parts.push(:literal(letters))
+        }
       }
-      :quotient(to) => (to, size / row.divisor)
-      :remainder(to) => (to, size % row.divisor)
-      :whole(to) => (to, size)
-    }
-
-    text.add(spell(rows, target.set, target.variant else variant, handed, seen + [here]))
-  }
-
-  text
-}
-
-// The last set is never used, and is only there so that the variant f always exists.
-pub fn source(rows: [Row]) -> Text {
-  var lines = List<Text>()
-  for set in sets {
-    lines.push("set {set}")
-    for row in rows.filter(each => each.set == set) {
-      heading = match row.kind {
-        :ordinary => "{row.start}"
-        :exception => "={row.start}"
-        :negative => "negative"
+      :handoff(to) => {
+        inner = @derive(row.handed(request, to), above + [request], edit steps)
+        spend(edit steps, inner.text.size / 100)
+        text.add(inner.text)
+        parts.push(:handoff(to.operand, inner))
       }
-
-      lines.push("{heading}/{row.divisor}: {wording_source(row.plain)}")
-      for name, wording in row.variants { lines.push("@{name}: {wording_source(wording)}") }
     }
   }
 
-  lines.join("\n") + "\nset unused\n0:\n@f:"
+  line = row.form(variant).line
+  Derivation { text, number, set, variant, heading: row.heading, divisor: row.divisor, line, parts }
 }
 
-fn wording_source(wording: Wording?) -> Text {
-  Wording { before, if_remainder, otherwise, after } = wording else return "<none>"
-  "{words_source(before)}[{words_source(if_remainder)}|{words_source(otherwise)}]{words_source(after)}"
+fn spend(edit steps: Int, more: Int) fails Problem {
+  steps += more
+  if steps > max_steps { fail :too_many_steps(max_steps) }
 }
 
-fn words_source(words: [Word]) -> Text { words.map(word_source).join("") }
-
-fn word_source(word: Word) -> Text {
-  (letter, target) = match word {
-    :text(letters) => return letters
-    :quotient(to) => ("q", to)
-    :remainder(to) => ("r", to)
-    :whole(to) => ("n", to)
-  }
-
-  "<{letter} {target.set} {target.variant.map(name => "@{name}") else ""}>"
-}
-
-// Most tables that were uniformly random would loop on every number, so each set usually begins
-// with a few rows of plain text. There are few letters, so that texts are often ambiguous.
-pub fn random_table(seed: u64) -> List<Row> {
-  var rng = random.new(seed), rows = List<Row>()
-  for set in sets {
-    var headings = Set<(Kind, Int)>()
-    for start in 0..3 {
-      if rng.below(8) > 0 { headings.add((:ordinary, start)) }
+fn Table.row_for(self, request: Request) -> read Row? {
+  Request { set, number, .. } = request
+  var best: (i128, Int)? = none
+  for at, row in @rows {
+    if row.set != set { continue }
+    rank: i128 = match row.heading {
+      :exactly(own) if own == number => 1 << 64
+      :starts_at(start) if start <= number => start
+      :negative if number < 0 => 0
+      else => continue
     }
 
-    for _ in 0..rng.below(5) { headings.add((:ordinary, 3 + rng.below(highest_start - 2))) }
-    for _ in 0..rng.below(3) { headings.add((:exception, rng.below(20) - 5)) }
-    if rng.below(2) == 0 { headings.add((:negative, 0)) }
-
-    var shuffled = headings.keys()
-    rng.shuffle(edit shuffled)
-    for (kind, start) in shuffled {
-      is_leaf = kind == :ordinary and start < 3 and rng.below(12) > 0
-      var others = Map<Text, Wording?>()
-      if rng.below(3) == 0 { others["f"] = random_wording(edit rng, is_leaf) }
-      divisor = 2 + rng.below(max(start, 3))
-      rows.push(Row {
-        set,
-        kind,
-        start,
-        divisor,
-        plain: random_wording(edit rng, is_leaf),
-        variants: others,
-      })
-    }
+    if best is none or (best is some((top, _)) and rank > top) { best = (rank, at) }
   }
 
-  rows
+  @rows[(try best).1]
 }
 
-fn random_wording(edit rng: Rng, is_leaf: Bool) -> Wording? {
-  if rng.below(30) == 0 { return none }
-  Wording {
-    before: random_words(edit rng, 2, if is_leaf { 0 } else { 3 }),
-    if_remainder: random_words(edit rng, 1, if is_leaf { 0 } else { 2 }),
-    otherwise: random_words(edit rng, 1, if is_leaf { 0 } else { 2 }),
-    after: random_words(edit rng, 1, if is_leaf { 0 } else { 3 }),
-  }
+fn Row.form(self, variant: Str) -> read Form {
+  @forms.first_where(form => form.variants.has(variant)) else @forms[0]
 }
 
-// `operands` is how many of the quotient, the remainder and the whole number may be handed on.
-fn random_words(edit rng: Rng, max_count: Int, operands: Int) -> List<Word> {
-  var words = List<Word>()
-  for _ in 0..rng.below(max_count + 1) {
-    set = if rng.below(150) == 0 { "absent" } else { sets[rng.below(sets.size)] }
-    variant = if rng.below(4) == 0 { some(variants[rng.below(variants.size)]) } else { none }
-    target = Target { set, variant }
-    words.push(match rng.below(8) {
-      0..=2 if operands > 0 => :quotient(target)
-      3..=4 if operands > 1 => :remainder(target)
-      5 if operands > 2 => :whole(target)
-      else => :text(["x", "y", "é", "xy"][rng.below(4)])
-    })
+fn Row.words(self, request: Request) -> List<Word>? {
+  wording = try @form(request.variant).wording
+  middle = if request.number % @divisor != 0 { wording.if_remainder } else { wording.otherwise }
+  wording.before + middle + wording.after
+}
+
+fn Row.handed(self, request: Request, to: Target) -> Request {
+  size = request.number.abs()
+  number = match to.operand {
+    :quotient => size / @divisor
+    :remainder => size % @divisor
+    :whole => size
   }
 
-  words
+  Request { set: to.set, variant: to.variant else request.variant, number }
+}
+
+fn Table.link(self, request: Request) -> Link {
+  row = @row_for(request) else panic("only a row can hand a number on")
+  Link { set: request.set, variant: request.variant, line: row.form(request.variant).line }
+}
+
+fn Table.missing(self, name: Str, above: [Request]) -> Missing {
+  Missing { name, line: above.last().map(request => @link(request).line) }
+}
+
+fn Table.loop_of(self, requests: [Request]) -> Loop {
+  var links = requests.map(request => @link(request))
+  while links.any(link => (link.line, link.variant) < (links[0].line, links[0].variant)) {
+    links = links[1..] + links[..1]
+  }
+
+  Loop { number: requests[0].number, links }
 }

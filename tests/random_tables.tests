@@ -1,59 +1,56 @@
 // Compares the package with the plain speller in model.tests.
 
+import random
 import spellout { Rules }
-import ./model { Failure }
+import ./drawing
+import ./model { Outcome, Table }
+import ./writing
 
-type Outcome = spelled(Text) | failed(Failure)
-
-fn by_model(rows: [model.Row], set: Str, variant: Str, number: Int) -> Outcome {
-  Outcome.spelled(model.spell(rows, set, variant, number)) catch failure { :failed(failure) }
+fn small_table(seed: u64) -> Table {
+  var rng = random.new(seed)
+  writing.write(drawing.small_rows(edit rng))
 }
 
 fn by_package(rules: Rules, set: Str, variant: Str, number: Int) -> Outcome {
-  Outcome.spelled(rules.spell(set, number, variant).text) catch problem {
-    match problem {
-      :missing_set(_) => :failed(:missing)
-      :circular(_) => :failed(:circular)
-      :no_spelling(_) => :failed(:no_spelling)
-      else => panic("unexpected: {problem}")
-    }
+  Outcome.spelled(rules.spell(set, number, variant, model.max_steps)) catch problem {
+    :failed(problem)
   }
 }
 
-test "spelling agrees with the model" (seed: u64) {
-  rows = model.random_table(seed)
-  rules = spellout.parse(model.source(rows))
-  for set in model.sets {
-    for variant in model.variants {
-      for number in -8..=model.highest_start + 5 {
-        expect by_package(rules, set, variant, number) == by_model(rows, set, variant, number)
+test "spelling gives the model's derivation, or its problem" (seed: u64) {
+  table = small_table(seed)
+  rules = spellout.parse(table.source)
+  for set in drawing.sets {
+    for variant in drawing.variants {
+      for number in -8..=drawing.highest_start + 5 {
+        expect by_package(rules, set, variant, number) == table.spell(set, variant, number)
       }
     }
   }
 }
 
 // Spelling stops at its first failure, which could hide a loop. This fills every gap, and adds the
-// missing set, so that a loop is the only way to fail.
+// missing names, so that a loop is the only way to fail.
 fn without_gaps(source: Str) -> Text {
   filled = source.replace("<none>", "z").split_text("set ").map(part => {
     if part.is_empty() or part.contains("\n0/") or part.contains("\n0:") {
       Text(part)
     } else {
-      part + "0: z\n"
+      part + "\n0: z\n"
     }
   })
 
-  filled.join("set ") + "\nset absent\n0: z"
+  filled.join("set ") + "\nset absent\n0: z\n@unknown: z"
 }
 
 test "the check reports a loop exactly when some number runs into one" (seed: u64) {
-  rules = spellout.parse(without_gaps(model.source(model.random_table(seed))))
+  rules = spellout.parse(without_gaps(small_table(seed).source))
   problems = rules.check()
   var has_loop = false
-  for set in model.sets {
-    for variant in model.variants {
-      for number in 0..=model.highest_start + 5 {
-        if by_package(rules, set, variant, number) == :failed(:circular) { has_loop = true }
+  for set in drawing.sets {
+    for variant in drawing.variants {
+      for number in 0..=drawing.highest_start + 5 {
+        if by_package(rules, set, variant, number) is :failed(:circular(_)) { has_loop = true }
       }
     }
   }
@@ -68,7 +65,7 @@ test "the check reports a loop exactly when some number runs into one" (seed: u6
 }
 
 test "the check reports a missing set exactly when one is named" (seed: u64) {
-  source = model.source(model.random_table(seed))
+  source = small_table(seed).source
   lines = spellout.parse(source).check().filter_map(problem => {
     if problem is :missing_set(missing) { missing.line } else { none }
   })
@@ -77,11 +74,11 @@ test "the check reports a missing set exactly when one is named" (seed: u64) {
 }
 
 // Returns the numbers up to `highest` that the model spells each text for, in read_all's order.
-fn spellings(rows: [model.Row], set: Str, variant: Str, highest: Int) -> Map<Text, List<Int>> {
+fn spellings(table: Table, set: Str, variant: Str, highest: Int) -> Map<Text, List<Int>> {
   var numbers_of = Map<Text, List<Int>>()
   for number in List.filled_by(highest + 1, n => n) + List.filled_by(highest, n => -n - 1) {
-    if by_model(rows, set, variant, number) is :spelled(text) {
-      numbers_of.get_or_insert(text, []).push(number)
+    if table.spell(set, variant, number) is :spelled(found) {
+      numbers_of.get_or_insert(found.text, []).push(number)
     }
   }
 
@@ -93,15 +90,16 @@ fn spellings(rows: [model.Row], set: Str, variant: Str, highest: Int) -> Map<Tex
 const bounded_set = "\nset bounded\n0: <n a>\n61: <none>"
 
 test "reading finds exactly the numbers that the model spells so" (seed: u64) {
-  rows = model.random_table(seed)
-  rules = spellout.parse(model.source(rows) + bounded_set)
-  for variant in model.variants {
-    numbers_of = spellings(rows, "a", variant, 60)
+  table = small_table(seed)
+  rules = spellout.parse(table.source + bounded_set)
+  for variant in drawing.variants {
+    numbers_of = spellings(table, "a", variant, 60)
     for spelled, _ in numbers_of {
       for text in [spelled, spelled + "x", "y" + spelled, spelled.replace_first("x", "")] {
         expected = numbers_of.get(text).map(all => all.filter(number => number >= 0)) else []
         found = rules.read_all("bounded", text, 100, variant) catch problem {
-          expect problem is :circular(_) | :missing_set(_) and not rules.check().is_empty()
+          expect problem is :circular(_) | :missing_set(_) | :missing_variant(_)
+            and not rules.check().is_empty()
           []
         }
 
@@ -112,13 +110,13 @@ test "reading finds exactly the numbers that the model spells so" (seed: u64) {
 }
 
 test "reading finds exactly the negative numbers too" (seed: u64) {
-  rows = model.random_table(seed)
+  table = small_table(seed)
 
   // Here it's the negative numbers that are bounded, by giving each an exception.
-  var source = model.source(rows) + "\nset mirror"
+  var source = table.source + "\nset mirror"
   for magnitude in 1..=20 { source.add("\n=-{magnitude}: <n a>") }
   rules = spellout.parse(source)
-  for text, numbers in spellings(rows, "a", "plain", 20) {
+  for text, numbers in spellings(table, "a", "plain", 20) {
     expected = numbers.filter(number => number > 0).map(number => -number)
     if not expected.is_empty() { expect rules.read_all("mirror", text, 100) == expected }
   }

@@ -1,0 +1,85 @@
+// Draws random rows for the model.
+
+import random { Rng }
+import spellout { Heading }
+import ./model { Form, Row, Target, Word, Wording }
+
+pub const sets: List<Text> = ["a", "b", "c"]
+pub const variants: List<Text> = ["plain", "f"]
+
+// No row starts above this, and no divisor is much larger.
+pub const highest_start = 30
+
+// Most tables that were uniformly random would loop on every number, so each set usually begins
+// with a few rows of plain text. There are few letters, so that texts are often ambiguous.
+pub fn small_rows(edit rng: Rng) -> List<Row> {
+  var rows = List<Row>()
+  for set in sets {
+    var headings = Set<Heading>()
+    for start in 0..3 {
+      if rng.below(8) > 0 { headings.add(:starts_at(start)) }
+    }
+
+    for _ in 0..rng.below(5) { headings.add(:starts_at(rng.between(3, highest_start))) }
+    for _ in 0..rng.below(3) { headings.add(:exactly(rng.below(20) - 5)) }
+    if rng.below(2) == 0 { headings.add(:negative) }
+
+    for heading in headings {
+      is_leaf = heading is :starts_at(0..=2) and rng.below(12) > 0
+      start = if heading is :starts_at(number) | :exactly(number) { number } else { 0 }
+      divisor = 2 + rng.below(max(start, 3))
+      rows.push(Row { set, heading, divisor, forms: forms(edit rng, is_leaf) })
+    }
+  }
+
+  // This is only there so that the variants always exist.
+  rows.push(Row {
+    set: "unused",
+    heading: :starts_at(0),
+    forms: [Form { wording: none }, Form { variants: variants[1..], wording: none }],
+  })
+
+  rng.shuffle(edit rows)
+  rows
+}
+
+fn forms(edit rng: Rng, is_leaf: Bool) -> List<Form> {
+  var all: List<Form> = [Form { wording: wording(edit rng, is_leaf) }]
+  if rng.below(3) == 0 {
+    all.push(Form { variants: ["f"], wording: wording(edit rng, is_leaf) })
+  }
+
+  all
+}
+
+fn wording(edit rng: Rng, is_leaf: Bool) -> Wording? {
+  if rng.below(30) == 0 { return none }
+  Wording {
+    before: words(edit rng, 2, if is_leaf { 0 } else { 3 }),
+    if_remainder: words(edit rng, 1, if is_leaf { 0 } else { 2 }),
+    otherwise: words(edit rng, 1, if is_leaf { 0 } else { 2 }),
+    after: words(edit rng, 1, if is_leaf { 0 } else { 3 }),
+  }
+}
+
+// `operands` is how many of the quotient, the remainder and the whole number may be handed on.
+fn words(edit rng: Rng, max_count: Int, operands: Int) -> List<Word> {
+  var all = List<Word>()
+  for _ in 0..rng.below(max_count + 1) {
+    set = if rng.below(150) == 0 { "absent" } else { sets[rng.below(sets.size)] }
+    variant: Text? = match rng.below(150) {
+      0 => "unknown"
+      1..=37 => variants[rng.below(variants.size)]
+      else => none
+    }
+
+    all.push(match rng.below(8) {
+      0..=2 if operands > 0 => :handoff(Target { operand: :quotient, set, variant })
+      3..=4 if operands > 1 => :handoff(Target { operand: :remainder, set, variant })
+      5 if operands > 2 => :handoff(Target { operand: :whole, set, variant })
+      else => :text(["x", "y", "é", "xy"][rng.below(4)])
+    })
+  }
+
+  all
+}
