@@ -5,7 +5,7 @@ import spellout { Heading }
 import ./model { Form, Row, Target, Word, Wording }
 
 pub const sets: List<Text> = ["a", "b", "c"]
-pub const variants: List<Text> = ["plain", "f"]
+pub const variants: List<Text> = ["plain", "f", "g-é_2"]
 
 // No row starts above this, and no divisor is much larger.
 pub const highest_start = 30
@@ -27,7 +27,12 @@ pub fn small_rows(edit rng: Rng) -> List<Row> {
     for heading in headings {
       is_leaf = heading is :starts_at(0..=2) and rng.below(12) > 0
       start = if heading is :starts_at(number) | :exactly(number) { number } else { 0 }
-      divisor = 2 + rng.below(max(start, 3))
+      divisor = if rng.below(4) == 0 {
+        model.usual_divisor(heading)
+      } else {
+        2 + rng.below(max(start, 3))
+      }
+
       rows.push(Row { set, heading, divisor, forms: forms(edit rng, is_leaf) })
     }
   }
@@ -45,8 +50,10 @@ pub fn small_rows(edit rng: Rng) -> List<Row> {
 
 fn forms(edit rng: Rng, is_leaf: Bool) -> List<Form> {
   var all: List<Form> = [Form { wording: wording(edit rng, is_leaf) }]
-  if rng.below(3) == 0 {
-    all.push(Form { variants: ["f"], wording: wording(edit rng, is_leaf) })
+  var left = rng.sample(variants[1..], variants.size - 1)
+  while not left.is_empty() and rng.below(3) == 0 {
+    named = left.split_off(rng.below(left.size))
+    all.push(Form { variants: named, wording: wording(edit rng, is_leaf) })
   }
 
   all
@@ -77,9 +84,15 @@ fn words(edit rng: Rng, max_count: Int, operands: Int) -> List<Word> {
       0..=2 if operands > 0 => :handoff(Target { operand: :quotient, set, variant })
       3..=4 if operands > 1 => :handoff(Target { operand: :remainder, set, variant })
       5 if operands > 2 => :handoff(Target { operand: :whole, set, variant })
-      else => :text(["x", "y", "é", "xy"][rng.below(4)])
+      else => :text(letters(edit rng))
     })
   }
 
   all
+}
+
+fn letters(edit rng: Rng) -> Text {
+  marks = `<>[]|"\  :#@/`.char_list()
+  if rng.below(5) == 0 { return "{marks[rng.below(marks.size)]}" }
+  ["x", "y", "é", "xy"][rng.below(4)]
 }

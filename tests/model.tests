@@ -28,6 +28,15 @@ pub type Outcome = spelled(Derivation) | failed(Problem)
 // Some random tables double their text at each level, and the model is too slow to follow them far.
 pub const max_steps = 2000
 
+// Returns the divisor of a row that doesn't write one: a 1, and a 0 for each further digit.
+pub fn usual_divisor(heading: Heading) -> Int {
+  if heading is :starts_at(number) | :exactly(number) and number >= 100 {
+    Int(10).pow("{number}".size - 1)
+  } else {
+    10
+  }
+}
+
 pub fn Table.spell(self, set: Str, variant: Str, number: Number) -> Outcome {
   var steps = 0
   Outcome.spelled(@derive(Request { set, variant, number }, [], edit steps)) catch problem {

@@ -3,12 +3,12 @@
 import random
 import spellout { Rules }
 import ./drawing
-import ./model { Outcome, Table }
+import ./model { Form, Outcome, Row, Table, Wording }
 import ./writing
 
 fn small_table(seed: u64) -> Table {
   var rng = random.new(seed)
-  writing.write(drawing.small_rows(edit rng))
+  writing.write(drawing.small_rows(edit rng), edit rng)
 }
 
 fn by_package(rules: Rules, set: Str, variant: Str, number: Int) -> Outcome {
@@ -31,20 +31,30 @@ test "spelling gives the model's derivation, or its problem" (seed: u64) {
 
 // Spelling stops at its first failure, which could hide a loop. This fills every gap, and adds the
 // missing names, so that a loop is the only way to fail.
-fn without_gaps(source: Str) -> Text {
-  filled = source.replace("<none>", "z").split_text("set ").map(part => {
-    if part.is_empty() or part.contains("\n0/") or part.contains("\n0:") {
-      Text(part)
-    } else {
-      part + "\n0: z\n"
+fn without_gaps(take rows: List<Row>) -> List<Row> {
+  filler = Wording { before: [:text("z")] }
+  for edit row in rows {
+    for edit form in row.forms {
+      if form.wording is none { form.wording = filler }
     }
-  })
+  }
 
-  filled.join("set ") + "\nset absent\n0: z\n@unknown: z"
+  for set in drawing.sets + ["absent"] {
+    if not rows.any(row => row.set == set and row.heading == :starts_at(0)) {
+      rows.push(Row {
+        set,
+        heading: :starts_at(0),
+        forms: [Form { wording: filler }, Form { variants: ["unknown"], wording: filler }],
+      })
+    }
+  }
+
+  rows
 }
 
 test "the check reports a loop exactly when some number runs into one" (seed: u64) {
-  rules = spellout.parse(without_gaps(small_table(seed).source))
+  var rng = random.new(seed)
+  rules = spellout.parse(writing.write(without_gaps(drawing.small_rows(edit rng)), edit rng).source)
   problems = rules.check()
   var has_loop = false
   for set in drawing.sets {

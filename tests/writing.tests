@@ -1,59 +1,93 @@
-// Writes the model's rows as the text of a table.
+// Writes the model's rows as the text of a table, in any of the ways that README.md allows.
 
+import random { Rng }
 import ./drawing
-import ./model { Row, Table, Word, Wording }
+import ./model { Row, Table, Target, Word, Wording }
 
 // Each of the sets that are drawn is written, even if it has no rows.
-pub fn write(take rows: List<Row>) -> Table {
+pub fn write(take rows: List<Row>, edit rng: Rng) -> Table {
   sets = Set.of(rows.map(row => row.set) + drawing.sets).keys()
   var lines = List<Text>(), variants = Set.of([Text("plain")])
   for set in sets {
-    lines.push("set {set}")
+    add_line(edit lines, "set {gap(edit rng)}{set}", edit rng)
     for edit row in rows {
       if row.set != set { continue }
-      heading = heading_source(row)
+      heading = heading_source(row, edit rng)
       for edit form in row.forms {
         names = form.variants.map(name => "@{name}").join(" ")
-        lines.push(
-          "{if names.is_empty() { heading } else { names }}: {wording_source(form.wording)}"
-        )
+        label = if names.is_empty() { heading } else { names }
+        wording = wording_source(form.wording, set, edit rng)
+        add_line(edit lines, "{label}{gap(edit rng)}:{gap(edit rng)}{wording}", edit rng)
         form.line = lines.size
         variants.extend(form.variants)
       }
     }
   }
 
-  Table { sets, variants: variants.keys(), rows, source: lines.join("\n") }
+  source = lines.join(if rng.below(4) == 0 { "\r\n" } else { "\n" })
+  Table { sets, variants: variants.keys(), rows, source }
 }
 
-fn heading_source(row: Row) -> Text {
+fn add_line(edit lines: List<Text>, line: Str, edit rng: Rng) {
+  if rng.below(8) == 0 { lines.push(["", " \t", "# set a", "  #1: <q"][rng.below(4)]) }
+  lines.push("{gap(edit rng)}{line}{gap(edit rng)}")
+}
+
+fn gap(edit rng: Rng) -> Text { ["", "", " ", " \t"][rng.below(4)] }
+
+fn heading_source(row: Row, edit rng: Rng) -> Text {
   heading = match row.heading {
-    :starts_at(start) => "{start}"
-    :exactly(number) => "={number}"
+    :starts_at(start) => number_source(start, edit rng)
+    :exactly(number) => "={gap(edit rng)}{number_source(number, edit rng)}"
     :negative => "negative"
   }
 
-  "{heading}/{row.divisor}"
+  if row.divisor == model.usual_divisor(row.heading) and rng.below(4) > 0 { return heading }
+  "{heading}{gap(edit rng)}/{gap(edit rng)}{number_source(row.divisor, edit rng)}"
 }
 
-fn wording_source(wording: Wording?) -> Text {
+fn number_source(number: Int, edit rng: Rng) -> Text {
+  number.with_commas().replace(",", if rng.below(2) == 0 { "_" } else { "" })
+}
+
+fn wording_source(wording: Wording?, own_set: Str, edit rng: Rng) -> Text {
   Wording { before, if_remainder, otherwise, after } = wording else return "<none>"
-  "{words_source(before)}[{words_source(if_remainder)}|{words_source(otherwise)}]{words_source(after)}"
-}
-
-fn words_source(words: [Word]) -> Text { words.map(word_source).join("") }
-
-fn word_source(word: Word) -> Text {
-  to = match word {
-    :text(letters) => return letters
-    :handoff(target) => target
+  var text = words_source(before, own_set, edit rng)
+  has_bar = not otherwise.is_empty() or rng.below(8) == 0
+  if has_bar or not if_remainder.is_empty() or rng.below(8) == 0 {
+    text.add("[{words_source(if_remainder, own_set, edit rng)}")
+    if has_bar { text.add("|{words_source(otherwise, own_set, edit rng)}") }
+    text.add("]")
   }
 
+  text.add(words_source(after, own_set, edit rng))
+  needs_quotes = text.starts_with(" ") or text.ends_with(" ")
+  if needs_quotes or rng.below(4) == 0 { "\"{text}\"" } else { text }
+}
+
+fn words_source(words: [Word], own_set: Str, edit rng: Rng) -> Text {
+  var text = ""
+  for word in words {
+    match word {
+      :text(letters) => for letter in letters.chars {
+        if `<>[]|"\`.contains("{letter}") { text.add(`\`) }
+        text.push_char(letter)
+      }
+      :handoff(to) => text.add(handoff_source(to, own_set, edit rng))
+    }
+  }
+
+  text
+}
+
+fn handoff_source(to: Target, own_set: Str, edit rng: Rng) -> Text {
   letter = match to.operand {
     :quotient => "q"
     :remainder => "r"
     :whole => "n"
   }
 
-  "<{letter} {to.set} {to.variant.map(name => "@{name}") else ""}>"
+  set = if to.set == own_set and rng.below(4) > 0 { "" } else { " {to.set}" }
+  variant = to.variant.map(name => " @{name}") else ""
+  "<{gap(edit rng)}{letter}{set}{variant}{gap(edit rng)}>"
 }
