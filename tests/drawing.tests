@@ -26,7 +26,7 @@ pub fn small_rows(edit rng: Rng) -> List<Row> {
 
     for heading in headings {
       is_leaf = heading is :starts_at(0..=2) and rng.below(12) > 0
-      start = if heading is :starts_at(number) | :exactly(number) { number } else { 0 }
+      start = number_in(heading)
       divisor = if rng.below(4) == 0 {
         model.usual_divisor(heading)
       } else {
@@ -47,6 +47,63 @@ pub fn small_rows(edit rng: Rng) -> List<Row> {
   rng.shuffle(edit rows)
   rows
 }
+
+// Returns small rows, and more that go on up to the largest Int. Each divisor is near its row's
+// start, or a large number would take too many steps.
+pub fn large_rows(edit rng: Rng) -> List<Row> {
+  var rows = small_rows(edit rng)
+  for set in sets {
+    var headings = Set<Heading>()
+    for bits in [7, 12, 20, 34, 52, 62] {
+      headings.add(:starts_at(number_near(bits, edit rng)))
+      if rng.below(4) == 0 { headings.add(:exactly(number_near(bits, edit rng))) }
+      if rng.below(4) == 0 { headings.add(:exactly(-number_near(bits, edit rng))) }
+    }
+
+    if rng.below(3) == 0 { headings.add(:starts_at(Int.max_value())) }
+    if rng.below(3) == 0 { headings.add(:exactly(Int.max_value())) }
+    if rng.below(3) == 0 { headings.add(:exactly(Int.min_value())) }
+
+    for heading in headings {
+      half = (number_in(heading) / 2).abs()
+      divisor = if rng.below(2) == 0 {
+        model.usual_divisor(heading)
+      } else {
+        half + rng.below(half)
+      }
+
+      rows.push(Row { set, heading, divisor, forms: forms(edit rng, false) })
+    }
+  }
+
+  rng.shuffle(edit rows)
+  rows
+}
+
+// Half of these are a power of ten or next to one, where a row's usual divisor changes.
+fn number_near(bits: Int, edit rng: Rng) -> Int {
+  number = (1 << bits) + rng.below(1 << bits)
+  if rng.below(2) == 0 { return number }
+  model.usual_divisor(:starts_at(number)) + rng.between(-1, 1)
+}
+
+fn number_in(heading: Heading) -> Int {
+  if heading is :starts_at(number) | :exactly(number) { number } else { 0 }
+}
+
+// Returns the numbers at and next to the ends of Int, and each row's start and divisor.
+pub fn edges(rows: [Row]) -> List<Int> {
+  marks = rows.flat_map(row => [number_in(row.heading), row.divisor, -row.divisor])
+  var found = Set<Int>()
+  for mark in marks + [Int.min_value(), 0, Int.max_value()] {
+    found.extend([-1, 0, 1].filter_map(step => mark.checked_add(step)))
+  }
+
+  found.keys()
+}
+
+// Returns a number of any size and either sign.
+pub fn any_number(edit rng: Rng) -> Int { Int.wrap(rng.next()) >> rng.below(64) }
 
 fn forms(edit rng: Rng, is_leaf: Bool) -> List<Form> {
   var all: List<Form> = [Form { wording: wording(edit rng, is_leaf) }]

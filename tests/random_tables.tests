@@ -29,6 +29,18 @@ test "spelling gives the model's derivation, or its problem" (seed: u64) {
   }
 }
 
+test "spelling agrees with the model on large numbers" (seed: u64) {
+  var rng = random.new(seed)
+  table = writing.write(drawing.large_rows(edit rng), edit rng)
+  rules = spellout.parse(table.source)
+  expect rules.sets() == table.sets and rules.variants() == table.variants
+  edges = drawing.edges(table.rows.filter(row => row.set == "a"))
+  for number in edges + List.filled_by(20, _ => drawing.any_number(edit rng)) {
+    variant = drawing.variants[rng.below(drawing.variants.size)]
+    expect by_package(rules, "a", variant, number) == table.spell("a", variant, number)
+  }
+}
+
 // Spelling stops at its first failure, which could hide a loop. This fills every gap, and adds the
 // missing names, so that a loop is the only way to fail.
 fn without_gaps(take rows: List<Row>) -> List<Row> {
