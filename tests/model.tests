@@ -122,7 +122,18 @@ fn Row.handed(self, request: Request, to: Target) -> Request {
   Request { set: to.set, variant: to.variant else request.variant, number }
 }
 
-fn Table.link(self, request: Request) -> Link {
+// Returns all that a request's row hands on, even after a handoff at which spelling would fail.
+pub fn Table.handed_on(self, request: Request) -> List<Request> {
+  if not @variants.has(request.variant) { return [] }
+  row = @row_for(request) else return []
+  targets(row.words(request) else []).map(to => row.handed(request, to))
+}
+
+pub fn targets(words: [Word]) -> List<Target> {
+  words.filter_map(word => if word is :handoff(to) { some(to) } else { none })
+}
+
+pub fn Table.link(self, request: Request) -> Link {
   row = @row_for(request) else panic("only a row can hand a number on")
   Link { set: request.set, variant: request.variant, line: row.form(request.variant).line }
 }
@@ -131,7 +142,7 @@ fn Table.missing(self, name: Str, above: [Request]) -> Missing {
   Missing { name, line: above.last().map(request => @link(request).line) }
 }
 
-fn Table.loop_of(self, requests: [Request]) -> Loop {
+pub fn Table.loop_of(self, requests: [Request]) -> Loop {
   var links = requests.map(request => @link(request))
   while links.any(link => (link.line, link.variant) < (links[0].line, links[0].variant)) {
     links = links[1..] + links[..1]

@@ -1,0 +1,117 @@
+// Compares the check with the model, on tables that have gaps, refusals and missing names.
+
+import random
+import spellout { Loop, Missing, Problem }
+import ./drawing
+import ./model { Request, Table }
+import ./writing
+
+type Scale = small | large
+
+fn draw(seed: u64, scale: Scale) -> Table {
+  var rng = random.new(seed)
+  rows = if scale is :small { drawing.small_rows(edit rng) } else { drawing.large_rows(edit rng) }
+  writing.write(rows, edit rng)
+}
+
+fn missing_names(table: Table) -> Set<Problem> {
+  var found = Set<Problem>()
+  for form in table.rows.flat_map(row => row.forms) {
+    wording = form.wording else continue
+    line = form.line
+    words = wording.before + wording.if_remainder + wording.otherwise + wording.after
+    for to in model.targets(words) {
+      if to.set == "absent" { found.add(:missing_set(Missing { name: "absent", line })) }
+      if to.variant == "unknown" {
+        found.add(:missing_variant(Missing { name: "unknown", line }))
+      }
+    }
+  }
+
+  found
+}
+
+fn place_in_report(problem: Problem) -> (Bool, Int) {
+  match problem {
+    :missing_set(missing) | :missing_variant(missing) => (false, missing.line else panic("no line"))
+    :circular(found) => (true, found.links[0].line)
+    else => panic("unexpected: {problem}")
+  }
+}
+
+test "the check lists each missing name once, by line, and then the loops" (
+  seed: u64,
+  scale: Scale,
+) {
+  table = draw(seed, scale)
+  problems = spellout.parse(table.source).check()
+  expect Set.of(problems.filter(problem => problem is not :circular(_))) == missing_names(table)
+  expect Set.of(problems).size == problems.size
+  expect problems.map(place_in_report).is_sorted()
+}
+
+// What each request hands on. Unlike the check, this doesn't assume that a loop keeps its number.
+type Handoffs = Map<Request, List<Request>>
+
+// Follows these numbers from every set and variant, through all of their handoffs.
+fn follow(table: Table, numbers: [Int]) -> Handoffs {
+  var handoffs = Handoffs(), left = List<Request>()
+  for set in drawing.sets {
+    for variant in drawing.variants {
+      left.extend(numbers.map(number => Request { set, variant, number }))
+    }
+  }
+
+  while left.pop() is some(request) {
+    if handoffs.has(request) { continue }
+    handoffs[request] = table.handed_on(request)
+    left.extend(handoffs[request])
+  }
+
+  handoffs
+}
+
+// This only has the request itself if it's on a loop.
+fn reached_from(handoffs: Handoffs, request: Request) -> Set<Request> {
+  var reached = Set<Request>(), left = copy handoffs[request]
+  while left.pop() is some(next) {
+    if reached.has(next) { continue }
+    left.extend(handoffs[next])
+    reached.add(next)
+  }
+
+  reached
+}
+
+fn expect_real(table: Table, handoffs: Handoffs, found: Loop) {
+  requests =
+    found.links.map(link => Request { set: link.set, variant: link.variant, number: found.number })
+  for at, request in requests {
+    expect handoffs.get(request) is some(next) and next.has(requests[(at + 1) % requests.size])
+  }
+
+  expect Set.of(requests).size == requests.size
+  expect found == table.loop_of(requests)
+}
+
+test "each loop that's reported is real, and each knot of loops has one" (seed: u64, scale: Scale) {
+  table = draw(seed, scale)
+  loops = spellout.parse(table.source).check().filter_map(problem => {
+    if problem is :circular(found) { some(found) } else { none }
+  })
+
+  small_numbers = List.filled_by(drawing.highest_start + 14, at => at - 8)
+  handoffs = follow(table, small_numbers + drawing.edges(table.rows))
+  for found in loops { expect_real(table, handoffs, found) }
+  expect Set.of(loops.map(found => found.links.map(link => link.line).sorted())).size == loops.size
+
+  for request, _ in handoffs {
+    reached = reached_from(handoffs, request)
+    if not reached.has(request) { continue }
+    knot = reached.keys().filter(other => reached_from(handoffs, other).has(request))
+    lines = knot.map(other => table.link(other).line)
+    expect loops.any(found => {
+      found.number <= request.number and found.links.all(link => lines.has(link.line))
+    })
+  }
+}
