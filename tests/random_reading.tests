@@ -1,0 +1,134 @@
+// Reads large and negative numbers back from random tables, and compares them with the model.
+
+import random { Rng }
+import spellout { Derivation, Rules }
+import ./drawing
+import ./model { Form, Row, Table, Target, Wording }
+import ./writing
+
+// From 0 upward, and then from -1 downward.
+fn place(number: Int) -> (Bool, i128) { (number < 0, i128(number).abs()) }
+
+// Groups the numbers' derivations by their text, in read_all's order.
+fn spellings(table: Table, set: Str, variant: Str, numbers: [Int]) -> Map<Text, List<Derivation>> {
+  var by_text = Map<Text, List<Derivation>>()
+  for number in Set.of(numbers).keys().sorted_by(place) {
+    if table.spell(set, variant, number) is :spelled(found) {
+      by_text.get_or_insert(found.text, []).push(found)
+    }
+  }
+
+  by_text
+}
+
+fn any_variant(edit rng: Rng) -> Text { drawing.variants[rng.below(drawing.variants.size)] }
+
+const window_size = 12
+
+// This set passes a few numbers to set a and refuses the rest, so that the model can try them all.
+fn window(low: Int) -> List<Row> {
+  pass_on = Wording { before: [:handoff(Target { operand: :whole, set: "a" })] }
+  var rows: List<Row> = [
+    Row { set: "window", heading: :starts_at(low), forms: [Form { wording: pass_on }] },
+  ]
+  if low.checked_add(window_size) is some(end) {
+    rows.push(Row { set: "window", heading: :starts_at(end), forms: [Form { wording: none }] })
+  }
+
+  rows
+}
+
+test "reading finds exactly the large numbers that the model spells so" (seed: u64) {
+  var rng = random.new(seed)
+  rows = drawing.large_rows(edit rng)
+  centers = drawing.edges(rows) + List.filled_by(20, _ => drawing.any_number(edit rng))
+  center = try rng.choice(centers.filter(number => number > window_size))
+  low = min(center - window_size / 2, Int.max_value() - window_size + 1)
+  table = writing.write(rows + window(low), edit rng)
+  rules = spellout.parse(table.source)
+  variant = any_variant(edit rng)
+
+  for text, all in spellings(
+    table,
+    "window",
+    variant,
+    List.filled_by(window_size, at => low + at),
+  ) {
+    expect rules.read_all("window", text, 100, variant) == all.map(found => Int(found.number))
+  }
+}
+
+// The model's derivations of the numbers that were read back, and how many searches gave up.
+data Tally { read_back: List<Derivation> = [], texts: Int = 0, out_of_steps: Int = 0 }
+
+const max_count = 5
+
+// A text needn't narrow down a number's size, so some searches would use up any limit.
+const max_steps = 20_000
+
+// Reads from a set that has no bounds. The model can't try every number, but none that it does try
+// may be missed, unless the list was full before that one's turn.
+fn read_unbounded(table: Table, rules: Rules, set: Str, edit rng: Rng, edit tally: Tally) {
+  variant = any_variant(edit rng)
+  numbers = drawing.edges(table.rows.filter(row => row.set == set))
+    + List.filled_by(10, _ => drawing.any_number(edit rng))
+    + List.filled_by(12, at => -at)
+  for text, known in spellings(table, set, variant, numbers) {
+    tally.texts += 1
+    found = rules.read_all(set, text, max_count, variant, max_steps) catch :too_many_steps(_) {
+      tally.out_of_steps += 1
+      continue
+    }
+
+    expect found.size <= max_count and found == Set.of(found).keys().sorted_by(place)
+    for number in found {
+      expect table.spell(set, variant, number) is :spelled(again) and again.text == text
+    }
+
+    for each in known {
+      number = Int(each.number)
+      if found.has(number) {
+        tally.read_back.push(each)
+      } else {
+        expect found.size == max_count and place(found[max_count - 1]) < place(number)
+      }
+    }
+  }
+}
+
+fn read_drawn_table(seed: u64, edit tally: Tally) {
+  var rng = random.new(seed)
+  rows = drawing.large_rows(edit rng)
+
+  // In set a, positive numbers with the same text may fill the list before any negative one.
+  below_zero = rows
+    .filter(
+      row => row.set == "a"
+        and (row.heading is :negative or (row.heading is :exactly(number) and number < 0))
+    )
+    .map(row => Row { ..row, set: "below-zero" })
+  table = writing.write(rows + below_zero, edit rng)
+  rules = spellout.parse(table.source)
+  for set in ["a", "below-zero"] { read_unbounded(table, rules, set, edit rng, edit tally) }
+}
+
+test "reading from a set with no bounds misses no number, of either sign" (seed: u64) {
+  var tally = Tally {}
+  read_drawn_table(seed, edit tally)
+}
+
+// The test above would pass if every search gave up, or if drawn tables spelled nothing.
+test "most of those searches finish, and they reach each kind of row" {
+  set_time_limit(120s)
+  var tally = Tally {}
+  for seed in 0..100 { read_drawn_table(u64(seed), edit tally) }
+  found = tally.read_back
+  expect tally.out_of_steps * 50 < tally.texts
+  expect found.count(each => each.heading is :negative) >= 500
+  expect found.count(each => each.heading is :exactly(_) and each.number < 0) >= 150
+  expect found.count(each => each.number > 1 << 40) >= 150
+  expect found.count(each => each.number < -(1 << 40)) >= 50
+  for end in [Int.min_value(), Int.max_value()] {
+    expect found.count(each => each.number == end) >= 10
+  }
+}
