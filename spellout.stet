@@ -99,6 +99,14 @@ pub fn Rules.read_all(
 ) -> List<Int> fails Problem {
   claim terminates
   claim if succeeds {
+    result.size <= max_count and meaning.is_in_reading_order(result)
+  }
+
+  claim if succeeds {
+    every at, number in result { not result[..at].has(number) }
+  }
+
+  claim if succeeds {
     every number in result { @spell(set, number, variant, max_steps).text == text }
   }
 

@@ -57,3 +57,14 @@ pub spec fn joined(parts: [Part]) -> [u8] {
     :handoff(_, inner) => inner.text.bytes
   }
 }
+
+// From zero upward, and then from -1 downward. No number comes before itself.
+pub spec fn comes_before(first: Int, second: Int) -> Bool {
+  if first >= 0 { second > first or second < 0 } else { second < first }
+}
+
+pub spec fn is_in_reading_order(numbers: [Int]) -> Bool {
+  every later in 0..numbers.size {
+    every earlier in 0..later { comes_before(numbers[earlier], numbers[later]) }
+  }
+}

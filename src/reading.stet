@@ -1,6 +1,7 @@
 // Reads a text back, by finding the numbers that match it and then spelling each to be sure.
 
 import ./matching { Matcher }
+import ./meaning
 import ./number_sets { Range }
 import ./problem { Budget, Problem }
 import ./rule_set { Table }
@@ -13,9 +14,13 @@ pub fn read_all(
   set: Str,
   variant: Str,
   text: Str,
-  max_count: Int,
+  max_count: Size,
   max_steps: Int,
 ) -> List<Int> fails Problem {
+  claim if succeeds {
+    result.size <= max_count and meaning.is_in_reading_order(result)
+  }
+
   claim if succeeds {
     every number in result {
       spelling.spell(table, set, variant, number, max_steps).text == text
@@ -40,24 +45,57 @@ fn search(
   set: Str,
   variant: Str,
   text: Str,
-  max_count: Int,
+  max_count: Size,
   max_steps: Int,
 ) -> List<Int> {
-  var matcher = Matcher.new(table, text), budget = Budget.new(max_steps), numbers = List<Int>()
-  for (sign, range) in [
-    (1, Range { low: 0, high: Int.max_value() }),
-    (-1, Range { low: Int.min_value(), high: -1 }),
-  ] {
-    magnitudes = matcher.match_all(set, variant, range, edit budget) else continue
-    var from: i128 = 0
-    while numbers.size < max_count {
-      magnitude = matcher.sets.least(magnitudes, from, edit budget) else break
-      numbers.push(Int(magnitude * sign))
-      from = magnitude + 1
-    }
+  claim if succeeds {
+    result.size <= max_count and meaning.is_in_reading_order(result)
   }
+
+  var matcher = Matcher.new(table, text), budget = Budget.new(max_steps)
+  upward = Range { low: 0, high: Int.max_value() }
+  downward = Range { low: Int.min_value(), high: -1 }
+  first = search_range(edit matcher, set, variant, upward, max_count, edit budget)
+  numbers =
+    first + search_range(edit matcher, set, variant, downward, max_count - first.size, edit budget)
 
   // The text may well be what the broken rules were meant to spell, so the table gets the blame.
   if max_count > 0 and numbers.is_empty() and matcher.obstacle is some(obstacle) { fail obstacle }
+  numbers
+}
+
+// Returns the numbers of one sign that match, starting with the nearest to zero.
+fn search_range(
+  edit matcher: Matcher,
+  set: Str,
+  variant: Str,
+  range: Range,
+  max_count: Size,
+  edit budget: Budget,
+) -> List<Int> {
+  require range.low >= 0 or range.high < 0
+  claim if succeeds {
+    result.size <= max_count and meaning.is_in_reading_order(result)
+  }
+
+  claim if succeeds {
+    every number in result { (number < 0) == (range.high < 0) }
+  }
+
+  magnitudes = matcher.match_all(set, variant, range, edit budget) else return []
+  is_negative = range.high < 0
+  var numbers = List<Int>(), from: i128 = if is_negative { 1 } else { 0 }
+  while numbers.size < max_count {
+    invariant meaning.is_in_reading_order(numbers)
+    invariant from >= if is_negative { 1 } else { 0 }
+    invariant every number in numbers {
+      if is_negative { -from < number < 0 } else { 0 <= number < from }
+    }
+
+    magnitude = matcher.sets.least(magnitudes, from, edit budget) else break
+    numbers.push(Int(if is_negative { -magnitude } else { magnitude }))
+    from = magnitude + 1
+  }
+
   numbers
 }
