@@ -4,6 +4,7 @@ pub module
 
 import ./src/checking
 import ./src/derivation
+import ./src/failing { Request }
 import ./src/meaning
 import ./src/parser
 import ./src/problem
@@ -65,6 +66,10 @@ pub fn Rules.spell(
 ) -> Derivation fails Problem {
   claim terminates
   claim if succeeds { meaning.spells(result, @table, set, variant, number) }
+  claim if fails failure {
+    failure == :too_many_steps(max_steps)
+      or failing.runs_into(@table, Request { set, variant, number }, failure)
+  }
 
   spelling.spell(@table, set, variant, number, max_steps)
 }

@@ -114,6 +114,8 @@ fn loops_for(table: Table, group: [Text], asked: Number) -> List<Loop> {
   }
 
   handoffs = Graph.of_lists(targets.map(each => each.filter_map(target => node_of.get(target))))
+
+  // allow(slow-guard): The search visits each start anyway.
   is_reached = handoffs.reached(starts)
   var found = List<Loop>(), reported = Set<Int>()
   for node, knot in handoffs.cycles() {

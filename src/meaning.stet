@@ -41,7 +41,7 @@ pub spec fn fills(
   }
 }
 
-spec fn handed(row: Row, operand: Operand, number: Int) -> Int {
+pub spec fn handed(row: Row, operand: Operand, number: Int) -> Int {
   magnitude = if number < 0 { -number } else { number }
   match operand {
     :quotient => magnitude / row.divisor

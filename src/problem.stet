@@ -45,6 +45,11 @@ Problem is Shown {
 // Starts the loop at its first line, so that it has the same name wherever it was entered. A line
 // can be on a loop once for each variant.
 pub fn Loop.new(number: Number, links: [Link]) -> Loop {
+  claim result.number == number
+  claim any first in 0..links.size { result.links == links[first..] + links[..first] }
+  claim every link in links { result.links.has(link) }
+  claim every link in result.links { result.links[0].line <= link.line }
+
   first = links.find_min_by(link => (link.line, link.variant[..])) else panic("a loop has a link")
   Loop { number, links: links[first..] + links[..first] }
 }
@@ -70,7 +75,7 @@ pub fn missing_name(table: Table, set: Str, variant: Str, line: Int?) -> Problem
 }
 
 // Counts work, since a few rows such as "2/2: <q><q>" can ask for an astronomical amount.
-pub type Budget { limit: Int, used: Int }
+pub type Budget { pub readonly limit: Int, pub readonly used: Int }
 
 pub fn Budget.new(max_steps: Int) -> Budget { Budget { limit: max_steps, used: 0 } }
 

@@ -1,6 +1,7 @@
 // Spells a number by following handoffs from one row to the next.
 
 import ./derivation { Derivation, Part }
+import ./failing { Request }
 import ./meaning
 import ./problem { Budget, Link, Loop, Problem, Unspelled }
 import ./rule_set { Number, Table }
@@ -9,14 +10,19 @@ import ./rule_set { Number, Table }
 const bytes_per_step = 100
 
 // A row that's waiting for one of its handoffs to be spelled.
-data Waiting { number: Number, link: Link }
+pub data Waiting { number: Number, link: Link }
 
 pub fn spell(table: Table, set: Str, variant: Str, number: Number, max_steps: Int) -> Derivation
     fails Problem {
   claim if succeeds { meaning.spells(result, table, set, variant, number) }
+  claim if fails failure {
+    failure == :too_many_steps(max_steps)
+      or failing.runs_into(table, Request { set, variant, number }, failure)
+  }
 
   var waiting = List<Waiting>(), budget = Budget.new(max_steps)
-  derive(table, set, variant, number, edit waiting, edit budget)
+  asked: ProofOnly<Request> = proof_only(Request { set, variant, number })
+  derive(table, set, variant, number, edit waiting, edit budget, asked)
 }
 
 fn derive(
@@ -26,30 +32,62 @@ fn derive(
   number: Number,
   edit waiting: List<Waiting>,
   edit budget: Budget,
-) -> Derivation {
+  asked: ProofOnly<Request>,
+) -> Derivation fails Problem {
+  spec here = Request { set, variant, number }
+  proved require failing.leads(table, asked, waiting, here) and failing.has_no_repeats(waiting)
   decreases problem.max_nesting - waiting.size
   claim if succeeds { waiting == old waiting }
   claim if succeeds { meaning.spells(result, table, set, variant, number) }
+  claim budget.limit == old budget.limit
+  claim if fails failure {
+    failure == :too_many_steps(budget.limit) or failing.runs_into(table, asked, failure)
+  }
 
   if problem.missing_name(table, set, variant, waiting.last()?.link.line) is some(missing) {
+    prove failing.stops(table, waiting, here, missing)
     fail missing
   }
 
-  if find_loop(waiting, set, variant, number) is some(found) { fail Problem.circular(found) }
-  if waiting.size >= problem.max_nesting { fail Problem.too_deep }
+  if find_request(waiting, set, variant, number) is some(first) {
+    links = waiting[first..].map(row => row.link)
+    found = Loop.new(number, links)
+    proof failing.closes_a_loop(table, asked, waiting, here, first, links)
+    prove every start in 0..links.size {
+      failing.is_loop(table, number, links[start..] + links[..start])
+    } by {
+      failing.may_start_anywhere(table, number, links, start)
+    }
+
+    prove failing.is_loop(table, number, found.links)
+    prove found.links.has(links[0])
+    prove failing.stops(table, waiting, here, :circular(found))
+    fail :circular(found)
+  }
+
+  if waiting.size >= problem.max_nesting {
+    prove failing.stops(table, waiting, here, :too_deep)
+    fail :too_deep
+  }
+
   budget.spend()
 
-  row = table.sets[set].row_for(number)
-    else fail Problem.no_spelling(Unspelled { set, variant, number })
+  row = table.sets[set].row_for(number) else {
+    prove failing.stops(table, waiting, here, :no_spelling(Unspelled { set, variant, number }))
+    fail Problem.no_spelling(Unspelled { set, variant, number })
+  }
+
   form = row.form(variant)
-  pieces = form.template.pieces(row.has_remainder(number))
-    else fail Problem.no_spelling(Unspelled { set, variant, number })
+  pieces = form.template.pieces(row.has_remainder(number)) else {
+    prove failing.stops(table, waiting, here, :no_spelling(Unspelled { set, variant, number }))
+    fail Problem.no_spelling(Unspelled { set, variant, number })
+  }
 
   waiting.push(Waiting { number, link: Link { set, variant, line: form.line } })
   spec path = waiting
   var text = "", parts = List<Part>()
   for done, piece in pieces {
-    invariant waiting == path
+    invariant waiting == path and budget.limit == old budget.limit
     invariant parts.size == done and text.bytes == meaning.joined(parts)
     invariant every at, part in parts {
       meaning.fills(part, table, pieces[at], row, variant, number)
@@ -59,7 +97,8 @@ fn derive(
       :literal(words) => :literal(words)
       :handoff(to) => {
         handed = row.operand(to.operand, number)
-        inner = derive(table, to.set, to.variant_from(variant), handed, edit waiting, edit budget)
+        inner =
+          derive(table, to.set, to.variant_from(variant), handed, edit waiting, edit budget, asked)
         :handoff(to.operand, inner)
       }
     }
@@ -83,10 +122,8 @@ fn derive(
 }
 
 // A set may hand back to itself a smaller number, or the same one in another variant.
-fn find_loop(waiting: [Waiting], set: Str, variant: Str, number: Number) -> Loop? {
-  first = try waiting.find_where(row => {
+fn find_request(waiting: [Waiting], set: Str, variant: Str, number: Number) -> Int? {
+  waiting.find_where(row => {
     row.number == number and row.link.set == set and row.link.variant == variant
   })
-
-  Loop.new(number, waiting[first..].map(row => row.link))
 }
