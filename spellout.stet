@@ -71,6 +71,15 @@ pub fn Rules.spell(
       or failing.runs_into(@table, Request { set, variant, number }, failure)
   }
 
+  // Only a limit keeps a caller from a spelling that the table has.
+  claim if failing.has_spelling(@table, Request { set, variant, number }) {
+    succeeds or fails :too_deep | :too_many_steps(_)
+  } by {
+    if fails failure {
+      failing.only_depth_stops_a_spelling(@table, Request { set, variant, number }, failure)
+    }
+  }
+
   spelling.spell(@table, set, variant, number, max_steps)
 }
 

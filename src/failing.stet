@@ -2,6 +2,7 @@
 
 part proofs/failing
 
+import ./derivation { Derivation }
 import ./meaning
 import ./problem { Link, Loop, Problem }
 import ./rule_set { Number, Table }
@@ -11,6 +12,14 @@ pub data Request { set: Text, variant: Text, number: Number }
 
 pub spec fn request_of(link: Link, number: Number) -> Request {
   Request { set: link.set, variant: link.variant, number }
+}
+
+pub spec fn answers(found: Derivation, table: Table, request: Request) -> Bool {
+  meaning.spells(found, table, request.set, request.variant, request.number)
+}
+
+pub spec fn has_spelling(table: Table, request: Request) -> Bool {
+  any found: Derivation { answers(found, table, request) }
 }
 
 // Handoffs lead from what was asked for to a place that has this problem.

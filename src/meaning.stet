@@ -15,6 +15,7 @@ pub spec fn spells(found: Derivation, table: Table, set: Str, variant: Str, numb
 
   found.set == set
     and found.variant == variant
+    and table.variants.has(variant)
     and found.number == number
     and rule_set.governs(row, found.number)
     and found.heading == row.heading

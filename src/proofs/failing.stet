@@ -82,3 +82,82 @@ pub proof fn may_start_anywhere(table: Table, number: Number, links: [Link], fir
   require is_loop(table, number, links), 0 <= first < links.size
   claim is_loop(table, number, links[first..] + links[..first])
 }
+
+proof fn has_inner_answer(
+  found: Derivation,
+  table: Table,
+  link: Link,
+  number: Number,
+  next: Request,
+) {
+  require answers(found, table, request_of(link, number)), hands_on(table, link, number, next)
+  claim any part in found.parts { part is :handoff(_, inner) and answers(inner, table, next) }
+}
+
+// A derivation for one link would hold a smaller one for the next, without end.
+proof fn loop_has_no_answer(
+  found: Derivation,
+  table: Table,
+  number: Number,
+  links: [Link],
+  at: Int,
+) {
+  require is_loop(table, number, links), 0 <= at < links.size
+  claim not answers(found, table, request_of(links[at], number))
+
+  next = if at + 1 < links.size { at + 1 } else { 0 }
+  prove every part in found.parts {
+    if part is :handoff(_, inner) { not answers(inner, table, request_of(links[next], number)) }
+  } by {
+    if part is :handoff(_, inner) { loop_has_no_answer(inner, table, number, links, next) }
+  }
+
+  if answers(found, table, request_of(links[at], number)) {
+    has_inner_answer(found, table, links[at], number, request_of(links[next], number))
+  }
+}
+
+proof fn needs_all_it_leads_to(table: Table, asked: Request, path: [Waiting], here: Request) {
+  require leads(table, asked, path, here), has_spelling(table, asked)
+  decreases path.size
+  claim has_spelling(table, here)
+
+  if path.last() is some(last) {
+    above = request_of(last.link, last.number)
+    needs_all_it_leads_to(table, asked, path[..path.size - 1], above)
+    prove every found: Derivation {
+      if answers(found, table, above) { has_spelling(table, here) }
+    } by {
+      has_inner_answer(found, table, last.link, last.number, here)
+    }
+  }
+}
+
+pub proof fn only_depth_stops_a_spelling(table: Table, asked: Request, failure: Problem) {
+  claim if has_spelling(table, asked) and runs_into(table, asked, failure) { failure is :too_deep }
+
+  prove every path: List<Waiting> {
+    every here: Request {
+      if has_spelling(table, asked)
+          and leads(table, asked, path, here)
+          and stops(table, path, here, failure) {
+        failure is :too_deep
+      }
+    }
+  } by {
+    needs_all_it_leads_to(table, asked, path, here)
+    stop_has_no_spelling(table, path, here, failure)
+  }
+}
+
+proof fn stop_has_no_spelling(table: Table, path: [Waiting], here: Request, failure: Problem) {
+  require stops(table, path, here, failure)
+  claim failure is :too_deep or not has_spelling(table, here)
+
+  if failure is :circular(ring)
+      and ring.links.find_where(link => request_of(link, ring.number) == here) is some(at) {
+    prove every found: Derivation { not answers(found, table, here) } by {
+      loop_has_no_answer(found, table, ring.number, ring.links, at)
+    }
+  }
+}
