@@ -71,6 +71,13 @@ pub fn Rules.spell(
       or failing.runs_into(@table, Request { set, variant, number }, failure)
   }
 
+  claim if succeeds { meaning.steps(result) <= max_steps }
+  claim if fails :too_many_steps(_) {
+    every found: Derivation {
+      if meaning.spells(found, @table, set, variant, number) { meaning.steps(found) > max_steps }
+    }
+  }
+
   // Only a limit keeps a caller from a spelling that the table has.
   claim if failing.has_spelling(@table, Request { set, variant, number }) {
     succeeds or fails :too_deep | :too_many_steps(_)

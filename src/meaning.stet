@@ -1,5 +1,7 @@
 // What it means to spell a number by a table. This is only for claims, and is never built.
 
+part proofs/meaning
+
 import ./derivation { Derivation, Part }
 import ./rule_set { Row, Table }
 import ./template { Operand, Piece }
@@ -67,5 +69,21 @@ pub spec fn comes_before(first: Int, second: Int) -> Bool {
 pub spec fn is_in_reading_order(numbers: [Int]) -> Bool {
   every later in 0..numbers.size {
     every earlier in 0..later { comes_before(numbers[earlier], numbers[later]) }
+  }
+}
+
+// Each row that's used is a step, and so is each 100 bytes of each of its parts.
+pub spec fn steps(found: Derivation) -> Int {
+  claim result >= 1
+
+  1 + found.parts.sum(part => steps_of(part))
+}
+
+pub spec fn steps_of(part: Part) -> Int {
+  claim result >= 0
+
+  match part {
+    :literal(text) => text.size / 100
+    :handoff(_, inner) => steps(inner) + inner.text.size / 100
   }
 }

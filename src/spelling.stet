@@ -20,6 +20,13 @@ pub fn spell(table: Table, set: Str, variant: Str, number: Number, max_steps: In
       or failing.runs_into(table, Request { set, variant, number }, failure)
   }
 
+  claim if succeeds { meaning.steps(result) <= max_steps }
+  claim if fails :too_many_steps(_) {
+    every found: Derivation {
+      if meaning.spells(found, table, set, variant, number) { meaning.steps(found) > max_steps }
+    }
+  }
+
   var waiting = List<Waiting>(), budget = Budget.new(max_steps)
   asked: ProofOnly<Request> = proof_only(Request { set, variant, number })
   derive(table, set, variant, number, edit waiting, edit budget, asked)
@@ -42,6 +49,18 @@ fn derive(
   claim budget.limit == old budget.limit
   claim if fails failure {
     failure == :too_many_steps(budget.limit) or failing.runs_into(table, asked, failure)
+  }
+
+  claim if succeeds {
+    budget.used == old budget.used + meaning.steps(result) and budget.used <= budget.limit
+  }
+
+  claim if fails :too_many_steps(_) {
+    every found: Derivation {
+      if failing.answers(found, table, here) {
+        old budget.used + meaning.steps(found) > budget.limit
+      }
+    }
   }
 
   if problem.missing_name(table, set, variant, waiting.last()?.link.line) is some(missing) {
@@ -93,6 +112,26 @@ fn derive(
       meaning.fills(part, table, pieces[at], row, variant, number)
     }
 
+    invariant budget.used == old budget.used + 1 + meaning.steps_of_all(parts)
+      and budget.used <= budget.limit
+    invariant every found: Derivation {
+      if failing.answers(found, table, here) {
+        meaning.steps_of_all(found.parts[..done]) == meaning.steps_of_all(parts)
+      }
+    }
+
+    prove every found: Derivation {
+      if failing.answers(found, table, here) {
+        meaning.fills(found.parts[done], table, piece, row, variant, number)
+          and budget.used + meaning.steps_of(found.parts[done])
+            <= old budget.used + meaning.steps(found)
+          and meaning.steps_of_all(found.parts[..done + 1])
+            == meaning.steps_of_all(parts) + meaning.steps_of(found.parts[done])
+      }
+    } by {
+      meaning.one_more_part(found, done)
+    }
+
     part: Part = match piece {
       :literal(words) => :literal(words)
       :handoff(to) => {
@@ -101,6 +140,14 @@ fn derive(
           derive(table, to.set, to.variant_from(variant), handed, edit waiting, edit budget, asked)
         :handoff(to.operand, inner)
       }
+    }
+
+    prove every found: Derivation {
+      if failing.answers(found, table, here) {
+        meaning.steps_of(found.parts[done]) == meaning.steps_of(part)
+      }
+    } by {
+      meaning.fill_alike(found.parts[done], part, table, piece, row, variant, number)
     }
 
     budget.spend(part.text().size / bytes_per_step)
