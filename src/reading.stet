@@ -86,7 +86,6 @@ fn search_range(
   is_negative = range.high < 0
   var numbers = List<Int>(), from: i128 = if is_negative { 1 } else { 0 }
   while numbers.size < max_count {
-    invariant meaning.is_in_reading_order(numbers)
     invariant from >= if is_negative { 1 } else { 0 }
     invariant every number in numbers {
       if is_negative { -from < number < 0 } else { 0 <= number < from }

@@ -68,22 +68,7 @@ fn derive(
     fail missing
   }
 
-  if find_request(waiting, set, variant, number) is some(first) {
-    links = waiting[first..].map(row => row.link)
-    found = Loop.new(number, links)
-    proof failing.closes_a_loop(table, asked, waiting, here, first, links)
-    prove every start in 0..links.size {
-      failing.is_loop(table, number, links[start..] + links[..start])
-    } by {
-      failing.may_start_anywhere(table, number, links, start)
-    }
-
-    prove failing.is_loop(table, number, found.links)
-    prove found.links.has(links[0])
-    prove failing.stops(table, waiting, here, :circular(found))
-    fail :circular(found)
-  }
-
+  if find_loop(table, waiting, set, variant, number, asked) is some(found) { fail :circular(found) }
   if waiting.size >= problem.max_nesting {
     prove failing.stops(table, waiting, here, :too_deep)
     fail :too_deep
@@ -114,24 +99,8 @@ fn derive(
 
     invariant budget.used == old budget.used + 1 + meaning.steps_of_all(parts)
       and budget.used <= budget.limit
-    invariant every found: Derivation {
-      if failing.answers(found, table, here) {
-        meaning.steps_of_all(found.parts[..done]) == meaning.steps_of_all(parts)
-      }
-    }
 
-    prove every found: Derivation {
-      if failing.answers(found, table, here) {
-        meaning.fills(found.parts[done], table, piece, row, variant, number)
-          and budget.used + meaning.steps_of(found.parts[done])
-            <= old budget.used + meaning.steps(found)
-          and meaning.steps_of_all(found.parts[..done + 1])
-            == meaning.steps_of_all(parts) + meaning.steps_of(found.parts[done])
-      }
-    } by {
-      meaning.one_more_part(found, done)
-    }
-
+    proof meaning.take_at_least(table, set, variant, number, row, pieces, parts)
     part: Part = match piece {
       :literal(words) => :literal(words)
       :handoff(to) => {
@@ -142,14 +111,7 @@ fn derive(
       }
     }
 
-    prove every found: Derivation {
-      if failing.answers(found, table, here) {
-        meaning.steps_of(found.parts[done]) == meaning.steps_of(part)
-      }
-    } by {
-      meaning.fill_alike(found.parts[done], part, table, piece, row, variant, number)
-    }
-
+    proof meaning.take_at_least(table, set, variant, number, row, pieces, parts + [part])
     budget.spend(part.text().size / bytes_per_step)
     text.add(part.text())
     parts.push(part)
@@ -169,8 +131,30 @@ fn derive(
 }
 
 // A set may hand back to itself a smaller number, or the same one in another variant.
-fn find_request(waiting: [Waiting], set: Str, variant: Str, number: Number) -> Int? {
-  waiting.find_where(row => {
+fn find_loop(
+  table: Table,
+  waiting: [Waiting],
+  set: Str,
+  variant: Str,
+  number: Number,
+  asked: ProofOnly<Request>,
+) -> Loop? {
+  spec here = Request { set, variant, number }
+  proved require failing.leads(table, asked, waiting, here) and failing.has_no_repeats(waiting)
+  claim if result is some(found) {
+    failing.stops(table, waiting, here, :circular(found))
+  } else {
+    every row in waiting { failing.request_of(row.link, row.number) != here }
+  }
+
+  first = try waiting.find_where(row => {
     row.number == number and row.link.set == set and row.link.variant == variant
   })
+
+  links = waiting[first..].map(row => row.link)
+  proof failing.closes_a_loop(table, asked, waiting, here, first, links)
+  proof failing.may_start_anywhere(table, number, links)
+  found = Loop.new(number, links)
+  prove failing.is_loop(table, number, found.links) and found.links.has(links[0])
+  found
 }

@@ -10,11 +10,6 @@ pub spec fn has_no_repeats(path: [Waiting]) -> Bool {
   }
 }
 
-proof fn never_grows(table: Table, link: Link, number: Number, next: Request) {
-  require hands_on(table, link, number, next)
-  claim 0 <= next.number and (number < 0 or next.number <= number)
-}
-
 proof fn each_hands_on(table: Table, asked: Request, path: [Waiting], here: Request, at: Int) {
   require leads(table, asked, path, here), 0 <= at < path.size
   decreases path.size
@@ -43,7 +38,6 @@ proof fn only_shrinks(table: Table, asked: Request, path: [Waiting], here: Reque
   }
 
   last = path[path.size - 1]
-  never_grows(table, last.link, last.number, here)
   if first + 1 < path.size {
     only_shrinks(table, asked, path[..path.size - 1], request_of(last.link, last.number), first)
   }
@@ -65,7 +59,6 @@ pub proof fn closes_a_loop(
   claim is_loop(table, here.number, links)
 
   only_shrinks(table, asked, path, here, first)
-  prove every at in first..path.size { path[at].number == here.number }
   prove every at, link in links {
     hands_on(
       table,
@@ -78,20 +71,9 @@ pub proof fn closes_a_loop(
   }
 }
 
-pub proof fn may_start_anywhere(table: Table, number: Number, links: [Link], first: Int) {
-  require is_loop(table, number, links), 0 <= first < links.size
-  claim is_loop(table, number, links[first..] + links[..first])
-}
-
-proof fn has_inner_answer(
-  found: Derivation,
-  table: Table,
-  link: Link,
-  number: Number,
-  next: Request,
-) {
-  require answers(found, table, request_of(link, number)), hands_on(table, link, number, next)
-  claim any part in found.parts { part is :handoff(_, inner) and answers(inner, table, next) }
+pub proof fn may_start_anywhere(table: Table, number: Number, links: [Link]) {
+  require is_loop(table, number, links)
+  claim every first in 0..links.size { is_loop(table, number, links[first..] + links[..first]) }
 }
 
 // A derivation for one link would hold a smaller one for the next, without end.
@@ -111,10 +93,6 @@ proof fn loop_has_no_answer(
   } by {
     if part is :handoff(_, inner) { loop_has_no_answer(inner, table, number, links, next) }
   }
-
-  if answers(found, table, request_of(links[at], number)) {
-    has_inner_answer(found, table, links[at], number, request_of(links[next], number))
-  }
 }
 
 proof fn needs_all_it_leads_to(table: Table, asked: Request, path: [Waiting], here: Request) {
@@ -127,8 +105,6 @@ proof fn needs_all_it_leads_to(table: Table, asked: Request, path: [Waiting], he
     needs_all_it_leads_to(table, asked, path[..path.size - 1], above)
     prove every found: Derivation {
       if answers(found, table, above) { has_spelling(table, here) }
-    } by {
-      has_inner_answer(found, table, last.link, last.number, here)
     }
   }
 }

@@ -1,7 +1,7 @@
 part of meaning
 
 // A number has only one spelling, and it takes only one number of steps.
-pub proof fn is_unique(
+proof fn is_unique(
   one: Derivation,
   other: Derivation,
   table: Table,
@@ -36,29 +36,48 @@ proof fn add_up_alike(one: [Part], other: [Part]) {
   if one.size > 0 { add_up_alike(one[..one.size - 1], other[..other.size - 1]) }
 }
 
-pub proof fn fill_alike(
-  one: Part,
-  other: Part,
+// Any spelling takes the steps of the parts that are done, and of its own next part.
+pub proof fn take_at_least(
   table: Table,
-  piece: Piece,
-  row: Row,
+  set: Str,
   variant: Str,
   number: Int,
+  row: Row,
+  pieces: [Piece],
+  done: [Part],
 ) {
-  require fills(one, table, piece, row, variant, number),
-    fills(other, table, piece, row, variant, number)
-  claim steps_of(one) == steps_of(other)
+  require done.size <= pieces.size
+  require every at, part in done { fills(part, table, pieces[at], row, variant, number) }
+  require every found: Derivation {
+    if spells(found, table, set, variant, number) {
+      found.parts.size == pieces.size
+        and every at, part in found.parts { fills(part, table, pieces[at], row, variant, number) }
+    }
+  }
 
-  if one is :handoff(_, inner) and other is :handoff(_, other_inner) {
-    is_unique(inner, other_inner, table, inner.set, inner.variant, inner.number)
+  claim every found: Derivation {
+    if spells(found, table, set, variant, number) {
+      steps(found) >= 1 + steps_of_all(done)
+        and if done.size < pieces.size {
+          fills(found.parts[done.size], table, pieces[done.size], row, variant, number)
+            and steps(found) >= 1 + steps_of_all(done) + steps_of(found.parts[done.size])
+        }
+    }
+  } by {
+    prove every at, part in done { steps_of(part) == steps_of(found.parts[at]) } by {
+      if part is :handoff(_, inner) and found.parts[at] is :handoff(_, other) {
+        is_unique(inner, other, table, inner.set, inner.variant, inner.number)
+      }
+    }
+
+    prove steps_of_all(done) == steps_of_all(found.parts[..done.size])
+    if done.size < pieces.size { one_more_part(found, done.size) }
   }
 }
 
-pub proof fn one_more_part(found: Derivation, done: Int) {
+proof fn one_more_part(found: Derivation, done: Int) {
   require 0 <= done < found.parts.size
-  claim steps_of_all(found.parts[..done + 1])
-    == steps_of_all(found.parts[..done]) + steps_of(found.parts[done])
-  claim 1 + steps_of_all(found.parts[..done + 1]) <= steps(found)
+  claim 1 + steps_of_all(found.parts[..done]) + steps_of(found.parts[done]) <= steps(found)
 }
 
 pub spec fn steps_of_all(parts: [Part]) -> Int { parts.sum(part => steps_of(part)) }
