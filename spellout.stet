@@ -101,6 +101,17 @@ pub fn Rules.read(
   claim terminates
   claim if succeeds { @spell(set, result, variant, max_steps).text == text }
 
+  // It never picks one of two numbers that were found, or passes over the only one.
+  claim if @read_all(set, text, 2, variant, max_steps) returns found {
+    match found {
+      [] => fails :unreadable
+      [number] => succeeds and result == number
+      [first, second, ..] => fails :ambiguous(first, second)
+    }
+  } else {
+    fails
+  }
+
   match @read_all(set, text, 2, variant, max_steps) {
     [] => fail :unreadable
     [number] => number

@@ -42,6 +42,9 @@ pub fn label(set: Str, variant: Str) -> Text {
 
 // Returns the lowest number that the row is for.
 pub fn Row.start(self) -> Int {
+  // The claims about which row governs are written in terms of this.
+  claim if @heading is :starts_at(number) | :exactly(number) { result == number }
+
   match @heading {
     :starts_at(start) => start
     :exactly(number) => number
@@ -131,6 +134,12 @@ pub fn RuleSet.row_for(self, number: Number) -> read Row? {
 
 // Returns how far up from a number the set keeps using the same row, or keeps having none.
 pub fn RuleSet.last_with_same_row(self, number: Number) -> Number {
+  // Reading tries one row for this whole stretch, and would miss a number that had another.
+  claim result >= number
+  claim every other: Number {
+    if number <= other <= result { identical(@row_for(other), @row_for(number)) }
+  }
+
   if @row_for(number)?.heading is some(:exactly(_)) { return number }
 
   var last: Number = if number < 0 { -1 } else { 1 << 63 }
