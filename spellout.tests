@@ -192,6 +192,8 @@ test "a text that several numbers share isn't guessed at" {
 test "reading names a loop or a missing name, unless it finds a number" {
   rules = parse("set a\n0: zero\n1: <n b>\nset b\n0: <n a>")
   expect rules.read("a", "zero") == 0
+  expect rules.read_all("a", "one", 1) fails :circular(_)
+  expect rules.read_all("a", each("zero", "one"), 0).is_empty()
   expect rules.read("a", "one") fails :circular(Loop {
     number: 1,
     links: [Link { set: "a", variant: plain, line: 3 }, Link { set: "b", variant: plain, line: 5 }],

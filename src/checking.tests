@@ -68,6 +68,13 @@ test "a loop may be in one variant, or pass through several" {
     == ["circular rules for 0: a (line 2) -> a @f (line 3) -> a"]
 }
 
+test "a gap or a refusal doesn't hide a loop" {
+  expect report("set a\n0: <none>\n@f: <n>") == ["circular rules for 0: a @f (line 3) -> a @f"]
+  expect report("set a\n0: <n b>\nset b\n7: <n a>")
+    == ["circular rules for 7: a (line 2) -> b (line 4) -> a"]
+  expect report("set a\n0: <n b><n>\nset b") == ["circular rules for 0: a (line 2) -> a"]
+}
+
 test "a loop is found at the largest number" {
   expect report("set a\n0: x\n=9223372036854775807: <n>")
     == ["circular rules for 9223372036854775807: a (line 3) -> a"]

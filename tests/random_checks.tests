@@ -1,4 +1,5 @@
-// Compares the check with the model, on tables that have gaps, refusals and missing names.
+// Compares the problems that checking and reading report with the model, on tables that have gaps,
+// refusals and missing names.
 
 import random
 import spellout { Loop, Missing, Problem }
@@ -113,5 +114,29 @@ test "each loop that's reported is real, and each knot of loops has one" (seed: 
     expect loops.any(found => {
       found.number <= request.number and found.links.all(link => lines.has(link.line))
     })
+  }
+}
+
+test "a loop or a missing name that reading blames is real" (seed: u64, scale: Scale) {
+  table = draw(seed, scale)
+  rules = spellout.parse(table.source)
+  for set in drawing.sets {
+    for variant in drawing.variants {
+      // No drawn wording has a question mark.
+      number = rules.read(set, "x?", variant) catch problem {
+        match problem {
+          :circular(found) => {
+            asked = if found.number == 1 << 63 { Int.min_value() } else { Int(found.number) }
+            expect_real(table, follow(table, [asked]), found)
+          }
+          :missing_set(_) | :missing_variant(_) => expect missing_names(table).has(problem)
+          else => expect problem == :unreadable
+        }
+
+        continue
+      }
+
+      panic("read {number}")
+    }
   }
 }
