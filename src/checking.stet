@@ -68,7 +68,10 @@ fn groups(table: Table) -> List<List<Text>> {
     }
   }
 
+  // A set that's alone can only loop if it hands on to itself.
+  recursive = Set.of(edges.filter(((from, to)) => from == to).map(((from, _)) => from))
   graph.strongly_connected_components(table.sets.keys(), edges)
+    .filter(group => group.size > 1 or group.any(name => recursive.has(name)))
 }
 
 // Returns the numbers at which a loop can begin: where another row takes over, and 1, which is the

@@ -87,3 +87,8 @@ test "a loop on the smallest Int's magnitude is found, if that's handed into it"
   expect report(beyond + each("", "negative: <q b>", "negative: <n b>\n=-9223372036854775808: x"))
     .is_empty()
 }
+
+test "a set that can't loop isn't tried at every row in every variant" {
+  rows = List.filled_by(20_000, n => "{n}: x\n@v{n}: y\n")
+  expect report("set a\n" + rows.join("")).is_empty()
+}
