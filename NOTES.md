@@ -5,6 +5,7 @@
 - **What should reading return if several numbers spell to the same text?** `read` fails and names two of them, so that it never guesses. `read_all` lists them.
 - **May a variant have rows of its own?** No. A variant only changes a row's wording, so the row that a number uses never depends on the variant.
 - **Is a table with a loop or a missing set refused as a whole?** No. `check` lists its problems, and only the numbers that run into one fail.
+- **How long may a name be?** 255 bytes. Each step copies its names, so with no limit a small table could use up the memory, against rule 3.
 
 ## Rules that must always hold
 1. A number uses its exact exception if it has one, and otherwise the row with the greatest starting value that doesn't exceed it, at every handoff.

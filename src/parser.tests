@@ -64,3 +64,17 @@ test "a mistake is reported with its line" {
 
   expect parse(source) fails SyntaxError { line, message }
 }
+
+test "a name can have up to 255 bytes" {
+  (source, line) = each(
+    ("set NAME", 1),
+    ("set a\n0: <n NAME>", 2),
+    ("set a\n0: <n @NAME>", 2),
+    ("set a\n0: x\n@NAME: y", 3),
+  )
+  expect parse(source.replace("NAME", "n".repeat(255))) succeeds
+  expect parse(source.replace("NAME", "n".repeat(256))) fails SyntaxError {
+    line,
+    message: "a name can't be longer than 255 bytes",
+  }
+}

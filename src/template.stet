@@ -126,7 +126,15 @@ pub fn parse_variant(word: Str) -> Text fails Malformed {
   parse_name(name)
 }
 
+// Each handoff and each step keeps its own copy of a name, so without a limit a table of a few
+// kilobytes could fill the memory.
+const max_name_size = 255
+
 pub fn parse_name(word: Str) -> Text fails Malformed {
+  if word.size > max_name_size {
+    fail Malformed { message: "a name can't be longer than {max_name_size} bytes" }
+  }
+
   is_name = not word.is_empty()
     and word.bytes.all(byte => byte.is_letter() or byte is '0'..='9' | '-' | '_' | 0x80..=0xff)
   if not is_name {
