@@ -92,3 +92,9 @@ test "a set that can't loop isn't tried at every row in every variant" {
   rows = List.filled_by(20_000, n => "{n}: x\n@v{n}: y\n")
   expect report("set a\n" + rows.join("")).is_empty()
 }
+
+test "a long wording isn't copied for each variant that its line names" {
+  names = List.filled_by(5000, n => "@v{n}").join(" ")
+  expect report("set a\n0: x\n{names}: {"<q b>".repeat(5000)}")
+    == ["line 3: there's no set named b"]
+}

@@ -15,7 +15,9 @@ pub type Heading = starts_at(Int) | exactly(Int) | negative
 
 // A variant changes only the wording, so it never affects which row governs a number.
 pub data Row { heading: Heading, divisor: Divisor, plain: Form, variants: Map<Text, Form> = Map() }
-pub data Form { template: Template, line: Int }
+
+// The variants that one line names share its template, which may be long.
+pub data Form { template: Frozen<Template>, line: Int }
 
 // The variant that always uses a row's own wording.
 pub const plain = "plain"
@@ -55,7 +57,12 @@ pub fn Row.start(self) -> Int {
 // Returns the row's wording for a variant, or its plain one if it has none.
 pub fn Row.form(self, variant: Str) -> read Form { @variants.get(variant) else @plain }
 
-pub fn Row.forms(self) -> List<Form> { [@plain] + @variants.values() }
+// Returns one form for each of the row's lines.
+pub fn Row.forms(self) -> List<Form> {
+  var forms = [@plain] + @variants.values()
+  forms.dedup_by(form => form.line)
+  forms
+}
 
 pub fn Row.has_remainder(self, number: Number) -> Bool { @operand(:remainder, number) != 0 }
 
