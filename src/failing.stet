@@ -31,6 +31,7 @@ pub spec fn runs_into(table: Table, asked: Request, failure: Problem) -> Bool {
   }
 }
 
+// The problem is true of `here`, which the path led to.
 pub spec fn stops(table: Table, path: [Waiting], here: Request, failure: Problem) -> Bool {
   line = path.last()?.link.line
   match failure {
@@ -45,7 +46,8 @@ pub spec fn stops(table: Table, path: [Waiting], here: Request, failure: Problem
     :circular(found) => is_loop(table, found.number, found.links)
       and is_named_from_first_line(found)
       and any link in found.links { request_of(link, found.number) == here }
-    :too_deep => path.size >= 1000
+    // Going round a loop doesn't count as depth, since the loop has to be named.
+    :too_deep => path.size >= 1000 and has_no_repeats(path) and is_new(path, here)
     else => false
   }
 }
@@ -99,4 +101,17 @@ spec fn is_refused(table: Table, here: Request) -> Bool {
   rule_set = table.sets.get(here.set) else return false
   row = rule_set.row_for(here.number) else return true
   (row.variants.get(here.variant) else row.plain).template is :refusal
+}
+
+pub spec fn has_no_repeats(path: [Waiting]) -> Bool {
+  every later in 0..path.size {
+    every earlier in 0..later {
+      request_of(path[earlier].link, path[earlier].number)
+        != request_of(path[later].link, path[later].number)
+    }
+  }
+}
+
+pub spec fn is_new(path: [Waiting], here: Request) -> Bool {
+  every row in path { request_of(row.link, row.number) != here }
 }

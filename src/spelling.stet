@@ -144,7 +144,7 @@ fn find_loop(
   claim if result is some(found) {
     failing.stops(table, waiting, here, :circular(found))
   } else {
-    every row in waiting { failing.request_of(row.link, row.number) != here }
+    failing.is_new(waiting, here)
   }
 
   first = try waiting.find_where(row => {

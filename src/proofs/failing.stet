@@ -1,15 +1,5 @@
 part of failing
 
-// What's known of the rows that are waiting: none is there twice, since that would be a loop.
-pub spec fn has_no_repeats(path: [Waiting]) -> Bool {
-  every later in 0..path.size {
-    every earlier in 0..later {
-      request_of(path[earlier].link, path[earlier].number)
-        != request_of(path[later].link, path[later].number)
-    }
-  }
-}
-
 proof fn each_hands_on(table: Table, asked: Request, path: [Waiting], here: Request, at: Int) {
   require leads(table, asked, path, here), 0 <= at < path.size
   decreases path.size
