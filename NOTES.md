@@ -6,6 +6,7 @@
 - **May a variant have rows of its own?** No. A variant only changes a row's wording, so the row that a number uses never depends on the variant.
 - **Is a table with a loop or a missing set refused as a whole?** No. `check` lists its problems, and only the numbers that run into one fail.
 - **How long may a name be?** 255 bytes. Each step copies its names, so with no limit a small table could use up the memory, against rule 3.
+- **Should `check` have a limit on its work?** It has none, so that its answer is always complete. For sets that can hand a number round, its time grows with sets × rows × variants. A ring with 200 of each takes about two seconds, and one with 1,000 would take minutes.
 
 ## Rules that must always hold
 1. A number uses its exact exception if it has one, and otherwise the row with the greatest starting value that doesn't exceed it, at every handoff.
@@ -19,6 +20,8 @@
 - A set name can be used once in a table, a heading once in a set, and a variant once in a row. A second is a syntax error, and never replaces the first.
 - A divisor is at least 2, and a row can't start below 0.
 - A loop is named starting from its first line in the table, wherever it was entered. If it passes that line in several variants, it starts from the one whose name sorts first. `check` gives the smallest number for which it found that loop.
-- A loop of more than 1,000 links is only named by `check`. Spelling and reading fail with `:too_deep`.
-- If reading finds no number, and met a loop or a missing name on the way, it fails with that problem, even in `read_all`.
+- A loop of more than 1,000 links, counting the handoffs that lead into it, is only named by `check`. Spelling and reading fail with `:too_deep`.
+- If reading finds no number, and met a loop or a missing name on the way, it fails with that problem, even in `read_all`, unless `max_count` is 0.
+- Spelling stops at the first problem, from left to right. So `check` may list a loop that another problem keeps `spell` from reaching.
+- In spelling, each row that's used is a step, and so is each 100 bytes of each of its parts.
 - `max_steps` applies once to reading's search, and again to spelling each number that it finds.

@@ -65,7 +65,7 @@ A wording can hand on the same value twice, which is how a word agrees with a nu
 | Call | What it does |
 |-|-|
 | `parse(source)` | Returns the `Rules`, or fails with a `SyntaxError` that has a line and a message. |
-| `rules.check()` | Lists each missing set or variant, and the loops. Where loops cross, it may show only one until that's mended. It doesn't look for numbers that have no row. |
+| `rules.check()` | Lists each missing set or variant, and the loops. Where loops cross, it may show only one until that's mended. It doesn't look for numbers that have no row. It has no `max_steps`, and is slow if hundreds of sets hand numbers round in hundreds of variants. |
 | `rules.spell(set, number, variant)` | Returns a `Derivation`, which has the `text`, the row's `heading` and `line`, and `parts` that are literals or further derivations. `explain()` prints it. |
 | `rules.read(set, text, variant)` | Returns the one number that spells to exactly that text, with the same case and spaces. |
 | `rules.read_all(set, text, max_count, variant)` | Lists the numbers that do, from 0 upward and then from -1 downward. |
@@ -86,15 +86,19 @@ The variant can be left out. A number is any Int. Spelling and reading fail with
 **Proved,** for every parsed table and every number:
 - When `spell` returns, the number and each one that was handed on used its exact exception if it has one, and otherwise the row with the greatest start that doesn't exceed it, or the `negative` row if it's below zero.
 - That derivation is true. Each row used the variant's wording and handed on the right values to the right sets, and the text is its parts joined together.
+- If the table has a spelling for a number, `spell` returns it, unless it takes more than `max_steps` or is nested more than 1,000 deep. It never returns one that takes more than `max_steps`.
+- A loop that `spell` names is real. Your number leads into it, and each link hands the loop's number to the next from the line that's shown. No link is there twice, and the first has the earliest line.
+- When `spell` reports a missing set or variant, or a number with no spelling, that's true, your number leads to it, and the line is the handoff's. Going round a loop never counts toward `:too_deep`.
+- `read_all` returns at most `max_count` numbers, from 0 upward and then from -1 downward, with no repeats. `read` returns a number exactly when `read_all` finds just that one.
 - Putting a set's rows in order loses none and adds none.
-- `parse`, `check`, `spell`, `read` and `read_all` always come to an end.
+- `parse`, `check`, `spell`, `read` and `read_all` always come to an end. That doesn't say how soon.
 
 **Checked on every call:** any number that `read` or `read_all` returns spells to exactly the text given. Each is spelled again first, and it's proved that none skips that check.
 
-**Only tested,** by examples and on random tables, where spelling and reading are compared with a plain speller:
-- The text of a table is parsed into the rows that it describes.
-- `spell` fails only when it should, and for the right reason.
-- Reading misses no number.
-- `check` finds a loop or a missing set exactly when there is one.
-- A loop's error lists the right sets and lines.
-- Damaged tables and texts don't cause a panic.
+**Only tested,** by examples and against a plain speller, on random tables that use the whole format and have rows up to the ends of Int:
+- The text of a table is parsed into the rows and lines that it describes. The proofs start from those rows.
+- Which problem `spell` reports for a number that has several, and that it doesn't run out of steps too soon on the way to one.
+- Reading misses no number, whether small, large or negative, so `read_all` only returns fewer than `max_count` if there are no more. Searches that run out of steps aren't compared, and are under 2% of a fixed sample.
+- A loop or a missing name that reading reports is real.
+- `check` lists exactly the missing sets and variants. Each loop that it lists is real, and it lists one from each group of loops that cross.
+- Nothing panics. The sample tables and their spellings are also damaged at random, and a table that still parses is then checked, spelled by and read by.
