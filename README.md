@@ -89,7 +89,7 @@ The variant can be left out. A number is any Int. Spelling and reading fail with
 - If the table has a spelling for a number, `spell` returns it, unless it takes more than `max_steps` or is nested more than 1,000 deep. It never returns one that takes more than `max_steps`.
 - A loop that `spell` names is real. Your number leads into it, and each link hands the loop's number to the next from the line that's shown. No link is there twice, and the first has the earliest line.
 - When `spell` reports a missing set or variant, or a number with no spelling, that's true, your number leads to it, and the line is the handoff's. Going round a loop never counts toward `:too_deep`.
-- `read_all` returns at most `max_count` numbers, from 0 upward and then from -1 downward, with no repeats. `read` returns a number exactly when `read_all` finds just that one.
+- `read_all` returns at most `max_count` numbers, from 0 upward and then from -1 downward, with no repeats. `read` returns a number exactly when `read_all`, asked for two, finds just that one.
 - Putting a set's rows in order loses none and adds none.
 - `parse`, `check`, `spell`, `read` and `read_all` always come to an end. That doesn't say how soon.
 
