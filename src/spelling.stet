@@ -153,8 +153,5 @@ fn find_loop(
 
   links = waiting[first..].map(row => row.link)
   proof failing.closes_a_loop(table, asked, waiting, here, first, links)
-  proof failing.may_start_anywhere(table, number, links)
-  found = Loop.new(number, links)
-  prove failing.is_loop(table, number, found.links) and found.links.has(links[0])
-  found
+  Loop.new(number, links)
 }

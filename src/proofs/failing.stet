@@ -61,11 +61,6 @@ pub proof fn closes_a_loop(
   }
 }
 
-pub proof fn may_start_anywhere(table: Table, number: Number, links: [Link]) {
-  require is_loop(table, number, links)
-  claim every first in 0..links.size { is_loop(table, number, links[first..] + links[..first]) }
-}
-
 // A derivation for one link would hold a smaller one for the next, without end.
 proof fn loop_has_no_answer(
   found: Derivation,

@@ -71,13 +71,7 @@ pub proof fn take_at_least(
     }
 
     prove steps_of_all(done) == steps_of_all(found.parts[..done.size])
-    if done.size < pieces.size { one_more_part(found, done.size) }
   }
-}
-
-proof fn one_more_part(found: Derivation, done: Int) {
-  require 0 <= done < found.parts.size
-  claim 1 + steps_of_all(found.parts[..done]) + steps_of(found.parts[done]) <= steps(found)
 }
 
 pub spec fn steps_of_all(parts: [Part]) -> Int { parts.sum(part => steps_of(part)) }
