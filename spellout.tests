@@ -223,3 +223,18 @@ test "a search with no end in sight runs out of steps" {
   expect rules.read_all("a", "oddodd", 3) == [1, 3, 5]
   expect rules.read("a", "oddeven", max_steps: 5000) fails :too_many_steps(5000)
 }
+
+test "a row for two numbers doesn't search the remainders between theirs" {
+  rules = parse("""
+    set a
+      =5: oddeven
+      99_999_999/100_000_000: <r twice>
+      100_000_001: <none>
+    set twice
+      0: <n parity><n parity>
+    set parity
+      0/2: [odd|even]
+    """)
+
+  expect rules.read("a", "oddeven", max_steps: 1000) == 5
+}

@@ -38,11 +38,11 @@ fn window(low: Int) -> List<Row> {
   rows
 }
 
-test "reading finds exactly the large numbers that the model spells so" (seed: u64) {
+fn read_through_window(seed: u64) {
   var rng = random.new(seed)
   rows = drawing.large_rows(edit rng)
   centers = drawing.edges(rows) + List.filled_by(20, _ => drawing.any_number(edit rng))
-  center = try rng.choice(centers.filter(number => number > window_size))
+  center = rng.choice(centers.filter(number => number > window_size)) else panic("no large edge")
   low = min(center - window_size / 2, Int.max_value() - window_size + 1)
   table = writing.write(rows + window(low), edit rng)
   rules = spellout.parse(table.source)
@@ -56,6 +56,14 @@ test "reading finds exactly the large numbers that the model spells so" (seed: u
   ) {
     expect rules.read_all("window", text, 100, variant) == all.map(found => Int(found.number))
   }
+}
+
+test "reading finds exactly the large numbers that the model spells so" (seed: u64) {
+  read_through_window(seed)
+}
+
+test "it does so where a row's few numbers lie on both sides of a multiple of its divisor" {
+  read_through_window(14617707910210151834)
 }
 
 // The model's derivations of the numbers that were read back, and how many searches gave up.
