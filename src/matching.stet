@@ -161,6 +161,16 @@ fn Matcher.has_at(self, words: Str, offset: Size) -> Bool {
 
 // Returns ranges that cover the numbers' remainders, each of which has only one wording.
 fn remainder_cases(numbers: Range, divisor: Divisor, template: Template) -> List<Range> {
+  require 0 <= numbers.low <= numbers.high
+
+  // Leaving out a remainder would miss its numbers.
+  claim every number in numbers.low..=numbers.high {
+    any case in result { case.low <= number % divisor <= case.high }
+  }
+
+  // A handoff never has more numbers to search than its row had.
+  claim every case in result { 0 <= case.high - case.low <= numbers.high - numbers.low }
+
   all = if numbers.low / divisor == numbers.high / divisor {
     Range { low: numbers.low % divisor, high: numbers.high % divisor }
   } else {
