@@ -171,15 +171,20 @@ fn remainder_cases(numbers: Range, divisor: Divisor, template: Template) -> List
   // A handoff never has more numbers to search than its row had.
   claim every case in result { 0 <= case.high - case.low <= numbers.high - numbers.low }
 
-  all = if numbers.low / divisor == numbers.high / divisor {
-    Range { low: numbers.low % divisor, high: numbers.high % divisor }
+  first = numbers.low % divisor
+  last = numbers.high % divisor
+  var cases: List<Range> = if numbers.high - numbers.low >= divisor - 1 {
+    [Range { low: 0, high: divisor - 1 }]
+  } else if first <= last {
+    [Range { low: first, high: last }]
   } else {
-    Range { low: 0, high: divisor - 1 }
+    [Range { low: 0, high: last }, Range { low: first, high: divisor - 1 }]
   }
 
-  if all.low == 0 and all.high > 0 and template.pieces(true) != template.pieces(false) {
-    [Range { low: 0, high: 0 }, Range { low: 1, high: all.high }]
-  } else {
-    [all]
+  if cases[0].low == 0 and cases[0].high > 0 and template.pieces(true) != template.pieces(false) {
+    cases[0].low = 1
+    cases.insert(0, Range { low: 0, high: 0 })
   }
+
+  cases
 }
