@@ -62,6 +62,11 @@ test "a remainder loops below its divisor" {
   expect report("set a\n0: x\n5/5: V[<r>]").is_empty()
 }
 
+test "two loops that only cross below a divisor are both reported" {
+  expect report("set a\n0: <n><r b>\nset b\n0: <n><r a>")
+    == ["circular rules for 0: a (line 2) -> a", "circular rules for 10: b (line 4) -> b"]
+}
+
 test "a loop may be in one variant, or pass through several" {
   expect report("set a\n0: x\n@f: <n>") == ["circular rules for 0: a @f (line 3) -> a @f"]
   expect report("set a\n0: <n @f>\n@f: <n @plain>")

@@ -95,8 +95,7 @@ fn expect_real(table: Table, handoffs: Handoffs, found: Loop) {
   expect found == table.loop_of(requests)
 }
 
-test "each loop that's reported is real, and each knot of loops has one" (seed: u64, scale: Scale) {
-  table = draw(seed, scale)
+fn expect_loops_listed(table: Table) {
   loops = spellout.parse(table.source).check().filter_map(problem => {
     if problem is :circular(found) { some(found) } else { none }
   })
@@ -115,6 +114,14 @@ test "each loop that's reported is real, and each knot of loops has one" (seed: 
       found.number <= request.number and found.links.all(link => lines.has(link.line))
     })
   }
+}
+
+test "each loop that's reported is real, and each knot of loops has one" (seed: u64, scale: Scale) {
+  expect_loops_listed(draw(seed, scale))
+}
+
+test "a knot that comes apart at a divisor has a loop for each part" {
+  expect_loops_listed(draw(562943717201907883, :small))
 }
 
 test "a loop or a missing name that reading blames is real" (seed: u64, scale: Scale) {
