@@ -37,15 +37,18 @@ pub fn small_rows(edit rng: Rng) -> List<Row> {
     }
   }
 
-  // This is only there so that the variants always exist.
-  rows.push(Row {
+  rows.push(unused_row())
+  rng.shuffle(edit rows)
+  rows
+}
+
+// This is only there so that the variants always exist.
+fn unused_row() -> Row {
+  Row {
     set: "unused",
     heading: :starts_at(0),
     forms: [Form { wording: none }, Form { variants: variants[1..], wording: none }],
-  })
-
-  rng.shuffle(edit rows)
-  rows
+  }
 }
 
 // Returns small rows, and more that go on up to the largest Int. Each divisor is near its row's
@@ -77,6 +80,23 @@ pub fn large_rows(edit rng: Rng) -> List<Row> {
   }
 
   rng.shuffle(edit rows)
+  rows
+}
+
+// Returns a few rows that all hand numbers on, so that loops cross and come apart again.
+pub fn tangled_rows(edit rng: Rng) -> List<Row> {
+  var rows: List<Row> = [unused_row()]
+  for set in sets {
+    for start in [0, rng.between(1, highest_start)] {
+      rows.push(Row {
+        set,
+        heading: :starts_at(start),
+        divisor: rng.between(2, highest_start),
+        forms: forms(edit rng, false),
+      })
+    }
+  }
+
   rows
 }
 

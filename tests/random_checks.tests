@@ -7,11 +7,16 @@ import ./drawing
 import ./model { Request, Table }
 import ./writing
 
-type Scale = small | large
+type Scale = small | large | tangled
 
 fn draw(seed: u64, scale: Scale) -> Table {
   var rng = random.new(seed)
-  rows = if scale is :small { drawing.small_rows(edit rng) } else { drawing.large_rows(edit rng) }
+  rows = match scale {
+    :small => drawing.small_rows(edit rng)
+    :large => drawing.large_rows(edit rng)
+    :tangled => drawing.tangled_rows(edit rng)
+  }
+
   writing.write(rows, edit rng)
 }
 
@@ -122,6 +127,11 @@ test "each loop that's reported is real, and each knot of loops has one" (seed: 
 
 test "a knot that comes apart at a divisor has a loop for each part" {
   expect_loops_listed(draw(562943717201907883, :small))
+}
+
+test "each knot has a loop in hundreds of tangled tables" {
+  set_time_limit(120s)
+  for seed in 0..300 { expect_loops_listed(draw(u64(seed), :tangled)) }
 }
 
 test "a loop or a missing name that reading blames is real" (seed: u64, scale: Scale) {
