@@ -74,13 +74,17 @@ fn groups(table: Table) -> List<List<Text>> {
     .filter(group => group.size > 1 or group.any(name => recursive.has(name)))
 }
 
-// Returns the numbers at which a loop can begin: where another row takes over, and 1, which is the
-// first to have a remainder. A row's divisor isn't one, since loops can only end there.
+// Returns the numbers at which the loops can change: where another row takes over, at 1, which is
+// the first to have a remainder, and at a divisor, which is the first that isn't its own remainder.
 fn turning_points(table: Table, group: [Text]) -> List<Number> {
   var points: List<Number> = [0, 1]
   for name in group {
     set = table.sets[name]
-    for row in set.rows { points.push(row.start()) }
+    for row in set.rows {
+      points.push(row.start())
+      if row.divisor > row.start() { points.push(row.divisor) }
+    }
+
     for row in set.exceptions { points.extend([row.start(), Number(i128(row.start()) + 1)]) }
   }
 

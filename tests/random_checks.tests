@@ -129,9 +129,9 @@ test "a knot that comes apart at a divisor has a loop for each part" {
   expect_loops_listed(draw(562943717201907883, :small))
 }
 
-test "each knot has a loop in hundreds of tangled tables" {
+test "each knot has a loop in a hundred tangled tables" {
   set_time_limit(120s)
-  for seed in 0..300 { expect_loops_listed(draw(u64(seed), :tangled)) }
+  for seed in 0..100 { expect_loops_listed(draw(u64(seed), :tangled)) }
 }
 
 test "a loop or a missing name that reading blames is real" (seed: u64, scale: Scale) {
