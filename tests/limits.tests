@@ -16,3 +16,29 @@ fn lines(count: Size, line: fn(Int) -> Text) -> Text {
 test "sets that can't loop aren't tried in every variant" {
   expect report(lines(3000, n => "set s{n}\n0: x\n@v{n}: y")).is_empty()
 }
+
+type Stretch = Int where 1 <= it <= 2000
+data Shape { sets: Stretch, rows: Stretch, variants: Stretch, handoffs: Stretch }
+
+fn each_shape() -> Shape {
+  Shape {
+    sets: each(1, 2000),
+    rows: each(1, 2000),
+    variants: each(1, 2000),
+    handoffs: each(1, 2000),
+  }
+}
+
+// A chain of sets, whose last has this wording. The table's size is the sum of the shape's numbers.
+fn chain(shape: Shape, last_wording: Str) -> Text {
+  names = List.filled_by(shape.variants, n => "@v{n}").join(" ")
+  "set first\nnegative: x\n{names}: {"<n s0>".repeat(shape.handoffs)}\n"
+    + lines(shape.rows, n => "{n}: <n s0>")
+    + lines(shape.sets, n => "set s{n}\nnegative: -<n>\n0: <n s{n + 1}>")
+    + "set s{shape.sets}\n0: {last_wording}\n"
+    + lines(shape.variants, n => "@v{n}: {last_wording}")
+}
+
+test "a table whose sets never hand back is cheap to check, whatever its shape" {
+  expect report(chain(each_shape(), "x")).is_empty()
+}
