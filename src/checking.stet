@@ -35,15 +35,22 @@ fn missing_names(table: Table) -> List<Problem> {
 
 // The same lines usually loop for many numbers and variants, and are reported for the first.
 fn loops(table: Table) -> List<Loop> {
-  var by_lines = Map<List<Int>, Loop>()
+  var by_lines = Map<List<Int>, Loop>(), turns_past_int = false
   for group in groups(table) {
     for number in turning_points(table, group) {
-      add_new(edit by_lines, loops_for(table, group, number))
+      if number > Int.max_value() {
+        turns_past_int = true
+      } else {
+        add_new(edit by_lines, loops_for(table, group, number))
+      }
     }
   }
 
   // The smallest Int's magnitude isn't an Int, so it only gets to the sets that it's handed to.
-  add_new(edit by_lines, loops_for(table, table.sets.keys(), Int.min_value()))
+  if turns_past_int {
+    add_new(edit by_lines, loops_for(table, table.sets.keys(), Int.min_value()))
+  }
+
   by_lines.values().sorted_by(found => found.links[0].line)
 }
 
@@ -90,7 +97,7 @@ fn turning_points(table: Table, group: [Text]) -> List<Number> {
 
   points.sort()
   points.dedup()
-  points.filter(point => 0 <= point <= Int.max_value())
+  points.filter(point => point >= 0)
 }
 
 // A set, a variant and a number to spell.
