@@ -42,3 +42,8 @@ fn chain(shape: Shape, last_wording: Str) -> Text {
 test "a table whose sets never hand back is cheap to check, whatever its shape" {
   expect report(chain(each_shape(), "x")).is_empty()
 }
+
+test "a small table with a huge number of long loops doesn't fill the memory" {
+  problems = report(chain(Shape { sets: 300, rows: 300, variants: 300, handoffs: 1 }, "<n first>"))
+  expect problems[0].starts_with("circular rules for 0: first")
+}
