@@ -47,3 +47,7 @@ test "a small table with a huge number of long loops doesn't fill the memory" {
   problems = report(chain(Shape { sets: 300, rows: 300, variants: 300, handoffs: 1 }, "<n first>"))
   expect problems[0].starts_with("circular rules for 0: first")
 }
+
+test "checking a ring ends soon and finds fault with it, whatever its shape" {
+  expect not report(chain(each_shape(), "<n first>")).is_empty()
+}
