@@ -6,7 +6,7 @@
 - **May a variant have rows of its own?** No. A variant only changes a row's wording, so the row that a number uses never depends on the variant.
 - **Is a table with a loop or a missing set refused as a whole?** No. `check` lists its problems, and only the numbers that run into one fail.
 - **How long may a name be?** 255 bytes. Each step copies its names, so with no limit a small table could use up the memory, against rule 3.
-- **Should `check` have a limit on its work?** It has none, so that its answer is always complete. For sets that can hand a number round, its time grows with sets × rows × variants. A ring with 200 of each takes about two seconds, and one with 1,000 would take minutes.
+- **Should `check` have a limit on its work?** It has one, `max_steps`, since even the list of loops can grow with the cube of a table's size, against rule 3. A check that's cut short says so, and never passes. A ring of 200 sets in 200 variants needs more than the default.
 
 ## Rules that must always hold
 1. A number uses its exact exception if it has one, and otherwise the row with the greatest starting value that doesn't exceed it, at every handoff.
@@ -24,4 +24,5 @@
 - If reading finds no number, and met a loop or a missing name on the way, it fails with that problem, even in `read_all`, unless `max_count` is 0.
 - Spelling stops at the first problem, from left to right. So `check` may list a loop that another problem keeps `spell` from reaching.
 - In spelling, each row that's used is a step, and so is each 100 bytes of each of its parts.
+- In checking, only sets that could hand a number round cost steps: one for each number and variant that's tried, one for each handoff there, and ten for each link of a loop that's listed.
 - `max_steps` applies once to reading's search, and again to spelling each number that it finds.

@@ -65,7 +65,7 @@ A wording can hand on the same value twice, which is how a word agrees with a nu
 | Call | What it does |
 |-|-|
 | `parse(source)` | Returns the `Rules`, or fails with a `SyntaxError` that has a line and a message. |
-| `rules.check()` | Lists each missing set or variant, and the loops. Where loops cross, it may show only one until that's mended. It doesn't look for numbers that have no row. It has no `max_steps`, and is slow if hundreds of sets hand numbers round in hundreds of variants. |
+| `rules.check()` | Lists each missing set or variant, and the loops. Where loops cross, it may show only one until that's mended. It doesn't look for numbers that have no row. If it runs out of steps, the list ends with `:too_many_steps`, and may lack some loops. Its `max_steps` is ten million by default, which hundreds of sets that hand numbers round in hundreds of variants can pass. |
 | `rules.spell(set, number, variant)` | Returns a `Derivation`, which has the `text`, the row's `heading` and `line`, and `parts` that are literals or further derivations. `explain()` prints it. |
 | `rules.read(set, text, variant)` | Returns the one number that spells to exactly that text, with the same case and spaces. |
 | `rules.read_all(set, text, max_count, variant)` | Lists the numbers that do, from 0 upward and then from -1 downward. |

@@ -33,6 +33,9 @@ pub const plain: Str = rule_set.plain
 // Spelling a number in a real language takes fewer than a hundred steps.
 pub const default_max_steps = 1_000_000
 
+// A check tries many numbers, but its steps are smaller.
+pub const default_max_check_steps = 10_000_000
+
 // A table of named rule sets.
 pub type Rules { table: rule_set.Table }
 
@@ -49,11 +52,11 @@ pub fn Rules.sets(self) -> List<Text> { @table.sets.keys() }
 pub fn Rules.variants(self) -> List<Text> { @table.variants.keys() }
 
 // Lists the missing sets and variants, and the loops. If there are none, then no number can run
-// into one.
-pub fn Rules.check(self) -> List<Problem> {
+// into one. If the search for loops takes more than `max_steps`, the list ends with that problem.
+pub fn Rules.check(self, max_steps: Int = default_max_check_steps) -> List<Problem> {
   claim terminates
 
-  checking.check(@table)
+  checking.check(@table, max_steps)
 }
 
 // Spells a number by the named set. The result has the text, and the rows that gave it.

@@ -4,13 +4,22 @@
 // was given. Whether a row does that only changes at a few numbers, so trying those is exact.
 
 import graph { Graph }
-import ./problem { Link, Loop, Missing, Problem }
+import ./problem { Budget, Link, Loop, Missing, Problem }
 import ./rule_set { Number, Table }
-import ./template
 
-// Returns the missing names in the order of their lines, and then the loops.
-pub fn check(table: Table) -> List<Problem> {
-  missing_names(table) + loops(table).map(found => Problem.circular(found))
+// A link that's listed takes about as much memory as ten nodes of a graph.
+const steps_per_link = 10
+
+// The same lines usually loop for many numbers and variants, and are reported for the first.
+type LoopsByLines = Map<List<Int>, Loop>
+
+// Returns the missing names in the order of their lines, and then the loops. If the search for
+// loops ran out of steps, that comes last.
+pub fn check(table: Table, max_steps: Int) -> List<Problem> {
+  var by_lines = LoopsByLines(), budget = Budget.new(max_steps), unfinished = List<Problem>()
+  find_loops(table, edit by_lines, edit budget) catch limit { unfinished.push(limit) }
+  loops = by_lines.values().sorted_by(found => found.links[0].line)
+  missing_names(table) + loops.map(found => Problem.circular(found)) + unfinished
 }
 
 fn missing_names(table: Table) -> List<Problem> {
@@ -33,30 +42,29 @@ fn missing_names(table: Table) -> List<Problem> {
   found.keys().sorted_by(((line, _)) => line).map(((_, missing)) => missing)
 }
 
-// The same lines usually loop for many numbers and variants, and are reported for the first.
-fn loops(table: Table) -> List<Loop> {
-  var by_lines = Map<List<Int>, Loop>(), turns_past_int = false
+fn find_loops(table: Table, edit by_lines: LoopsByLines, edit budget: Budget) fails Problem {
+  var turns_past_int = false
   for group in groups(table) {
+    nodes = Nodes { table, sets: Set.of(group) }
     for number in turning_points(table, group) {
       if number > Int.max_value() {
         turns_past_int = true
       } else {
-        add_new(edit by_lines, loops_for(table, group, number))
+        nodes.add_loops(number, nodes.handoffs(number, edit budget), edit by_lines, edit budget)
       }
     }
   }
 
   // The smallest Int's magnitude isn't an Int, so it only gets to the sets that it's handed to.
   if turns_past_int {
-    add_new(edit by_lines, loops_for(table, table.sets.keys(), Int.min_value()))
-  }
+    nodes = Nodes { table, sets: Set.of(table.sets.keys()) }
+    entries = nodes.handoffs(Int.min_value(), edit budget).targets.map(node => Int(node))
+    handoffs = nodes.handoffs(1 << 63, edit budget)
 
-  by_lines.values().sorted_by(found => found.links[0].line)
-}
-
-fn add_new(edit by_lines: Map<List<Int>, Loop>, found: [Loop]) {
-  for each in found {
-    _ = by_lines.get_or_insert(each.links.map(link => link.line).sorted(), each)
+    // allow(slow-guard): The search visits each entry anyway.
+    is_reached = handoffs.reached(entries)
+    reached = handoffs.filter_edges((from, _) => is_reached[from])
+    nodes.add_loops(1 << 63, reached, edit by_lines, edit budget)
   }
 }
 
@@ -100,45 +108,73 @@ fn turning_points(table: Table, group: [Text]) -> List<Number> {
   points.filter(point => point >= 0)
 }
 
-// A set, a variant and a number to spell.
-type Node = (Text, Text, Number)
+// Numbers the nodes of a graph, which has one for each of these sets in each variant.
+type Nodes { table: read Table, sets: Set<Text> }
 
-// Returns one loop from each knot of sets and variants that hand this number round. For a negative
-// number, those are the knots that its magnitude is handed into.
-fn loops_for(table: Table, group: [Text], asked: Number) -> List<Loop> {
-  numbers: List<Number> = if asked < 0 { [asked, -asked] } else { [asked] }
-  var links = List<Link>(), node_of = Map<Node, Int>(), targets = List<List<Node>>()
-  var starts = List<Int>()
-  for number in numbers {
-    for set in group {
-      row = table.sets[set].row_for(number) else continue
-      for variant in table.variants {
-        form = row.form(variant)
-        pieces = form.template.pieces(row.has_remainder(number)) else continue
-        unchanged =
-          template.handoffs_in(pieces).filter(to => row.operand(to.operand, number) == asked.abs())
-        if number == asked { starts.push(links.size) }
-        node_of[(set, variant, number)] = links.size
-        links.push(Link { set, variant, line: form.line })
-        targets.push(
-          unchanged.map(to => (to.set, Text(to.variant_from(variant)), Number(asked.abs())))
-        )
+fn Nodes.find(self, set: Str, variant: Str) -> Int? {
+  (try @sets.position(set)) * @table.variants.size + (try @table.variants.position(variant))
+}
+
+fn Nodes.set(self, node: Int) -> Str { @sets.key_at(node / @table.variants.size) }
+
+fn Nodes.variant(self, node: Int) -> Str { @table.variants.key_at(node % @table.variants.size) }
+
+fn Nodes.line(self, node: Int, number: Number) -> Int {
+  row = @table.sets[@set(node)].row_for(number) else panic("only a row can hand a number on")
+  row.form(@variant(node)).line
+}
+
+// Returns the graph of the handoffs that keep this number's magnitude.
+fn Nodes.handoffs(self, number: Number, edit budget: Budget) -> Graph fails Problem {
+  var handoffs = Graph.new()
+  for set in @sets {
+    governing = @table.sets[set].row_for(number)
+    for variant in @table.variants {
+      budget.spend()
+      if governing is some(row)
+          and row.form(variant).template.pieces(row.has_remainder(number)) is some(pieces) {
+        for piece in pieces {
+          :handoff(to) = piece else continue
+          budget.spend()
+          if row.operand(to.operand, number) == number.abs()
+              and @find(to.set, to.variant_from(variant)) is some(next) {
+            handoffs.add(next)
+          }
+        }
       }
+
+      handoffs.end_node()
     }
   }
 
-  handoffs = Graph.of_lists(targets.map(each => each.filter_map(target => node_of.get(target))))
+  handoffs
+}
 
-  // allow(slow-guard): The search visits each start anyway.
-  is_reached = handoffs.reached(starts)
-  var found = List<Loop>(), reported = Set<Int>()
-  for node, knot in handoffs.cycles() {
+// Adds one loop from each knot of sets and variants that hand this number round.
+fn Nodes.add_loops(
+  self,
+  number: Number,
+  handoffs: Graph,
+  edit by_lines: LoopsByLines,
+  edit budget: Budget,
+) fails Problem {
+  knots = handoffs.cycles()
+
+  // Otherwise the search of each knot could go through all that lies beyond it.
+  inside = handoffs.filter_edges((from, edge) => knots[from] == knots[edge.target])
+  var reported = Set<Int>()
+  for node, knot in knots {
     root = knot else continue
-    if reported.has(root) or not is_reached[node] { continue }
-    reported.add(root)
-    path = handoffs.shortest_path(node, next => next == node) else panic("the node is on a cycle")
-    found.push(Loop.new(asked.abs(), path[..path.size - 1].map(step => links[step])))
-  }
+    if not reported.add(root) { continue }
+    path = inside.shortest_path(node, next => next == node) else panic("the node is on a cycle")
+    round = path[..path.size - 1]
+    lines = round.map(step => @line(step, number)).sorted()
+    if by_lines.has(lines) { continue }
+    budget.spend(steps_per_link * round.size)
+    links = round.map(step => {
+      Link { set: @set(step), variant: @variant(step), line: @line(step, number) }
+    })
 
-  found
+    by_lines[lines] = Loop.new(number, links)
+  }
 }

@@ -1,6 +1,8 @@
 import ./parser
 
-fn report(source: Str) -> List<Text> { check(parser.parse(source)).map(found => "{found}") }
+fn report(source: Str) -> List<Text> {
+  check(parser.parse(source), 1_000_000).map(found => "{found}")
+}
 
 test "each missing name is reported once for each line that uses it" {
   source = """
@@ -102,4 +104,14 @@ test "a long wording isn't copied for each variant that its line names" {
   names = List.filled_by(5000, n => "@v{n}").join(" ")
   expect report("set a\n0: x\n{names}: {"<q b>".repeat(5000)}")
     == ["line 3: there's no set named b"]
+}
+
+test "a check that runs out of steps says so, after what it had found" {
+  table = parser.parse("set a\n0: <n>\n5: <n><n b>")
+
+  // It tries 0, 1, 5 and 10, for two or three steps each, and lists two links, for ten each.
+  (max_steps, count) = each((0, 1), (11, 1), (12, 2), (26, 2), (27, 3), (29, 3))
+  all = check(table, 30)
+  expect all is [:missing_set(_), :circular(_), :circular(_)]
+  expect check(table, max_steps) == all[..count] + [Problem.too_many_steps(max_steps)]
 }

@@ -51,3 +51,9 @@ test "a small table with a huge number of long loops doesn't fill the memory" {
 test "checking a ring ends soon and finds fault with it, whatever its shape" {
   expect not report(chain(each_shape(), "<n first>")).is_empty()
 }
+
+test "a large table that hands on to itself is checked in full by default" {
+  names = List.filled_by(20, n => "@v{n}").join(" ")
+  exceptions = lines(100_000, n => "={2 * n}: w{n}")
+  expect report("set a\n0: <n @v0>s\n{names}: x\n{exceptions}").is_empty()
+}

@@ -56,6 +56,19 @@ test "the check lists each missing name once, by line, and then the loops" (
   expect problems.map(place_in_report).is_sorted()
 }
 
+test "a check with few steps is complete, or says that it isn't" (
+  seed: u64,
+  scale: Scale,
+  max_steps: u8,
+) {
+  rules = spellout.parse(draw(seed, scale).source)
+  all = rules.check()
+  var found = rules.check(max_steps)
+  if found != all {
+    expect found.pop() == :too_many_steps(max_steps) and Set.of(all).has_all(Set.of(found))
+  }
+}
+
 // What each request hands on. Unlike the check, this doesn't assume that a loop keeps its number.
 type Handoffs = Map<Request, List<Request>>
 
