@@ -57,3 +57,23 @@ test "a large table that hands on to itself is checked in full by default" {
   exceptions = lines(100_000, n => "={2 * n}: w{n}")
   expect report("set a\n0: <n @v0>s\n{names}: x\n{exceptions}").is_empty()
 }
+
+fn read_modestly(source: Str, text: Str) -> Text {
+  tasks.isolated(limits: modest, () => {
+    Text("{spellout.parse(source).read("first", text)}") catch problem { "{problem}" }
+  })
+}
+
+// Each of this table's 3,000 rows tries the set named last at each of 100 places in a run of x.
+fn tried_often(last_rows: Str) -> Text {
+  "set first\n"
+    + lines(3000, n => "{100 * n + 100}/100: <r run><q last>")
+    + "set run\n"
+    + lines(100, n => "{n}: {"x".repeat(n)}")
+    + "set y\n0: y\nset last\n{last_rows}"
+}
+
+test "reading gives up on a long wording at its first piece that doesn't match" {
+  expect read_modestly(tried_often("0: {"<n y>".repeat(20_000)}"), "x".repeat(100))
+    == "no number is spelled that way"
+}
