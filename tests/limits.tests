@@ -67,7 +67,7 @@ fn read_modestly(source: Str, text: Str) -> Text {
 // Each of this table's 3,000 rows tries the set named last at each of 100 places in a run of x.
 fn tried_often(last_rows: Str) -> Text {
   "set first\n"
-    + lines(3000, n => "{100 * n + 100}/100: <r run><q last>")
+    + lines(3000, n => "{100 * n + 100}/100: <r run><n last>")
     + "set run\n"
     + lines(100, n => "{n}: {"x".repeat(n)}")
     + "set y\n0: y\nset last\n{last_rows}"
@@ -76,4 +76,28 @@ fn tried_often(last_rows: Str) -> Text {
 test "reading gives up on a long wording at its first piece that doesn't match" {
   expect read_modestly(tried_often("0: {"<n y>".repeat(20_000)}"), "x".repeat(100))
     == "no number is spelled that way"
+}
+
+// What a step of reading may have to go through.
+type Bulk = many_pieces | long_literal | long_loop
+
+test "no part of a table makes reading's steps slow by being large" {
+  (source, text, answer) = match each(Bulk.all) {
+    :many_pieces => (
+      tried_often("0/2: y{"<n y>".repeat(20_000)}"),
+      "x".repeat(100),
+      "no number is spelled that way",
+    )
+    :long_literal => {
+      (tried_often("0: {"x".repeat(4_000_000)}y"), "x".repeat(5_000_000), "this takes more than")
+    }
+    :long_loop => {
+      ring = lines(900, n => "set s{n}\n0: <n s{n + 1}>")
+        + "set s900\n0: <q run><q run><n s0>\nset run\n"
+        + lines(700, n => "{n}: {"x".repeat(n)}")
+      ("set first\n0: <n s0>\n{ring}", "x".repeat(700), "circular rules for 0: s0")
+    }
+  }
+
+  expect read_modestly(source, text).starts_with(answer)
 }
