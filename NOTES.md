@@ -24,5 +24,6 @@
 - If reading finds no number, and met a loop or a missing name on the way, it fails with that problem, even in `read_all`, unless `max_count` is 0.
 - Spelling stops at the first problem, from left to right. So `check` may list a loop that another problem keeps `spell` from reaching.
 - In spelling, each row that's used is a step, and so is each 100 bytes of each of its parts.
+- In reading, each 100 bytes of a wording that's compared with the text is a step too.
 - In checking, only sets that could hand a number round cost steps: one for each number and variant that's tried, one for each handoff there, and ten for each link of a loop that's listed.
 - `max_steps` applies once to reading's search, and again to spelling each number that it finds.

@@ -2,8 +2,8 @@
 
 import ./number_sets { Condition, Id, NumberSets, Pattern, Range }
 import ./problem { Budget, Link, Loop, Problem }
-import ./rule_set { Divisor, Row, Table }
-import ./template { Piece, Template }
+import ./rule_set { Divisor, Form, Row, Table }
+import ./template { Piece }
 
 // Asks which numbers in a range have a spelling that's found at this offset in the text. The range
 // shrinks with each quotient, which is what ends the recursion in a row such as "<q> hundred".
@@ -49,12 +49,7 @@ pub fn Matcher.match_all(
 fn Matcher.match_goal(edit self, goal: Goal, edit budget: Budget) -> List<Match>
     fails Problem | TooDeep {
   if @matches.get(goal) is some(known) { return known }
-  if @obstacle_at(goal) is some(obstacle) {
-    if @obstacle is none { @obstacle = obstacle }
-    return []
-  }
-
-  found = @match_rows(goal, edit budget)
+  found: List<Match> = if @meets_obstacle(goal) { [] } else { @match_rows(goal, edit budget) }
   @matches[goal] = found
   found
 }
@@ -84,15 +79,22 @@ fn Matcher.match_rows(edit self, goal: Goal, edit budget: Budget) -> List<Match>
 
 // A range only comes back unchanged if every number in it was handed on unchanged. So all of them
 // are on the loop, and no spelling is lost by giving up on the goal.
-fn Matcher.obstacle_at(self, goal: Goal) -> Problem? {
+fn Matcher.meets_obstacle(edit self, goal: Goal) -> Bool {
   line = @waiting.last()?.link.line
-  if problem.missing_name(@table, goal.set, goal.variant, line) is some(missing) { return missing }
+  if problem.missing_name(@table, goal.set, goal.variant, line) is some(missing) {
+    if @obstacle is none { @obstacle = missing }
+    return true
+  }
 
-  first = try @waiting.find_where(row => {
+  first = @waiting.find_where(row => {
     row.range == goal.range and row.link.set == goal.set and row.link.variant == goal.variant
-  })
+  }) else return false
 
-  :circular(Loop.new(goal.range.low, @waiting[first..].map(row => row.link)))
+  if @obstacle is none {
+    @obstacle = :circular(Loop.new(goal.range.low, @waiting[first..].map(row => row.link)))
+  }
+
+  true
 }
 
 // Adds a pattern to `by_end` for each way in which the row's wording matches.
@@ -105,9 +107,9 @@ fn Matcher.match_row(
   edit budget: Budget,
 ) {
   form = row.form(goal.variant)
-  for remainders in remainder_cases(range, row.divisor, form.template) {
+  for remainders in remainder_cases(range, row.divisor, form) {
     pieces = form.template.pieces(remainders.low > 0) else return
-    if pieces is [:literal(words), ..] and not @has_at(words, goal.offset) { continue }
+    if pieces is [:literal(words), ..] and not @has_at(words, goal.offset, edit budget) { continue }
 
     pattern = Pattern { range, divisor: row.divisor, remainders, conditions: [] }
     link = Link { set: goal.set, variant: goal.variant, line: form.line }
@@ -115,6 +117,7 @@ fn Matcher.match_row(
     var partials: List<Partial> = [Partial { end: goal.offset, conditions: [] }]
     for piece in pieces {
       partials = @extend(partials, piece, goal.variant, pattern, edit budget)
+      if partials.is_empty() { break }
     }
 
     _ = @waiting.pop()
@@ -137,7 +140,7 @@ fn Matcher.extend(
   var extended = List<Partial>()
   for partial in take partials {
     match piece {
-      :literal(words) => if @has_at(words, partial.end) {
+      :literal(words) => if @has_at(words, partial.end, edit budget) {
         extended.push(Partial { ..partial, end: partial.end + words.size })
       }
       :handoff(to) => {
@@ -155,12 +158,14 @@ fn Matcher.extend(
   extended
 }
 
-fn Matcher.has_at(self, words: Str, offset: Size) -> Bool {
+fn Matcher.has_at(self, words: Str, offset: Size, edit budget: Budget) -> Bool {
+  if words.size > @text.size - offset { return false }
+  budget.spend(words.size / problem.bytes_per_step)
   @text.bytes[offset..].starts_with(words)
 }
 
 // Returns ranges that cover the numbers' remainders, each of which has only one wording.
-fn remainder_cases(numbers: Range, divisor: Divisor, template: Template) -> List<Range> {
+fn remainder_cases(numbers: Range, divisor: Divisor, form: Form) -> List<Range> {
   require 0 <= numbers.low <= numbers.high
 
   // Leaving out a remainder would miss its numbers.
@@ -181,7 +186,7 @@ fn remainder_cases(numbers: Range, divisor: Divisor, template: Template) -> List
     [Range { low: 0, high: last }, Range { low: first, high: divisor - 1 }]
   }
 
-  if cases[0].low == 0 and cases[0].high > 0 and template.pieces(true) != template.pieces(false) {
+  if cases[0].low == 0 and cases[0].high > 0 and form.depends_on_remainder {
     cases[0].low = 1
     cases.insert(0, Range { low: 0, high: 0 })
   }

@@ -102,18 +102,14 @@ fn parse_row(text: Str, own_set: Str, line: Int) -> Row fails Malformed {
     default_divisor(heading)
   }
 
-  Row {
-    heading,
-    divisor,
-    plain: Form { template: Frozen.of(template.parse(wording, own_set)), line },
-  }
+  Row { heading, divisor, plain: Form.new(template.parse(wording, own_set), line) }
 }
 
 // Parses a line such as "@feminine @neuter: una" into the row above it.
 fn add_variants(edit row: Row, text: Str, own_set: Str, line: Int) fails Malformed {
   (names, after_colon) = text.cut(':')
   wording = after_colon else fail Malformed { message: "expected \"@VARIANT: WORDING\"" }
-  form = Form { template: Frozen.of(template.parse(wording, own_set)), line }
+  form = Form.new(template.parse(wording, own_set), line)
   for word in names.words() {
     name = template.parse_variant(word)
     if name == rule_set.plain or row.variants.has(name) {

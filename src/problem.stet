@@ -74,6 +74,10 @@ pub fn missing_name(table: Table, set: Str, variant: Str, line: Int?) -> Problem
   none
 }
 
+// Text counts as work too, so that max_steps limits time and memory even if a row's wording is
+// long.
+pub const bytes_per_step = 100
+
 // Counts work, since a few rows such as "2/2: <q><q>" can ask for an astronomical amount.
 pub type Budget { pub readonly limit: Int, pub readonly used: Int }
 

@@ -17,7 +17,12 @@ pub type Heading = starts_at(Int) | exactly(Int) | negative
 pub data Row { heading: Heading, divisor: Divisor, plain: Form, variants: Map<Text, Form> = Map() }
 
 // The variants that one line names share its template, which may be long.
-pub data Form { template: Frozen<Template>, line: Int }
+pub data Form { template: Frozen<Template>, line: Int, depends_on_remainder: Bool }
+
+pub fn Form.new(take template: Template, line: Int) -> Form {
+  depends_on_remainder = template.pieces(true) != template.pieces(false)
+  Form { template: Frozen.of(template), line, depends_on_remainder }
+}
 
 // The variant that always uses a row's own wording.
 pub const plain = "plain"

@@ -1,5 +1,5 @@
 fn row(heading: Heading, line: Int = 1) -> Row {
-  Row { heading, divisor: 10, plain: Form { template: Frozen.of(:refusal), line } }
+  Row { heading, divisor: 10, plain: Form.new(:refusal, line) }
 }
 
 test "a row takes over at its start, and an exception covers one number" {

@@ -6,9 +6,6 @@ import ./meaning
 import ./problem { Budget, Link, Loop, Problem, Unspelled }
 import ./rule_set { Number, Table }
 
-// Text counts as work too, so that max_steps limits memory even if a row's wording is long.
-const bytes_per_step = 100
-
 // A row that's waiting for one of its handoffs to be spelled.
 pub data Waiting { number: Number, link: Link }
 
@@ -112,7 +109,7 @@ fn derive(
     }
 
     proof meaning.take_at_least(table, set, variant, number, row, pieces, parts + [part])
-    budget.spend(part.text().size / bytes_per_step)
+    budget.spend(part.text().size / problem.bytes_per_step)
     text.add(part.text())
     parts.push(part)
   }

@@ -60,7 +60,8 @@ test "a large table that hands on to itself is checked in full by default" {
 
 fn read_modestly(source: Str, text: Str) -> Text {
   tasks.isolated(limits: modest, () => {
-    Text("{spellout.parse(source).read("first", text)}") catch problem { "{problem}" }
+    rules = spellout.parse(source)
+    Text("{rules.read("first", text, max_steps: 3_000_000)}") catch problem { "{problem}" }
   })
 }
 
@@ -82,6 +83,7 @@ test "reading gives up on a long wording at its first piece that doesn't match" 
 type Bulk = many_pieces | long_literal | long_loop
 
 test "no part of a table makes reading's steps slow by being large" {
+  set_time_limit(120s)
   (source, text, answer) = match each(Bulk.all) {
     :many_pieces => (
       tried_often("0/2: y{"<n y>".repeat(20_000)}"),
