@@ -113,6 +113,14 @@ test "a loop of a thousand links is named, and a longer one only by the check" {
   expect longer.read("s7", "x") fails :too_deep
 }
 
+test "reading names a long loop whose rows start at different numbers" {
+  middle = List.filled_by(499, n => "set s{n + 1}\n0: <n s{n + 2}>\n").join("")
+  rules = parse("set s0\n=0: zero\n1: <n s1>\n{middle}set s500\n5: <n s0>")
+  expect rules.read("s0", "zero") == 0
+  expect rules.spell("s0", 5) fails :circular(found)
+    and rules.read("s0", "x") fails :circular(found)
+}
+
 const gendered = """
   set words
     1: uno
