@@ -121,6 +121,21 @@ test "reading names a long loop whose rows start at different numbers" {
     and rules.read("s0", "x") fails :circular(found)
 }
 
+type Place = Int where 0 <= it < 1000
+
+test "reading names any loop that spelling does" (narrow: Place, start: u8, by_remainder: Bool) {
+  links = each(1, 2, 500, 501, 999, 1000)
+  sets = List.filled_by(links, n => {
+    handoff = "<{if by_remainder and n % 2 == 0 { "r" } else { "n" }} s{(n + 1) % links}>"
+    heading = if n == links - 1 - narrow % links { Int(start) + 1 } else { 0 }
+    "set s{n}\n{heading}/1000: {handoff}\n{1000 - n % 7}: <none>\n"
+  })
+
+  rules = parse(sets.join(""))
+  expect rules.spell("s0", Int(start) + 1) fails :circular(found)
+    and rules.read("s0", "x") fails :circular(found)
+}
+
 const gendered = """
   set words
     1: uno
