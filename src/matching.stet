@@ -15,8 +15,9 @@ data Match { end: Size, numbers: Id }
 // The first few pieces of a row's wording match up to `end`, given these conditions.
 data Partial { end: Size, conditions: List<Condition> }
 
-// A row that's waiting for one of its handoffs to be matched.
-data Waiting { range: Range, link: Link }
+// A row that's waiting for one of its handoffs to be matched. `keeps_numbers` says that the handoff
+// passes on each of the row's numbers unchanged.
+data Waiting { link: Link, keeps_numbers: Bool = false }
 
 pub type Matcher {
   table: read Table,
@@ -77,8 +78,8 @@ fn Matcher.match_rows(edit self, goal: Goal, edit budget: Budget) -> List<Match>
   found
 }
 
-// A range only comes back unchanged if every number in it was handed on unchanged. So all of them
-// are on the loop, and no spelling is lost by giving up on the goal.
+// If numbers come back to a set and variant by handoffs that all kept them, then each of them is on
+// the loop, and no spelling is lost by giving up on the goal.
 fn Matcher.meets_obstacle(edit self, goal: Goal) -> Bool {
   line = @waiting.last()?.link.line
   if problem.missing_name(@table, goal.set, goal.variant, line) is some(missing) {
@@ -86,15 +87,18 @@ fn Matcher.meets_obstacle(edit self, goal: Goal) -> Bool {
     return true
   }
 
-  first = @waiting.find_where(row => {
-    row.range == goal.range and row.link.set == goal.set and row.link.variant == goal.variant
-  }) else return false
+  for at, row in reverse @waiting {
+    if not row.keeps_numbers { break }
+    if row.link.set == goal.set and row.link.variant == goal.variant {
+      if @obstacle is none {
+        @obstacle = :circular(Loop.new(goal.range.low, @waiting[at..].map(each => each.link)))
+      }
 
-  if @obstacle is none {
-    @obstacle = :circular(Loop.new(goal.range.low, @waiting[first..].map(row => row.link)))
+      return true
+    }
   }
 
-  true
+  false
 }
 
 // Adds a pattern to `by_end` for each way in which the row's wording matches.
@@ -113,9 +117,13 @@ fn Matcher.match_row(
 
     pattern = Pattern { range, divisor: row.divisor, remainders, conditions: [] }
     link = Link { set: goal.set, variant: goal.variant, line: form.line }
-    @waiting.push(Waiting { range: goal.range, link })
+    @waiting.push(Waiting { link })
     var partials: List<Partial> = [Partial { end: goal.offset, conditions: [] }]
     for piece in pieces {
+      // A handoff that keeps a number keeps the smaller ones too, down to zero.
+      @waiting[@waiting.size - 1].keeps_numbers = goal.range.low >= 0
+        and piece is :handoff(to)
+        and row.operand(to.operand, range.high) == range.high
       partials = @extend(partials, piece, goal.variant, pattern, edit budget)
       if partials.is_empty() { break }
     }
