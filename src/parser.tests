@@ -78,3 +78,10 @@ test "a name can have up to 255 bytes" {
     message: "a name can't be longer than 255 bytes",
   }
 }
+
+test "a no-break space before the colon doesn't become part of a variant's name" {
+  expect parse("set a\n21: vingt et un\n@feminine\u{a0}: vingt et une") fails SyntaxError {
+    line: 3,
+    message: "\"feminine\u{a0}\" isn't a name: use letters, digits, - and _",
+  }
+}
