@@ -1,3 +1,5 @@
+import unicode
+
 fn to(operand: Operand, set: Str) -> Piece { :handoff(Handoff { operand, set }) }
 
 test "brackets give one wording for a remainder, and another for none" {
@@ -46,4 +48,20 @@ test "a malformed template is refused with its reason" {
   )
 
   expect parse(source, "a") fails Malformed { message }
+}
+
+test "no name holds a space, punctuation, a symbol or an invisible character" {
+  for code in 0..0x2_0000 {
+    mark = Char.of(u32(code)) else continue
+    is_unfit = mark.is_space()
+      or not unicode.is_printable(mark)
+      or unicode.is_default_ignorable(mark)
+      or (unicode.is_punctuation_or_symbol(mark) and mark is not '-' | '_')
+    if is_unfit { expect parse_name("a{mark}") fails Malformed { .. } }
+  }
+}
+
+test "a name can be in any script" {
+  name = each("féminin", "fe\u{301}minin", "женский", "स्त्रीलिंग", "مُؤَنَّث", "序数-二〇", "ゲーム_٣")
+  expect parse_name(name) == name
 }
