@@ -37,7 +37,7 @@ fn main() {
 demo/main.stet is a longer tour. tables/ has English, Spanish, Russian, Chinese and Roman tables to start from.
 
 ## Writing a table
-A table is a text of lines. Indentation doesn't matter, and nor does the order of sets or rows. A line that begins with `#` is a comment. Names have letters, digits, `-` and `_`, up to 255 bytes, and a number may have `_` between its digits.
+A table is a text of lines. Indentation doesn't matter, and nor does the order of sets or rows. A line that begins with `#` is a comment. Names have letters and digits of any script, `-` and `_`, up to 255 bytes, and a number may have `_` between its digits.
 
 | Line | What it means |
 |-|-|

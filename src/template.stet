@@ -1,6 +1,7 @@
 // The wording of a row, such as "<q> hundred[ and <r>]", and its parser.
 
 import scan { Scanner }
+import unicode
 
 // What a handoff passes on: the number divided by the row's divisor, what that leaves, or the
 // number itself.
@@ -135,13 +136,19 @@ pub fn parse_name(word: Str) -> Text fails Malformed {
     fail Malformed { message: "a name can't be longer than {max_name_size} bytes" }
   }
 
-  is_name = not word.is_empty()
-    and word.bytes.all(byte => byte.is_letter() or byte is '0'..='9' | '-' | '_' | 0x80..=0xff)
-  if not is_name {
+  if word.is_empty() or not word.chars.all(fits_in_name) {
     fail Malformed { message: "\"{word}\" isn't a name: use letters, digits, - and _" }
   }
 
   word
+}
+
+// A space or an invisible character would make a second name that looks just like the first. Many
+// scripts need marks to write their letters.
+fn fits_in_name(character: Char) -> Bool {
+  is_letter_mark_or_number = unicode.category(character).label[0] is 'L' | 'M' | 'N'
+  character is '-' | '_'
+    or (is_letter_mark_or_number and not unicode.is_default_ignorable(character))
 }
 
 // Joins neighboring literals, so that a derivation doesn't show where brackets and escapes were.
