@@ -79,7 +79,7 @@ The variant can be left out. A number is any Int. Spelling and reading fail with
 | `:circular` | A number came back to the same set and variant, as in `circular rules for 10: cardinal (line 3) -> teens (line 5) -> cardinal`. |
 | `:no_spelling` | A set has no row for a number, or the row says `<none>`. |
 | `:unreadable`, `:ambiguous` | `read` found no number, or more than one. |
-| `:too_many_steps` | The work passed `max_steps`, an optional last argument that's a million by default. Reading the longest English number takes about 2,000. A set of some hundred thousand rows may need more, and so may odd rules, such as those that double their text at each level, or whose text never narrows down a number's size. |
+| `:too_many_steps` | The work passed `max_steps`, an optional last argument that's a million by default. Reading the longest English number takes about 2,000. A set of some hundred thousand rows may need more, and so may odd rules, such as those that double their text at each level, or whose text never narrows down a number's size. `check` lists this problem, and doesn't fail. |
 | `:too_deep` | Handoffs were nested more than 1,000 deep. |
 
 ## What's proved, and what's tested
@@ -97,8 +97,9 @@ The variant can be left out. A number is any Int. Spelling and reading fail with
 
 **Only tested,** by examples and against a plain speller, on random tables that use the whole format and have rows up to the ends of Int:
 - The text of a table is parsed into the rows and lines that it describes. The proofs start from those rows.
-- Which problem `spell` reports for a number that has several, and that it doesn't run out of steps too soon on the way to one.
+- Which problem `spell` reports for a number that has several, and that it reports the loop or other problem at all. For a number with no spelling, the claims would also allow `:too_many_steps`.
 - Reading misses no number, whether small, large or negative, so `read_all` only returns fewer than `max_count` if there are no more. Searches that run out of steps aren't compared, and are under 2% of a fixed sample.
 - A loop or a missing name that reading reports is real.
-- `check` lists exactly the missing sets and variants. Each loop that it lists is real, and it lists one from each group of loops that cross.
+- `check` lists exactly the missing sets and variants. Each loop that it lists is real, and for each number it lists one from each group of loops that cross. If it runs out of steps, it says so.
+- `check` takes modest time and memory on tables with thousands of sets, rows, variants and handoffs. So does `read`, on very long wordings and loops.
 - Nothing panics. The sample tables and their spellings are also damaged at random, and a table that still parses is then checked, spelled by and read by.
