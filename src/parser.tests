@@ -18,6 +18,25 @@ test "a table has sets, rows, exceptions and comments" {
   expect cardinal.negative?.plain.line == 7
 }
 
+test "an also line belongs to the nearest wording above it, and may have its own divisor" {
+  table = parse("""
+    set also
+      20/5: a
+        also: b
+        # A comment doesn't come between them.
+        also / 1_00 : c
+        @f @g: d
+        also: e
+      30: <none>
+        @f: f
+        also: g
+    """)
+
+  lines =
+    table.also.map((above, rows) => (above, rows.map(row => (row.plain.line, Int(row.divisor)))))
+  expect lines == [(2, [(3, 5), (5, 100)]), (6, [(7, 5)]), (9, [(10, 10)])]
+}
+
 test "a file from Windows is read the same" {
   expect parse("\u{feff}set a\r\n0: x\r\n").sets["a"].rows == parse("set a\n0: x").sets["a"].rows
 }
@@ -60,6 +79,15 @@ test "a mistake is reported with its line" {
     ("set a\n0: x\n@f: y\n@g @f: z", 4, "line 3 already has the f wording"),
     ("set a\n0: x\n@plain: y", 3, "line 2 already has the plain wording"),
     ("set a\n5: [x", 2, "[ has no closing ]"),
+    ("also: x", 1, "an also line has to follow a row"),
+    ("set s\nalso: x", 2, "an also line has to follow a row"),
+    ("set a\n0: x\nset b\nalso: x", 4, "an also line has to follow a row"),
+    ("set s\n0: <none>\nalso: x", 3, "an also line can't be under a <none>"),
+    ("set s\n0: x\n@f: <none>\nalso: x", 4, "an also line can't be under a <none>"),
+    ("set s\n0: x\nalso: <none>", 3, "an also line can't be <none>"),
+    ("set s\n0: x\nalso/1: y", 3, "a divisor has to be at least 2"),
+    ("set s\n0: x\nalso", 3, `expected "also: WORDING"`),
+    ("set s\n0: x\nalso: [y", 3, "[ has no closing ]"),
   )
 
   expect parse(source) fails SyntaxError { line, message }

@@ -37,7 +37,16 @@ pub type RuleSet {
   claim if @negative is some(row) { row.heading is :negative }
 
 // All of a table's rule sets by name, and the variants that any of their rows have.
-pub data Table { sets: Map<Text, RuleSet>, variants: Set<Text> }
+//
+// `also` has the also lines, under the line of the wording that they belong to. Each is a row with
+// that wording's heading and no variants. They're kept out of the sets, so that spelling and
+// reading never come across one.
+pub data Table { sets: Map<Text, RuleSet>, variants: Set<Text>, also: Map<Int, List<Row>> }
+
+// Returns the other wordings that are accepted wherever this one would be used.
+pub fn Table.also_for(self, form: Form) -> [Row] {
+  if @also.get(form.line) is some(rows) { rows[..] } else { [] }
+}
 
 // Two rows have the same heading.
 pub data Duplicate { heading: Heading, first_line: Int, second_line: Int }

@@ -2,7 +2,7 @@
 
 import random { Rng }
 import spellout { Heading }
-import ./model { Form, Row, Target, Word, Wording }
+import ./model { Also, Form, Row, Target, Word, Wording }
 
 pub const sets: List<Text> = ["a", "b", "c"]
 pub const variants: List<Text> = ["plain", "f", "g-é_2"]
@@ -94,6 +94,21 @@ pub fn tangled_rows(edit rng: Rng) -> List<Row> {
         divisor: rng.between(2, highest_start),
         forms: forms(edit rng, false),
       })
+    }
+  }
+
+  rows
+}
+
+// Adds also lines under about half of the wordings. A small row's divisors stay small.
+pub fn with_also_lines(take rows: List<Row>, edit rng: Rng) -> List<Row> {
+  for edit row in rows {
+    for edit form in row.forms {
+      while form.wording is not none and form.also.size < 3 and rng.below(2) == 0 {
+        other = wording(edit rng, rng.below(2) == 0) else continue
+        own = max(row.divisor / 2, 2) + rng.below(min(row.divisor / 2, highest_start / 2) + 1)
+        form.also.push(Also { wording: other, divisor: if rng.below(2) == 0 { own } else { none } })
+      }
     }
   }
 

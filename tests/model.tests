@@ -16,7 +16,10 @@ pub data Wording {
 }
 
 // One line of a row. A wording of none refuses its numbers, and `line` is set when it's written.
-pub data Form { variants: List<Text> = [], wording: Wording?, line: Int = 0 }
+pub data Form { variants: List<Text> = [], wording: Wording?, line: Int = 0, also: List<Also> = [] }
+
+// An also line. Without a divisor, it uses its row's.
+pub data Also { wording: Wording, divisor: Int? = none, line: Int = 0 }
 
 // The first form is the row's own.
 pub data Row { set: Text, heading: Heading, divisor: Int = 10, forms: List<Form> }

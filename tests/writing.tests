@@ -2,7 +2,7 @@
 
 import random { Rng }
 import ./drawing
-import ./model { Row, Table, Target, Word, Wording }
+import ./model { Also, Row, Table, Target, Word, Wording }
 
 // Each of the sets that are drawn is written, even if it has no rows.
 pub fn write(take rows: List<Row>, edit rng: Rng) -> Table {
@@ -20,6 +20,10 @@ pub fn write(take rows: List<Row>, edit rng: Rng) -> Table {
         add_line(edit lines, "{label}{gap(edit rng)}:{gap(edit rng)}{wording}", edit rng)
         form.line = lines.size
         variants.extend(form.variants)
+        for edit also in form.also {
+          add_line(edit lines, also_source(also, set, edit rng), edit rng)
+          also.line = lines.size
+        }
       }
     }
   }
@@ -44,6 +48,12 @@ fn heading_source(row: Row, edit rng: Rng) -> Text {
 
   if row.divisor == model.usual_divisor(row.heading) and rng.below(4) > 0 { return heading }
   "{heading}{gap(edit rng)}/{gap(edit rng)}{number_source(row.divisor, edit rng)}"
+}
+
+fn also_source(also: Also, own_set: Str, edit rng: Rng) -> Text {
+  var label = "also{gap(edit rng)}"
+  if also.divisor is some(own) { label.add("/{gap(edit rng)}{number_source(own, edit rng)}") }
+  "{label}:{gap(edit rng)}{wording_source(also.wording, own_set, edit rng)}"
 }
 
 fn number_source(number: Int, edit rng: Rng) -> Text {
