@@ -5,7 +5,8 @@
 
 import graph { Graph }
 import ./problem { Budget, Link, Loop, Missing, Problem }
-import ./rule_set { Number, Table }
+import ./rule_set { Number, Row, Table }
+import ./template { Handoff }
 
 // A link that's listed takes about as much memory as ten nodes of a graph.
 const steps_per_link = 10
@@ -25,7 +26,7 @@ pub fn check(table: Table, max_steps: Int) -> List<Problem> {
 fn missing_names(table: Table) -> List<Problem> {
   var found = Set<(Int, Problem)>()
   for _, set in table.sets {
-    for form in set.all_rows().flat_map(row => row.forms()) {
+    for form in with_also_lines(table, set.all_rows()).flat_map(row => row.forms()) {
       for to in form.template.handoffs() {
         line = form.line
         if not table.sets.has(to.set) {
@@ -40,6 +41,17 @@ fn missing_names(table: Table) -> List<Problem> {
   }
 
   found.keys().sorted_by(((line, _)) => line).map(((_, missing)) => missing)
+}
+
+fn with_also_lines(table: Table, take rows: List<Row>) -> List<Row> {
+  if table.also.is_empty() { return rows }
+  var others = List<Row>()
+  for row in rows {
+    for form in row.forms() { others.extend(table.also_for(form)) }
+  }
+
+  rows.append(others)
+  rows
 }
 
 fn find_loops(table: Table, edit by_lines: LoopsByLines, edit budget: Budget) fails Problem {
@@ -73,7 +85,7 @@ fn find_loops(table: Table, edit by_lines: LoopsByLines, edit budget: Budget) fa
 fn groups(table: Table) -> List<List<Text>> {
   var edges = List<(Text, Text)>()
   for name, set in table.sets {
-    for row in set.all_rows() {
+    for row in with_also_lines(table, set.all_rows()) {
       for to in row.forms().flat_map(form => form.template.handoffs()) {
         // If a row hands on any number unchanged, it does so with its lowest.
         if table.sets.has(to.set) and row.operand(to.operand, row.start()) == row.start() {
@@ -95,7 +107,7 @@ fn turning_points(table: Table, group: [Text]) -> List<Number> {
   var points: List<Number> = [0, 1]
   for name in group {
     set = table.sets[name]
-    for row in set.rows {
+    for row in with_also_lines(table, set.rows) {
       points.push(row.start())
       if row.divisor > row.start() { points.push(row.divisor) }
     }
@@ -119,9 +131,26 @@ fn Nodes.set(self, node: Int) -> Str { @sets.key_at(node / @table.variants.size)
 
 fn Nodes.variant(self, node: Int) -> Str { @table.variants.key_at(node % @table.variants.size) }
 
-fn Nodes.line(self, node: Int, number: Number) -> Int {
+// Returns the line of the first wording by which one node hands the number to the next.
+fn Nodes.line(self, node: Int, next: Int, number: Number) -> Int {
   row = @table.sets[@set(node)].row_for(number) else panic("only a row can hand a number on")
-  row.form(@variant(node)).line
+  variant = @variant(node)
+  form = row.form(variant)
+  others = @table.also_for(form)
+  if others.is_empty() or @hands_to(row, variant, number, next) { return form.line }
+  others.first_where(other => @hands_to(other, variant, number, next))?.plain.line
+    else panic("one of a node's wordings made each of its edges")
+}
+
+fn Nodes.hands_to(self, row: Row, variant: Str, number: Number, next: Int) -> Bool {
+  pieces = row.form(variant).template.pieces(row.has_remainder(number)) else return false
+  pieces.any(piece => piece is :handoff(to) and @target(row, variant, number, to) == next)
+}
+
+// Returns the node that a handoff leads to, if it keeps the number's magnitude.
+fn Nodes.target(self, row: Row, variant: Str, number: Number, to: Handoff) -> Int? {
+  if row.operand(to.operand, number) != number.abs() { return none }
+  @find(to.set, to.variant_from(variant))
 }
 
 // Returns the graph of the handoffs that keep this number's magnitude.
@@ -131,15 +160,11 @@ fn Nodes.handoffs(self, number: Number, edit budget: Budget) -> Graph fails Prob
     governing = @table.sets[set].row_for(number)
     for variant in @table.variants {
       budget.spend()
-      if governing is some(row)
-          and row.form(variant).template.pieces(row.has_remainder(number)) is some(pieces) {
-        for piece in pieces {
-          :handoff(to) = piece else continue
+      if governing is some(row) {
+        @add_edges(row, variant, number, edit handoffs, edit budget)
+        for other in @table.also_for(row.form(variant)) {
           budget.spend()
-          if row.operand(to.operand, number) == number.abs()
-              and @find(to.set, to.variant_from(variant)) is some(next) {
-            handoffs.add(next)
-          }
+          @add_edges(other, variant, number, edit handoffs, edit budget)
         }
       }
 
@@ -148,6 +173,22 @@ fn Nodes.handoffs(self, number: Number, edit budget: Budget) -> Graph fails Prob
   }
 
   handoffs
+}
+
+fn Nodes.add_edges(
+  self,
+  row: Row,
+  variant: Str,
+  number: Number,
+  edit handoffs: Graph,
+  edit budget: Budget,
+) fails Problem {
+  pieces = row.form(variant).template.pieces(row.has_remainder(number)) else return
+  for piece in pieces {
+    :handoff(to) = piece else continue
+    budget.spend()
+    if @target(row, variant, number, to) is some(next) { handoffs.add(next) }
+  }
 }
 
 // Adds one loop from each knot of sets and variants that hand this number round.
@@ -167,14 +208,14 @@ fn Nodes.add_loops(
     root = knot else continue
     if not reported.add(root) { continue }
     path = inside.shortest_path(node, next => next == node) else panic("the node is on a cycle")
-    round = path[..path.size - 1]
-    lines = round.map(step => @line(step, number)).sorted()
-    if by_lines.has(lines) { continue }
-    budget.spend(steps_per_link * round.size)
-    links = round.map(step => {
-      Link { set: @set(step), variant: @variant(step), line: @line(step, number) }
+    lines = List.filled_by(path.size - 1, at => @line(path[at], path[at + 1], number))
+    sorted_lines = lines.sorted()
+    if by_lines.has(sorted_lines) { continue }
+    budget.spend(steps_per_link * lines.size)
+    links = List.filled_by(lines.size, at => {
+      Link { set: @set(path[at]), variant: @variant(path[at]), line: lines[at] }
     })
 
-    by_lines[lines] = Loop.new(number, links)
+    by_lines[sorted_lines] = Loop.new(number, links)
   }
 }

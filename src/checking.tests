@@ -115,3 +115,23 @@ test "a check that runs out of steps says so, after what it had found" {
   expect all is [:missing_set(_), :circular(_), :circular(_)]
   expect check(table, max_steps) == all[..count] + [Problem.too_many_steps(max_steps)]
 }
+
+test "an also line's missing names and loops are listed at its own line" {
+  expect report("set s\n=0: x\nalso: <n t>\n=1: y\nalso: very <n>")
+    == ["line 3: there's no set named t", "circular rules for 1: s (line 5) -> s"]
+  expect report("set s\n0: x\n@f @g: y\nalso: <n @h>") == ["line 4: there's no variant named h"]
+  expect report("set a\n0: <n b>\nset b\n0: x\n@f: y\nalso: z\nalso: <n a>")
+    == ["circular rules for 0: a @f (line 2) -> b @f (line 7) -> a @f"]
+}
+
+test "an also line loops by its own divisor" {
+  expect report("set a\n0: x\n20: y<r>\nalso/21: z<r>")
+    == ["circular rules for 20: a (line 4) -> a"]
+  expect report("set a\n0: x\n20: y<r>\nalso/20: z<r>").is_empty()
+  expect report("set a\n0: x\nalso/50: <n><r b>\nset b\n0: x\nalso/50: <n><r a>")
+    == ["circular rules for 0: a (line 3) -> a", "circular rules for 50: b (line 6) -> b"]
+}
+
+test "an also line doesn't loop in a variant that has its own wording" {
+  expect report("set a\n0: x\nalso: <n @f>\n@f: y").is_empty()
+}

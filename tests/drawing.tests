@@ -129,6 +129,7 @@ fn number_in(heading: Heading) -> Int {
 // Returns the numbers at and next to the ends of Int, and each row's start and divisor.
 pub fn edges(rows: [Row]) -> List<Int> {
   marks = rows.flat_map(row => [number_in(row.heading), row.divisor, -row.divisor])
+    + rows.flat_map(row => row.forms).flat_map(form => form.also.filter_map(also => also.divisor))
   var found = Set<Int>()
   for mark in marks + [Int.min_value(), 0, Int.max_value()] {
     found.extend([-1, 0, 1].filter_map(step => mark.checked_add(step)))

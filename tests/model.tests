@@ -125,18 +125,28 @@ fn Row.handed(self, request: Request, to: Target) -> Request {
   Request { set: to.set, variant: to.variant else request.variant, number }
 }
 
-// Returns all that a request's row hands on, even after a handoff at which spelling would fail.
-pub fn Table.handed_on(self, request: Request) -> List<Request> {
+// Returns the request's row once for each wording that's accepted, with that as its only form.
+pub fn Table.choices(self, request: Request) -> List<Row> {
   if not @variants.has(request.variant) { return [] }
   row = @row_for(request) else return []
-  targets(row.words(request) else []).map(to => row.handed(request, to))
+  form = row.form(request.variant)
+  [Row { ..row, forms: [form] }] + form.also.map(also => Row {
+    ..row,
+    divisor: also.divisor else row.divisor,
+    forms: [Form { wording: also.wording, line: also.line }],
+  })
+}
+
+// Returns all that a row hands on, even after a handoff at which spelling would fail.
+pub fn Row.handed_on(self, request: Request) -> List<Request> {
+  targets(@words(request) else []).map(to => @handed(request, to))
 }
 
 pub fn targets(words: [Word]) -> List<Target> {
   words.filter_map(word => if word is :handoff(to) { some(to) } else { none })
 }
 
-pub fn Table.link(self, request: Request) -> Link {
+fn Table.link(self, request: Request) -> Link {
   row = @row_for(request) else panic("only a row can hand a number on")
   Link { set: request.set, variant: request.variant, line: row.form(request.variant).line }
 }
@@ -145,11 +155,14 @@ fn Table.missing(self, name: Str, above: [Request]) -> Missing {
   Missing { name, line: above.last().map(request => @link(request).line) }
 }
 
-pub fn Table.loop_of(self, requests: [Request]) -> Loop {
-  var links = requests.map(request => @link(request))
+fn Table.loop_of(self, requests: [Request]) -> Loop {
+  named_loop(requests[0].number, requests.map(request => @link(request)))
+}
+
+pub fn named_loop(number: Number, take links: List<Link>) -> Loop {
   while links.any(link => (link.line, link.variant) < (links[0].line, links[0].variant)) {
     links = links[1..] + links[..1]
   }
 
-  Loop { number: requests[0].number, links }
+  Loop { number, links }
 }

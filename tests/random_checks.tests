@@ -7,7 +7,7 @@ import ./drawing
 import ./model { Request, Table }
 import ./writing
 
-type Scale = small | large | tangled
+type Scale = small | large | tangled | small_with_also | large_with_also
 
 fn draw(seed: u64, scale: Scale) -> Table {
   var rng = random.new(seed)
@@ -15,6 +15,8 @@ fn draw(seed: u64, scale: Scale) -> Table {
     :small => drawing.small_rows(edit rng)
     :large => drawing.large_rows(edit rng)
     :tangled => drawing.tangled_rows(edit rng)
+    :small_with_also => drawing.with_also_lines(drawing.small_rows(edit rng), edit rng)
+    :large_with_also => drawing.with_also_lines(drawing.large_rows(edit rng), edit rng)
   }
 
   writing.write(rows, edit rng)
@@ -22,9 +24,10 @@ fn draw(seed: u64, scale: Scale) -> Table {
 
 fn missing_names(table: Table) -> Set<Problem> {
   var found = Set<Problem>()
-  for form in table.rows.flat_map(row => row.forms) {
-    wording = form.wording else continue
-    line = form.line
+  forms = table.rows.flat_map(row => row.forms)
+  own = forms.filter_map(form => form.wording.map(wording => (wording, form.line)))
+  others = forms.flat_map(form => form.also.map(also => (also.wording, also.line)))
+  for (wording, line) in own + others {
     words = wording.before + wording.if_remainder + wording.otherwise + wording.after
     for to in model.targets(words) {
       if to.set == "absent" { found.add(:missing_set(Missing { name: "absent", line })) }
@@ -83,7 +86,7 @@ fn follow(table: Table, numbers: [Int]) -> Handoffs {
 
   while left.pop() is some(request) {
     if handoffs.has(request) { continue }
-    handoffs[request] = table.handed_on(request)
+    handoffs[request] = table.choices(request).flat_map(row => row.handed_on(request))
     left.extend(handoffs[request])
   }
 
@@ -106,11 +109,15 @@ fn expect_real(table: Table, handoffs: Handoffs, found: Loop) {
   requests =
     found.links.map(link => Request { set: link.set, variant: link.variant, number: found.number })
   for at, request in requests {
-    expect handoffs.get(request) is some(next) and next.has(requests[(at + 1) % requests.size])
+    expect handoffs.has(request)
+    expect table.choices(request).any(row => {
+      row.forms[0].line == found.links[at].line
+        and row.handed_on(request).has(requests[(at + 1) % requests.size])
+    })
   }
 
   expect Set.of(requests).size == requests.size
-  expect found == table.loop_of(requests)
+  expect found == model.named_loop(found.number, found.links)
 }
 
 fn expect_loops_listed(table: Table) {
@@ -123,11 +130,11 @@ fn expect_loops_listed(table: Table) {
   for found in loops { expect_real(table, handoffs, found) }
   expect Set.of(loops.map(found => found.links.map(link => link.line).sorted())).size == loops.size
 
-  for request, _ in handoffs {
-    reached = reached_from(handoffs, request)
+  reach = Map.of(handoffs.keys(), request => (request, reached_from(handoffs, request)))
+  for request, reached in reach {
     if not reached.has(request) { continue }
-    knot = reached.keys().filter(other => reached_from(handoffs, other).has(request))
-    lines = knot.map(other => table.link(other).line)
+    knot = reached.keys().filter(other => reach[other].has(request))
+    lines = knot.flat_map(other => table.choices(other).map(row => row.forms[0].line))
     expect loops.any(found => {
       found.number <= request.number and found.links.all(link => lines.has(link.line))
     })
@@ -135,6 +142,7 @@ fn expect_loops_listed(table: Table) {
 }
 
 test "each loop that's reported is real, and each knot of loops has one" (seed: u64, scale: Scale) {
+  set_time_limit(120s)
   expect_loops_listed(draw(seed, scale))
 }
 
