@@ -5,6 +5,7 @@ pub module
 import ./src/checking
 import ./src/derivation
 import ./src/failing { Request }
+import ./src/interpreting
 import ./src/meaning
 import ./src/parser
 import ./src/problem
@@ -20,6 +21,7 @@ pub type Heading = rule_set.Heading
 pub type Part = derivation.Part
 pub type Operand = template.Operand
 pub type Number = rule_set.Number
+pub type Interpretation = interpreting.Interpretation
 
 pub type Problem = problem.Problem
 pub type Missing = problem.Missing
@@ -146,4 +148,19 @@ pub fn Rules.read_all(
   }
 
   reading.read_all(@table, set, variant, text, max_count, max_steps)
+}
+
+// Returns the number that a text stands for, as people write it: in any capitals, with any gaps
+// between its words, and in the wordings of the table's also lines. An exact spelling comes first.
+// It fails if several numbers fit, or with the part that isn't understood if none does.
+pub fn Rules.interpret(
+  self,
+  set: Str,
+  text: Str,
+  variant: Str = plain,
+  max_steps: Int = default_max_steps,
+) -> Interpretation fails Problem {
+  claim terminates
+
+  interpreting.interpret(@table, set, variant, text, max_steps)
 }

@@ -1,13 +1,14 @@
 // Compares texts as people write them, without regard to capitals or to what a gap is made of.
 
 import unicode
+import ./problem { Budget, Problem }
 
 // A text that someone typed, ready to be compared with a wording's pieces one after another.
 //
 // `folded` has no capitals. Each gap there is " -", and one more " " follows the end. White space
 // in a wording only gets halfway through a gap, to after the " ", because it's dropped if it turns
 // out to end the whole text. A hyphen, a comma or the next word takes it the rest of the way.
-pub type Typed { trimmed: Str, folded: Text }
+pub type Typed { pub readonly trimmed: Str, folded: Text }
 
 fn is_in_gap(character: Char) -> Bool { character.is_space() or character is '-' | ',' }
 
@@ -31,9 +32,16 @@ pub fn Typed.new(text: Str) -> Typed {
 }
 
 // Returns the offset after some words, if they can come at this offset. The first offset is 0.
-pub fn Typed.after(self, words: Str, offset: Size) -> Size? {
-  var at = offset
+pub fn Typed.after(self, words: Str, offset: Size, edit budget: Budget) -> Size? fails Problem {
+  var at = offset, unpaid = 0
   for character in words.chars {
+    // Any amount of a wording may fit in one gap, so sizes don't tell how much will be compared.
+    unpaid += character.utf8_size()
+    if unpaid >= problem.bytes_per_step {
+      budget.spend()
+      unpaid -= problem.bytes_per_step
+    }
+
     is_in_a_gap = @follows(' ', at) or @follows('-', at)
     if character.is_space() {
       if at > 0 and not is_in_a_gap { at = try @after_char(' ', at) }

@@ -44,12 +44,16 @@ fn all_texts(max_size: Int) -> List<Text> {
 test "following a text's pieces, however it's divided, agrees with comparing it whole" {
   set_time_limit(120s)
   texts = all_texts(4)
+  var budget = Budget.new(0)
   for text in texts {
     typed = Typed.new(text)
     for accepted in texts {
       var at: Size? = 0
-      for character in accepted.chars { at = typed.after("{character}", at else break) }
-      expect at == typed.after(accepted, 0)
+      for character in accepted.chars {
+        at = typed.after("{character}", at else break, edit budget)
+      }
+
+      expect at == typed.after(accepted, 0, edit budget)
       is_whole = at is some(end) and typed.extent(end) == typed.whole_extent()
       expect is_whole == are_alike(text, accepted)
     }
@@ -58,7 +62,8 @@ test "following a text's pieces, however it's divided, agrees with comparing it 
 
 fn rest_after(accepted: Str, text: Str) -> Text? {
   typed = Typed.new(text)
-  Text(typed.rest(try typed.extent(try typed.after(accepted, 0))))
+  var budget = Budget.new(0)
+  Text(typed.rest(try typed.extent(try typed.after(accepted, 0, edit budget))))
 }
 
 test "the rest of a text is what was typed after the gap that follows a beginning" {

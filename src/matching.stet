@@ -1,16 +1,20 @@
 // Matches a text against a table, and describes all the numbers that could have been spelled so.
 
+import ./alike { Typed }
 import ./number_sets { Condition, Id, NumberSets, Pattern, Range }
 import ./problem { Budget, Link, Loop, Problem }
 import ./rule_set { Divisor, Form, Row, Table }
 import ./template { Piece }
+
+// What a number's text has to be. Offsets are into the text, or are those that Typed gives.
+pub type Wanted = exactly(Str) | alike(read Typed)
 
 // Asks which numbers in a range have a spelling that's found at this offset in the text. The range
 // shrinks with each quotient, which is what ends the recursion in a row such as "<q> hundred".
 data Goal { set: Text, variant: Text, range: Range, offset: Size }
 
 // The magnitudes of the numbers whose spelling runs from a goal's offset to `end`.
-data Match { end: Size, numbers: Id }
+pub data Match { end: Size, numbers: Id }
 
 // The first few pieces of a row's wording match up to `end`, given these conditions.
 data Partial { end: Size, conditions: List<Condition> }
@@ -21,7 +25,7 @@ data Waiting { link: Link, keeps_numbers: Bool = false }
 
 pub type Matcher {
   table: read Table,
-  text: Str,
+  wanted: Wanted,
   pub sets: NumberSets = NumberSets.new(),
 
   // The first loop or missing name that was met. The numbers behind it have no spelling.
@@ -30,21 +34,20 @@ pub type Matcher {
   waiting: List<Waiting> = [],
 }
 
-pub fn Matcher.new(table: Table, text: Str) -> Matcher { Matcher { table, text } }
+pub fn Matcher.new(table: Table, wanted: Wanted) -> Matcher { Matcher { table, wanted } }
 
-// Returns the magnitudes of the numbers in a range that spell to the whole text. The range can't
-// have both signs.
-pub fn Matcher.match_all(
+// Returns the numbers in a range that match each beginning of the text. The range can't have both
+// signs.
+pub fn Matcher.match_beginnings(
   edit self,
   set: Str,
   variant: Str,
   range: Range,
   edit budget: Budget,
-) -> Id? fails Problem | TooDeep {
+) -> List<Match> fails Problem | TooDeep {
   require range.low >= 0 or range.high < 0
 
-  matches = @match_goal(Goal { set, variant, range, offset: 0 }, edit budget)
-  matches.first_where(found => found.end == @text.size)?.numbers
+  @match_goal(Goal { set, variant, range, offset: 0 }, edit budget)
 }
 
 fn Matcher.match_goal(edit self, goal: Goal, edit budget: Budget) -> List<Match>
@@ -113,7 +116,9 @@ fn Matcher.match_row(
   form = row.form(goal.variant)
   for remainders in remainder_cases(range, row.divisor, form) {
     pieces = form.template.pieces(remainders.low > 0) else return
-    if pieces is [:literal(words), ..] and not @has_at(words, goal.offset, edit budget) { continue }
+    if pieces is [:literal(words), ..] and @after(words, goal.offset, edit budget) is none {
+      continue
+    }
 
     pattern = Pattern { range, divisor: row.divisor, remainders, conditions: [] }
     link = Link { set: goal.set, variant: goal.variant, line: form.line }
@@ -148,8 +153,8 @@ fn Matcher.extend(
   var extended = List<Partial>()
   for partial in take partials {
     match piece {
-      :literal(words) => if @has_at(words, partial.end, edit budget) {
-        extended.push(Partial { ..partial, end: partial.end + words.size })
+      :literal(words) => if @after(words, partial.end, edit budget) is some(end) {
+        extended.push(Partial { ..partial, end })
       }
       :handoff(to) => {
         range = pattern.range_of(to.operand)
@@ -166,10 +171,16 @@ fn Matcher.extend(
   extended
 }
 
-fn Matcher.has_at(self, words: Str, offset: Size, edit budget: Budget) -> Bool {
-  if words.size > @text.size - offset { return false }
-  budget.spend(words.size / problem.bytes_per_step)
-  @text.bytes[offset..].starts_with(words)
+// Returns the offset after some words, if they match at this one.
+fn Matcher.after(self, words: Str, offset: Size, edit budget: Budget) -> Size? {
+  match @wanted {
+    :exactly(text) => {
+      if words.size > text.size - offset { return none }
+      budget.spend(words.size / problem.bytes_per_step)
+      if text.bytes[offset..].starts_with(words) { offset + words.size } else { none }
+    }
+    :alike(typed) => typed.after(words, offset, edit budget)
+  }
 }
 
 // Returns ranges that cover the numbers' remainders, each of which has only one wording.

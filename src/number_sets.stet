@@ -41,6 +41,8 @@ pub fn NumberSets.add(edit self, take patterns: List<Pattern>) -> Id {
   Id.at(@unions, @unions.size - 1)
 }
 
+pub fn NumberSets.union(edit self, one: Id, other: Id) -> Id { @add(@unions[one] + @unions[other]) }
+
 // Returns the least member of a set that's at least `from`.
 pub fn NumberSets.least(edit self, set: Id, from: i128, edit budget: Budget) -> i128?
     fails Problem | TooDeep {

@@ -11,6 +11,7 @@ pub type Problem =
   | ambiguous(Int, Int)
   | too_many_steps(Int)
   | too_deep
+  | not_understood(Text)
 
 // `line` is where the table uses the name. It's none if the name came from the caller.
 pub data Missing { name: Text, line: Int? }
@@ -38,6 +39,7 @@ Problem is Shown {
       :ambiguous(first, second) => "both {first} and {second} are spelled that way"
       :too_many_steps(limit) => "this takes more than {limit} steps, which is max_steps"
       :too_deep => "handoffs are nested more than {max_nesting} deep"
+      :not_understood(part) => "\"{part}\" isn't understood"
     }
   }
 }

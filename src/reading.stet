@@ -7,6 +7,9 @@ import ./problem { Budget, Problem }
 import ./rule_set { Table }
 import ./spelling
 
+pub const upward = Range { low: 0, high: Int.max_value() }
+pub const downward = Range { low: Int.min_value(), high: -1 }
+
 // Returns up to `max_count` of the numbers that spell to a text, from zero upward and then from -1
 // downward.
 pub fn read_all(
@@ -27,7 +30,8 @@ pub fn read_all(
     }
   }
 
-  numbers = search(table, set, variant, text, max_count, max_steps) catch TooDeep(_) {
+  var budget = Budget.new(max_steps)
+  numbers = search(table, set, variant, text, max_count, edit budget) catch TooDeep(_) {
     fail Problem.too_deep
   }
 
@@ -40,24 +44,23 @@ pub fn read_all(
   numbers
 }
 
-fn search(
+// Finds the numbers that `read_all` returns, without spelling them.
+pub fn search(
   table: Table,
   set: Str,
   variant: Str,
   text: Str,
   max_count: Size,
-  max_steps: Int,
+  edit budget: Budget,
 ) -> List<Int> {
   claim if succeeds {
     result.size <= max_count and meaning.is_in_reading_order(result)
   }
 
-  var matcher = Matcher.new(table, text), budget = Budget.new(max_steps)
-  upward = Range { low: 0, high: Int.max_value() }
-  downward = Range { low: Int.min_value(), high: -1 }
-  first = search_range(edit matcher, set, variant, upward, max_count, edit budget)
-  numbers =
-    first + search_range(edit matcher, set, variant, downward, max_count - first.size, edit budget)
+  var matcher = Matcher.new(table, :exactly(text))
+  first = search_range(edit matcher, set, variant, text, upward, max_count, edit budget)
+  numbers = first
+    + search_range(edit matcher, set, variant, text, downward, max_count - first.size, edit budget)
 
   // The text may well be what the broken rules were meant to spell, so the table gets the blame.
   if max_count > 0 and numbers.is_empty() and matcher.obstacle is some(obstacle) { fail obstacle }
@@ -69,6 +72,7 @@ fn search_range(
   edit matcher: Matcher,
   set: Str,
   variant: Str,
+  text: Str,
   range: Range,
   max_count: Size,
   edit budget: Budget,
@@ -82,7 +86,8 @@ fn search_range(
     every number in result { (number < 0) == (range.high < 0) }
   }
 
-  magnitudes = matcher.match_all(set, variant, range, edit budget) else return []
+  matches = matcher.match_beginnings(set, variant, range, edit budget)
+  magnitudes = matches.first_where(found => found.end == text.size)?.numbers else return []
   is_negative = range.high < 0
   var numbers = List<Int>(), from: i128 = if is_negative { 1 } else { 0 }
   while numbers.size < max_count {

@@ -29,6 +29,21 @@ pub fn spell(table: Table, set: Str, variant: Str, number: Number, max_steps: In
   derive(table, set, variant, number, edit waiting, edit budget, asked)
 }
 
+// Spells a number as one part of a larger job, whose steps it adds to.
+pub fn spell_within(
+  table: Table,
+  set: Str,
+  variant: Str,
+  number: Number,
+  edit budget: Budget,
+) -> Derivation fails Problem {
+  claim if succeeds { meaning.spells(result, table, set, variant, number) }
+
+  var waiting = List<Waiting>()
+  asked: ProofOnly<Request> = proof_only(Request { set, variant, number })
+  derive(table, set, variant, number, edit waiting, edit budget, asked)
+}
+
 fn derive(
   table: Table,
   set: Str,

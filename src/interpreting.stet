@@ -1,0 +1,129 @@
+// Interprets a text as people write it, by finding the numbers that have an accepted text like it.
+
+import ./alike { Typed }
+import ./derivation { Derivation }
+import ./matching { Matcher }
+import ./number_sets { Id }
+import ./problem { Budget, Problem }
+import ./reading
+import ./rule_set { Table }
+import ./spelling
+
+// `spelling` is the number's proper one. `derivation` is that of an accepted text that's like the
+// one that was given, and it's the spelling's own if that will do.
+pub data Interpretation { number: Int, spelling: Text, derivation: Derivation }
+
+pub fn interpret(table: Table, set: Str, variant: Str, text: Str, max_steps: Int) -> Interpretation
+    fails Problem {
+  var budget = Budget.new(max_steps)
+  {
+    by_exact_spelling(table, set, variant, text, edit budget)
+      else by_accepted_texts(table, set, variant, text, edit budget)
+  } catch TooDeep(_) {
+    fail Problem.too_deep
+  }
+}
+
+fn by_exact_spelling(
+  table: Table,
+  set: Str,
+  variant: Str,
+  text: Str,
+  edit budget: Budget,
+) -> Interpretation? fails Problem | TooDeep {
+  // A broken row needn't keep another number from fitting. If none does, it will be met again.
+  numbers = reading.search(table, set, variant, text, 2, edit budget) catch Problem(failure) {
+    if is_obstacle(failure) { return none }
+    fail failure
+  }
+
+  if numbers is [first, second] { fail Problem.ambiguous(first, second) }
+  number = try numbers.first()
+  spelled = spelling.spell_within(table, set, variant, number, edit budget)
+  if spelled.text != text { panic("a number that matches a text spells to it") }
+  Interpretation { number, spelling: spelled.text, derivation: spelled }
+}
+
+fn is_obstacle(failure: Problem) -> Bool {
+  failure is :circular(_) | :missing_set(_) | :missing_variant(_)
+}
+
+fn by_accepted_texts(
+  table: Table,
+  set: Str,
+  variant: Str,
+  text: Str,
+  edit budget: Budget,
+) -> Interpretation fails Problem | TooDeep {
+  typed = Typed.new(text)
+  var search = Search.new(table, set, variant, typed, edit budget)
+  fits = search.fits(typed.whole_extent(), 2, edit budget)
+  if fits is [first, second] { fail Problem.ambiguous(first.number, second.number) }
+  fit = fits.first() else fail search.failure(typed, edit budget)
+  if not alike.are_alike(fit.spelling.text, text) { panic("a number that matches a text fits it") }
+  Interpretation { number: fit.number, spelling: fit.spelling.text, derivation: fit.spelling }
+}
+
+// The numbers that have an accepted text like each beginning of a text.
+type Search {
+  table: read Table,
+  set: Str,
+  variant: Str,
+  matcher: Matcher,
+
+  // Their magnitudes, by the beginning's extent and by whether they're negative.
+  candidates: Map<(Size, Bool), Id>,
+}
+
+data Fit { number: Int, spelling: Derivation }
+
+fn Search.new(table: Table, set: Str, variant: Str, typed: Typed, edit budget: Budget) -> Search
+    fails Problem | TooDeep {
+  var matcher = Matcher.new(table, :alike(typed)), candidates = Map<(Size, Bool), Id>()
+  for range in [reading.upward, reading.downward] {
+    for found in matcher.match_beginnings(set, variant, range, edit budget) {
+      key = (typed.extent(found.end) else continue, range.high < 0)
+      candidates[key] = if candidates.get(key) is some(earlier) {
+        matcher.sets.union(earlier, found.numbers)
+      } else {
+        found.numbers
+      }
+    }
+  }
+
+  Search { table, set, variant, matcher, candidates }
+}
+
+// Returns up to `max_count` of the numbers that a beginning fits, in reading's order.
+fn Search.fits(edit self, extent: Size, max_count: Size, edit budget: Budget) -> List<Fit>
+    fails Problem | TooDeep {
+  var fits = List<Fit>()
+  for is_negative in [false, true] {
+    candidates = @candidates.get((extent, is_negative)) else continue
+    var from: i128 = 0
+    while fits.size < max_count {
+      magnitude = @matcher.sets.least(candidates, from, edit budget) else break
+      number = Int(if is_negative { -magnitude } else { magnitude })
+      spelled = spelling.spell_within(@table, @set, @variant, number, edit budget)
+      fits.push(Fit { number, spelling: spelled })
+      from = magnitude + 1
+    }
+  }
+
+  fits
+}
+
+// Returns the problem with a text that no number fits.
+fn Search.failure(edit self, typed: Typed, edit budget: Budget) -> Problem fails Problem | TooDeep {
+  // The text may well be what the broken rules were meant to accept, so the table gets the blame.
+  if @matcher.obstacle is some(obstacle) { return obstacle }
+
+  extents = Set.of(@candidates.keys().map(((extent, _)) => extent)).keys().sorted()
+  for extent in reverse extents {
+    if extent < typed.whole_extent() and not @fits(extent, 1, edit budget).is_empty() {
+      return :not_understood(typed.rest(extent))
+    }
+  }
+
+  :not_understood(typed.trimmed)
+}
