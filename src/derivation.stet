@@ -4,7 +4,8 @@ import ./rule_set { Heading, Number }
 import ./template { Operand }
 
 // `heading` and `divisor` are those of the row that governed `number` in `set`, and `line` has the
-// wording that was used. The texts of the parts, in order, make up `text`.
+// wording that was used. If that's an also line, the divisor is the line's. The texts of the parts,
+// in order, make up `text`.
 pub data Derivation {
   text: Text,
   number: Number,

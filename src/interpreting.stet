@@ -1,7 +1,9 @@
 // Interprets a text as people write it, by finding the numbers that have an accepted text like it.
 
+import ./accepting
 import ./alike { Typed }
 import ./derivation { Derivation }
+import ./failing { Request }
 import ./matching { Matcher }
 import ./number_sets { Id }
 import ./problem { Budget, Problem }
@@ -60,8 +62,24 @@ fn by_accepted_texts(
   fits = search.fits(typed.whole_extent(), 2, edit budget)
   if fits is [first, second] { fail Problem.ambiguous(first.number, second.number) }
   fit = fits.first() else fail search.failure(typed, edit budget)
-  if not alike.are_alike(fit.spelling.text, text) { panic("a number that matches a text fits it") }
-  Interpretation { number: fit.number, spelling: fit.spelling.text, derivation: fit.spelling }
+  number = fit.number
+  if alike.are_alike(fit.spelling.text, text) {
+    return Interpretation { number, spelling: fit.spelling.text, derivation: fit.spelling }
+  }
+
+  var above = List<Request>()
+  derivation = accepting.derive(
+    table,
+    set,
+    variant,
+    number,
+    fit.among,
+    edit search.matcher.sets,
+    edit above,
+    edit budget,
+  )
+  if not alike.are_alike(derivation.text, text) { panic("a number that matches a text fits it") }
+  Interpretation { number, spelling: fit.spelling.text, derivation }
 }
 
 // The numbers that have an accepted text like each beginning of a text.
@@ -73,9 +91,13 @@ type Search {
 
   // Their magnitudes, by the beginning's extent and by whether they're negative.
   candidates: Map<(Size, Bool), Id>,
+
+  // The first loop or missing name that was met, in matching or in spelling a candidate.
+  obstacle: Problem?,
 }
 
-data Fit { number: Int, spelling: Derivation }
+// A candidate that has a spelling, and the set in which it was found.
+data Fit { number: Int, spelling: Derivation, among: Id }
 
 fn Search.new(table: Table, set: Str, variant: Str, typed: Typed, edit budget: Budget) -> Search
     fails Problem | TooDeep {
@@ -91,7 +113,8 @@ fn Search.new(table: Table, set: Str, variant: Str, typed: Typed, edit budget: B
     }
   }
 
-  Search { table, set, variant, matcher, candidates }
+  obstacle = matcher.obstacle
+  Search { table, set, variant, matcher, candidates, obstacle }
 }
 
 // Returns up to `max_count` of the numbers that a beginning fits, in reading's order.
@@ -101,11 +124,15 @@ fn Search.fits(edit self, extent: Size, max_count: Size, edit budget: Budget) ->
   for is_negative in [false, true] {
     candidates = @candidates.get((extent, is_negative)) else continue
     var from: i128 = 0
-    while fits.size < max_count {
+    while fits.size < max_count and from <= 1 << 63 {
+      decreases (1 << 63) - from
+
       magnitude = @matcher.sets.least(candidates, from, edit budget) else break
       number = Int(if is_negative { -magnitude } else { magnitude })
-      spelled = spelling.spell_within(@table, @set, @variant, number, edit budget)
-      fits.push(Fit { number, spelling: spelled })
+      if @spell(number, edit budget) is some(spelled) {
+        fits.push(Fit { number, spelling: spelled, among: candidates })
+      }
+
       from = magnitude + 1
     }
   }
@@ -113,17 +140,27 @@ fn Search.fits(edit self, extent: Size, max_count: Size, edit budget: Budget) ->
   fits
 }
 
-// Returns the problem with a text that no number fits.
-fn Search.failure(edit self, typed: Typed, edit budget: Budget) -> Problem fails Problem | TooDeep {
-  // The text may well be what the broken rules were meant to accept, so the table gets the blame.
-  if @matcher.obstacle is some(obstacle) { return obstacle }
+// An also line can match a number whose own wording leads to no spelling.
+fn Search.spell(edit self, number: Int, edit budget: Budget) -> Derivation? fails Problem {
+  spelling.spell_within(@table, @set, @variant, number, edit budget) catch failure {
+    if failure is :too_many_steps(_) | :too_deep { fail failure }
+    if is_obstacle(failure) and @obstacle is none { @obstacle = failure }
+    return none
+  }
+}
 
+// Returns the problem with a text that no number fits. It may well be what some broken rules were
+// meant to accept, so the table gets the blame if any were met.
+fn Search.failure(edit self, typed: Typed, edit budget: Budget) -> Problem fails Problem | TooDeep {
+  var part = typed.trimmed
   extents = Set.of(@candidates.keys().map(((extent, _)) => extent)).keys().sorted()
   for extent in reverse extents {
+    if @obstacle is not none { break }
     if extent < typed.whole_extent() and not @fits(extent, 1, edit budget).is_empty() {
-      return :not_understood(typed.rest(extent))
+      part = typed.rest(extent)
+      break
     }
   }
 
-  :not_understood(typed.trimmed)
+  @obstacle else :not_understood(part)
 }

@@ -3,15 +3,17 @@
 import ./alike { Typed }
 import ./number_sets { Condition, Id, NumberSets, Pattern, Range }
 import ./problem { Budget, Link, Loop, Problem }
+import ./returns { Returns }
 import ./rule_set { Divisor, Form, Row, Table }
 import ./template { Piece }
 
-// What a number's text has to be. Offsets are into the text, or are those that Typed gives.
+// What a number's text has to be. Offsets are into the text, or are those that Typed gives. Also
+// lines count only toward a text that's alike.
 pub type Wanted = exactly(Str) | alike(read Typed)
 
 // Asks which numbers in a range have a spelling that's found at this offset in the text. The range
 // shrinks with each quotient, which is what ends the recursion in a row such as "<q> hundred".
-data Goal { set: Text, variant: Text, range: Range, offset: Size }
+pub data Goal { set: Text, variant: Text, range: Range, offset: Size }
 
 // The magnitudes of the numbers whose spelling runs from a goal's offset to `end`.
 pub data Match { end: Size, numbers: Id }
@@ -32,6 +34,10 @@ pub type Matcher {
   pub readonly obstacle: Problem? = none,
   matches: Map<Goal, List<Match>> = Map(),
   waiting: List<Waiting> = [],
+
+  // These take the place of `matches` when also lines count.
+  returns: Returns = Returns.new(),
+  matches_by_barred: Map<(Size, List<Int>), List<Match>> = Map(),
 }
 
 pub fn Matcher.new(table: Table, wanted: Wanted) -> Matcher { Matcher { table, wanted } }
@@ -52,9 +58,27 @@ pub fn Matcher.match_beginnings(
 
 fn Matcher.match_goal(edit self, goal: Goal, edit budget: Budget) -> List<Match>
     fails Problem | TooDeep {
+  if @wanted is :alike(_) { return @match_goal_with_choices(goal, edit budget) }
   if @matches.get(goal) is some(known) { return known }
   found: List<Match> = if @meets_obstacle(goal) { [] } else { @match_rows(goal, edit budget) }
   @matches[goal] = found
+  found
+}
+
+// A number on a loop has no spelling, however it got there. But it may leave the loop by an also
+// line, so its accepted texts depend on where it has been.
+fn Matcher.match_goal_with_choices(edit self, goal: Goal, edit budget: Budget) -> List<Match>
+    fails Problem | TooDeep {
+  @returns.enter(goal, is_kept: @waiting.last()?.keeps_numbers == true)
+  var found = List<Match>()
+  if @matches_by_barred.get(@returns.key(edit budget)) is some(known) {
+    found = known
+  } else {
+    if not @meets_obstacle(goal) { found = @match_rows(goal, edit budget) }
+    @matches_by_barred[@returns.key(edit budget)] = found
+  }
+
+  @returns.leave(edit budget)
   found
 }
 
@@ -70,7 +94,11 @@ fn Matcher.match_rows(edit self, goal: Goal, edit budget: Budget) -> List<Match>
     high = min(set.last_with_same_row(low), goal.range.high)
     if set.row_for(low) is some(row) {
       magnitudes = if low >= 0 { Range { low, high } } else { Range { low: -high, high: -low } }
-      @match_row(goal, row, magnitudes, edit by_end, edit budget)
+      if @wanted is :alike(_) {
+        @match_choices(goal, row, magnitudes, edit by_end, edit budget)
+      } else {
+        @match_row(goal, row, 0, magnitudes, edit by_end, edit budget)
+      }
     }
 
     low = high + 1
@@ -104,11 +132,37 @@ fn Matcher.meets_obstacle(edit self, goal: Goal) -> Bool {
   false
 }
 
+// Matches the row's wording, and then each of its also lines.
+fn Matcher.match_choices(
+  edit self,
+  goal: Goal,
+  row: Row,
+  range: Range,
+  edit by_end: Map<Size, List<Pattern>>,
+  edit budget: Budget,
+) {
+  table = @table
+  for choice in 0..=table.also_for(row.form(goal.variant)).size {
+    if choice > 0 { budget.spend() }
+    chosen = table.choice(row, goal.variant, choice)
+
+    // Only 0 is its own quotient, and only a number below the divisor is its own remainder. So in
+    // each of these parts a handoff keeps all numbers or none, and no loop is gone round even once.
+    for (low, high) in [(0, 0), (1, i128(chosen.divisor) - 1), (chosen.divisor, range.high)] {
+      part = Range { low: max(low, range.low), high: min(high, range.high) }
+      if part.low <= part.high {
+        @match_row(goal, chosen, choice, part, edit by_end, edit budget)
+      }
+    }
+  }
+}
+
 // Adds a pattern to `by_end` for each way in which the row's wording matches.
 fn Matcher.match_row(
   edit self,
   goal: Goal,
   row: Row,
+  choice: Size,
   range: Range,
   edit by_end: Map<Size, List<Pattern>>,
   edit budget: Budget,
@@ -120,7 +174,7 @@ fn Matcher.match_row(
       continue
     }
 
-    pattern = Pattern { range, divisor: row.divisor, remainders, conditions: [] }
+    pattern = Pattern { range, divisor: row.divisor, remainders, conditions: [], choice }
     link = Link { set: goal.set, variant: goal.variant, line: form.line }
     @waiting.push(Waiting { link })
     var partials: List<Partial> = [Partial { end: goal.offset, conditions: [] }]

@@ -16,11 +16,22 @@ pub type Id = index of NumberSets.unions
 pub data Condition { operand: Operand, set: Id }
 
 // The numbers in `range` that have a remainder in `remainders`, and meet all of the conditions.
-pub data Pattern { range: Range, divisor: Divisor, remainders: Range, conditions: List<Condition> }
+// `choice` records which of a row's wordings the conditions came from, one for each handoff.
+pub data Pattern {
+  range: Range,
+  divisor: Divisor,
+  remainders: Range,
+  conditions: List<Condition>,
+  choice: Size = 0,
+}
 
-// Each set is a union of patterns. Sets share their parts, so without `answers`, a search would
-// take exponential time.
-pub type NumberSets { unions: List<List<Pattern>> = [], answers: Map<(Id, i128), i128?> = Map() }
+// Each set is a union of patterns. Sets share their parts, so without `answers` and `holders`, a
+// search would take exponential time.
+pub type NumberSets {
+  unions: List<List<Pattern>> = [],
+  answers: Map<(Id, i128), i128?> = Map(),
+  holders: Map<(Id, i128), Size?> = Map(),
+}
   claim every question, answer in @answers {
     if answer is some(found) { found >= question.1 }
   }
@@ -65,6 +76,58 @@ pub fn NumberSets.least(edit self, set: Id, from: i128, edit budget: Budget) -> 
   best
 }
 
+// Returns the first of a set's patterns that has this member.
+pub fn NumberSets.pattern_with(edit self, set: Id, member: i128, edit budget: Budget) -> Pattern?
+    fails Problem | TooDeep {
+  at = try @holder(set, member, edit budget)
+  @unions[set][at]
+}
+
+// Unlike `least`, this never goes on to search among larger numbers.
+fn NumberSets.holder(edit self, set: Id, number: i128, edit budget: Budget) -> Size?
+    fails Problem | TooDeep {
+  max_depth problem.max_nesting
+
+  if @holders.get((set, number)) is some(known) { return known }
+
+  var found: Size? = none
+  for at in 0..@unions[set].size {
+    budget.spend()
+    if @unions[set][at].allows(number)
+        and @meets_conditions(@unions[set][at], number, edit budget) {
+      found = at
+      break
+    }
+  }
+
+  @holders[(set, number)] = found
+  found
+}
+
+fn Pattern.allows(self, number: i128) -> Bool {
+  @range.low <= number <= @range.high and @remainders.low <= number % @divisor <= @remainders.high
+}
+
+fn NumberSets.meets_conditions(
+  edit self,
+  pattern: Pattern,
+  number: i128,
+  edit budget: Budget,
+) -> Bool {
+  for condition in pattern.conditions {
+    budget.spend()
+    handed = match condition.operand {
+      :quotient => number / pattern.divisor
+      :remainder => number % pattern.divisor
+      :whole => number
+    }
+
+    if @holder(condition.set, handed, edit budget) is none { return false }
+  }
+
+  true
+}
+
 // Each kind of condition in turn moves the number up to the next that it allows, until all agree.
 fn NumberSets.least_of_pattern(
   edit self,
@@ -74,7 +137,7 @@ fn NumberSets.least_of_pattern(
 ) -> i128? {
   claim if succeeds and result is some(found) { found >= from }
 
-  Pattern { range, divisor, remainders, conditions } = pattern
+  Pattern { range, divisor, remainders, conditions, .. } = pattern
   var number = max(from, range.low)
   while number <= range.high {
     decreases range.high - number

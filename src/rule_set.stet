@@ -48,6 +48,11 @@ pub fn Table.also_for(self, form: Form) -> [Row] {
   if @also.get(form.line) is some(rows) { rows[..] } else { [] }
 }
 
+// Choice 0 is the row itself, and the rest are the also lines of its wording in this variant.
+pub fn Table.choice(self, row: Row, variant: Str, choice: Size) -> read Row {
+  if choice == 0 { row } else { @also_for(row.form(variant))[choice - 1] }
+}
+
 // Two rows have the same heading.
 pub data Duplicate { heading: Heading, first_line: Int, second_line: Int }
 

@@ -90,3 +90,83 @@ test "one limit covers reading, searching and spelling" {
   expect rules.interpret("s", text, max_steps: steps).number == 0
   expect rules.interpret("s", text, max_steps: steps - 1) fails :too_many_steps(steps - 1)
 }
+
+test "an also line gives way to another number's exact spelling" {
+  rules = small("set s / =1: ab / =2: AB / =3: c / also: ab")
+  (text, number) = each(("ab", 1), ("AB", 2), ("C", 3))
+  expect rules.interpret("s", text).number == number
+  expect rules.interpret("s", "Ab") fails :ambiguous(1, 2)
+}
+
+const scores = "set s / =1: uno / also: un / @f: una / =2: dos / also: par / 20: veinte[ <r>]"
+  + " / also/20: score[-<r>] / 23: <none>"
+
+test "the derivation shows the line of each wording that was used" {
+  found = small(scores).interpret("s", "Score un")
+  expect found.number == 21 and found.spelling == "veinte uno" and found.derivation.divisor == 20
+  expect found.derivation.explain() == """
+    21 by s, row 20 (line 8): "score-un"
+      remainder 1 by s, exception 1 (line 3): "un"
+    """
+}
+
+test "an also line counts only where its wording would be used" {
+  rules = small(scores)
+  expect rules.interpret("s", "score una", "f").number == 21
+  expect rules.interpret("s", "veinte par", "f").number == 22
+  expect rules.interpret("s", "veinte un", "f") fails :not_understood("un")
+}
+
+test "the spelling's own derivation is given if it's alike" {
+  rules = small(`set s / =1: "<n t> " / also: a / set t / 0: b / also: A / =1: a / also: A`)
+  expect rules.interpret("s", "A").derivation == rules.spell("s", 1)
+}
+
+test "a broken also line troubles only the check, and a text that nothing fits" {
+  rules = small("set s / =0: x / also: <n t> / =1: y / also: very <n>")
+  expect rules.check() is [:missing_set(Missing { name: "t", line: some(3) }), :circular(found)]
+    and found.number == 1
+    and found.links.map(link => link.line) == [5]
+  expect rules.spell("s", 1).text == "y" and rules.read("s", "z") fails :unreadable
+  expect rules.interpret("s", "Y").number == 1
+  expect rules.interpret("s", "very y") fails failure and rules.check().has(failure)
+}
+
+test "an accepted text never goes round a loop, even once" {
+  // A number below 10 is its own remainder, and 0 is its own quotient.
+  rules = small("set s / 0: x / also: r<r t> / also: q<q t> / 16: <none> / set t / 0: <n s>")
+  expect rules.interpret("s", "Rx") fails :ambiguous(10, 11)
+  expect rules.interpret("s", "Qx") fails :ambiguous(1, 2)
+  expect rules.interpret("s", "rrx") fails :circular(_)
+}
+
+test "a way that's a loop from one set is open from another" {
+  (first, second) = each(("a", "b"), ("b", "a"))
+  rules = small(
+    "set s / =1: one / also: <n {first}>! / also: <n {second}>?"
+      + " / set a / 0: x / also: <n b> / set b / 0: y / also: <n a>"
+  )
+
+  expect rules.interpret("s", each("x!", "y!", "x?", "y?")).number == 1
+}
+
+test "a way that's open from one set is a loop from another" {
+  rules = small(
+    "set s / =1: one / also: p<n b>! / also: <n a>? / set a / 0: x / also: p<n b> / set b / 0: q<n a>"
+  )
+  expect rules.interpret("s", "pqx!").number == 1
+  expect rules.interpret("s", "pqx?") fails :circular(_)
+}
+
+test "a number needs a spelling to fit, but those that it hands on don't" {
+  rules = small(
+    "set s / 0: <n t> / also: x / 4: z / also: w<n u> / 5: <none> / set t / =2: y / set u / 0: <n v> / also: ! / set v"
+  )
+  expect rules.interpret("s", "x").number == 2 and rules.interpret("s", "w!").number == 4
+  expect small("set s / =0: <n t> / also: x / set t").interpret("s", "x y") fails :not_understood(
+    "x y"
+  )
+  expect small("set s / =0: a<n t> / also: x").interpret("s", each("x", "x y")) fails :missing_set(
+    _
+  )
+}
