@@ -5,7 +5,7 @@ import ./alike { Typed }
 import ./derivation { Derivation }
 import ./failing { Request }
 import ./matching { Matcher }
-import ./number_sets { Id }
+import ./number_sets { Id, Range }
 import ./problem { Budget, Problem }
 import ./reading
 import ./rule_set { Table }
@@ -89,6 +89,9 @@ type Search {
   variant: Str,
   matcher: Matcher,
 
+  // This finds which numbers have a spelling, and is only used once a candidate has had none.
+  speller: Matcher,
+
   // Their magnitudes, by the beginning's extent and by whether they're negative.
   candidates: Map<(Size, Bool), Id>,
 
@@ -114,7 +117,8 @@ fn Search.new(table: Table, set: Str, variant: Str, typed: Typed, edit budget: B
   }
 
   obstacle = matcher.obstacle
-  Search { table, set, variant, matcher, candidates, obstacle }
+  speller = Matcher.new(table, :any_spelling)
+  Search { table, set, variant, matcher, speller, candidates, obstacle }
 }
 
 // Returns up to `max_count` of the numbers that a beginning fits, in reading's order.
@@ -131,9 +135,10 @@ fn Search.fits(edit self, extent: Size, max_count: Size, edit budget: Budget) ->
       number = Int(if is_negative { -magnitude } else { magnitude })
       if @spell(number, edit budget) is some(spelled) {
         fits.push(Fit { number, spelling: spelled, among: candidates })
+        from = magnitude + 1
+      } else {
+        from = @skip_unspelled(candidates, magnitude, is_negative, edit budget)
       }
-
-      from = magnitude + 1
     }
   }
 
@@ -147,6 +152,24 @@ fn Search.spell(edit self, number: Int, edit budget: Budget) -> Derivation? fail
     if is_obstacle(failure) and @obstacle is none { @obstacle = failure }
     return none
   }
+}
+
+// Returns the next magnitude that's worth trying, after a candidate with no spelling. Billions more
+// may follow it, so this finds the spelled numbers in its part of its row all at once.
+fn Search.skip_unspelled(
+  edit self,
+  candidates: Id,
+  magnitude: i128,
+  is_negative: Bool,
+  edit budget: Budget,
+) -> i128 fails Problem | TooDeep {
+  pattern =
+    @matcher.sets.pattern_with(candidates, magnitude, edit budget) else panic("the number matched")
+  Range { low, high } = pattern.range
+  if magnitude == high { return high + 1 }
+  range = if is_negative { Range { low: -high, high: -low } } else { pattern.range }
+  [spelled] = @speller.match_beginnings(@set, @variant, range, edit budget) else return high + 1
+  @speller.sets.least(spelled.numbers, magnitude + 1, edit budget) else high + 1
 }
 
 // Returns the problem with a text that no number fits. It may well be what some broken rules were

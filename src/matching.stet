@@ -9,7 +9,7 @@ import ./template { Piece }
 
 // What a number's text has to be. Offsets are into the text, or are those that Typed gives. Also
 // lines count only toward a text that's alike.
-pub type Wanted = exactly(Str) | alike(read Typed)
+pub type Wanted = exactly(Str) | alike(read Typed) | any_spelling
 
 // Asks which numbers in a range have a spelling that's found at this offset in the text. The range
 // shrinks with each quotient, which is what ends the recursion in a row such as "<q> hundred".
@@ -234,6 +234,7 @@ fn Matcher.after(self, words: Str, offset: Size, edit budget: Budget) -> Size? {
       if text.bytes[offset..].starts_with(words) { offset + words.size } else { none }
     }
     :alike(typed) => typed.after(words, offset, edit budget)
+    :any_spelling => offset
   }
 }
 

@@ -170,3 +170,15 @@ test "a number needs a spelling to fit, but those that it hands on don't" {
     _
   )
 }
+
+test "the numbers that have no spelling aren't tried one by one" {
+  (heading, number) = each(("0", 5_000_000_000), ("negative", -5_000_000_000))
+  rules = small("set s / {heading}: <n t> / also: x / set t / =5_000_000_000: y")
+  expect rules.interpret("s", "x", max_steps: 200).number == number
+  expect rules.interpret("s", "x y", max_steps: 200) fails :not_understood("y")
+
+  unspelled = small("set s / {heading}: <n t> / also: x / set t")
+  expect unspelled.interpret("s", "x", max_steps: 200) fails :not_understood("x")
+  looping = small("set s / {heading}: a<n t> / also: x / set t / 0: <n>")
+  expect looping.interpret("s", "x", max_steps: 200) fails :circular(_)
+}
