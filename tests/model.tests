@@ -108,13 +108,13 @@ fn Row.form(self, variant: Str) -> read Form {
   @forms.first_where(form => form.variants.has(variant)) else @forms[0]
 }
 
-fn Row.words(self, request: Request) -> List<Word>? {
+pub fn Row.words(self, request: Request) -> List<Word>? {
   wording = try @form(request.variant).wording
   middle = if request.number % @divisor != 0 { wording.if_remainder } else { wording.otherwise }
   wording.before + middle + wording.after
 }
 
-fn Row.handed(self, request: Request, to: Target) -> Request {
+pub fn Row.handed(self, request: Request, to: Target) -> Request {
   size = request.number.abs()
   number = match to.operand {
     :quotient => size / @divisor

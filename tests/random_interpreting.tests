@@ -1,0 +1,272 @@
+// Compares interpreting with the model, on random tables that have also lines, gaps and loops.
+
+import random { Rng }
+import spellout { Interpretation, Operand, Problem, Rules }
+import ./accepting { GaveUp }
+import ./drawing
+import ./model { Also, Form, Request, Row, Table, Target, Word, Wording }
+import ./writing
+
+const gaps: List<Text> = [" ", " ", "\u{a0}", "-", ",", ", "]
+
+fn one_of(texts: [Text], edit rng: Rng) -> Text { texts[rng.below(texts.size)] }
+
+// The letters that are usually drawn are never capitals, and seldom gaps.
+fn reworded(words: [Word], edit rng: Rng) -> List<Word> {
+  words.map(word => {
+    if word is :handoff(_) or rng.below(2) == 0 { return word }
+    Word.text(one_of(gaps + ["X", "É", "Y", "x y", " x", "y-"], edit rng))
+  })
+}
+
+fn reword(edit wording: Wording, edit rng: Rng) {
+  wording.before = reworded(wording.before, edit rng)
+  wording.if_remainder = reworded(wording.if_remainder, edit rng)
+  wording.after = reworded(wording.after, edit rng)
+}
+
+fn write(take plain_rows: List<Row>, edit rng: Rng) -> Table {
+  var rows = drawing.with_also_lines(plain_rows, edit rng)
+  for edit row in rows {
+    for edit form in row.forms {
+      if edit form.wording is some(wording) { reword(edit wording, edit rng) }
+      for edit also in form.also { reword(edit also.wording, edit rng) }
+    }
+  }
+
+  writing.write(rows, edit rng)
+}
+
+// Chooses a wording at each use of a row. It may go round a loop, which makes a near miss.
+fn any_text(table: Table, request: Request, edit rng: Rng, edit rows_left: Int) -> Text? {
+  rows_left -= 1
+  if rows_left < 0 { return none }
+  row = try rng.choice(table.choices(request))
+  var text = ""
+  for word in try row.words(request) {
+    text.add(match word {
+      :text(letters) => letters
+      :handoff(to) => try any_text(table, row.handed(request, to), edit rng, edit rows_left)
+    })
+  }
+
+  text
+}
+
+fn retyped(text: Str, edit rng: Rng) -> Text {
+  match rng.below(8) {
+    0 | 1 => text
+    2 => text + one_of(gaps, edit rng) + one_of(["", "x", "Y z"], edit rng)
+    3 => one_of(gaps, edit rng) + text
+    4 => text.replace_first(" ", "")
+    5 => text.replace("x", "X").replace("É", "é")
+    else => text.replace("y", "Y").replace("-", " - ").replace(" ", one_of(gaps, edit rng))
+  }
+}
+
+// Any drawn text may be one that narrows nothing down, and would use up any limit.
+const max_steps = 100_000
+
+type Answer = gave(Interpretation) | failed(Problem)
+
+fn interpret(rules: Rules, variant: Str, text: Str) -> Answer {
+  Answer.gave(rules.interpret("a", text, variant, max_steps)) catch problem { :failed(problem) }
+}
+
+// Expects the number to fit the text, and to come with the right spelling and derivation.
+fn expect_fits(table: Table, variant: Str, text: Str, found: Interpretation) {
+  outcome = table.spell("a", variant, found.number)
+  if outcome is :failed(:too_many_steps(_)) { return }
+  :spelled(spelling) = outcome else panic("{found.number} has no spelling")
+  expect found.spelling == spelling.text
+  expect accepting.key(found.derivation.text) == accepting.key(text)
+  if accepting.key(spelling.text) == accepting.key(text) { expect found.derivation == spelling }
+  accepting.expect_accepted(
+    table,
+    found.derivation,
+    Request { set: "a", variant, number: found.number },
+    [],
+  )
+}
+
+// Only the numbers from -5 to this have rows in set a, so that the model can try them all.
+const highest = 20
+
+fn bounded(rows: [Row]) -> List<Row> {
+  end = Row { set: "a", heading: :starts_at(highest + 1), forms: [Form { wording: none }] }
+  [end] + rows.filter(
+    row => row.set != "a" or match row.heading {
+      :starts_at(number) | :exactly(number) => number <= highest
+      :negative => false
+    }
+  )
+}
+
+type Kind = exact | by_spelling | by_also | ambiguous | whole | part | blamed | not_compared
+
+// `spellings` has each number that has one, in reading's order.
+fn compare(table: Table, rules: Rules, variant: Str, spellings: Map<Int, Text>, text: Str) -> Kind {
+  keys = Map.of_pairs(spellings.keys().map(number => {
+    (number, accepting.accepted_keys(table, Request { set: "a", variant, number }, text))
+  })) catch GaveUp(_) {
+    return :not_compared
+  }
+
+  exact = spellings.keys().filter(number => spellings[number] == text)
+  fitting = keys.keys().filter(number => keys[number].has(accepting.key(text)))
+  answer = interpret(rules, variant, text)
+  if answer is :failed(:too_many_steps(_)) { return :not_compared }
+  match if exact.is_empty() { fitting } else { exact } {
+    [first, second, ..] => {
+      expect answer == :failed(:ambiguous(first, second))
+      :ambiguous
+    }
+    [number] => {
+      :gave(found) = answer else panic("{number} was missed")
+      expect found.number == number
+      expect_fits(table, variant, text, found)
+      if not exact.is_empty() { return :exact }
+      if found.derivation.text == found.spelling { :by_spelling } else { :by_also }
+    }
+    [] => {
+      if answer is :failed(:circular(_) | :missing_set(_) | :missing_variant(_)) {
+        problems = rules.check()
+        expect answer is :failed(problem)
+          and problems.any(
+            listed => listed == problem or (listed is :circular(_) and problem is :circular(_))
+          )
+        return :blamed
+      }
+
+      longest = accepting.divisions(text).first_where(((beginning, _)) => {
+        keys.any((_, accepted) => accepted.has(accepting.key(beginning)))
+      })
+
+      part = longest.map(((_, rest)) => rest) else accepting.without_ends(text)
+      expect answer == :failed(:not_understood(part))
+      if longest is none { :whole } else { :part }
+    }
+  }
+}
+
+fn compare_drawn_table(seed: u64) -> List<Kind> {
+  var rng = random.new(seed)
+  table = write(bounded(drawing.small_rows(edit rng)), edit rng)
+  rules = spellout.parse(table.source)
+  variant = one_of(drawing.variants, edit rng)
+  numbers = List.filled_by(highest + 1, n => n) + [-1, -2, -3, -4, -5]
+  var spellings = Map<Int, Text>()
+  for number in numbers {
+    match table.spell("a", variant, number) {
+      :spelled(found) => spellings[number] = found.text
+      :failed(:too_many_steps(_)) => return [:not_compared]
+      :failed(_) => {}
+    }
+  }
+
+  var kinds = List<Kind>()
+  for number in rng.sample(numbers, 12) {
+    var rows_left = 12
+    text =
+      any_text(table, Request { set: "a", variant, number }, edit rng, edit rows_left) else continue
+    kinds.push(compare(table, rules, variant, spellings, retyped(text, edit rng)))
+  }
+
+  kinds
+}
+
+test "interpreting gives the model's number, or its problem" (seed: u64) {
+  set_time_limit(120s)
+  _ = compare_drawn_table(seed)
+}
+
+// The test above would pass if every search gave up, or if every table got the blame.
+test "those texts have every kind of answer, and nearly all are compared" {
+  set_time_limit(120s)
+  kinds = List.filled_by(150, seed => u64(seed)).flat_map(compare_drawn_table)
+  for kind in Kind.all {
+    count = kinds.count(each => each == kind)
+    expect if kind is :not_compared { count * 50 < kinds.size } else { count >= 10 }
+  }
+}
+
+// Every number has a spelling of its own, and loops of also lines that it may enter anywhere.
+fn knotted_table(edit rng: Rng) -> Table {
+  var rows = List<Row>()
+  for set in drawing.sets {
+    for number in 0..3 {
+      also = List.filled_by(3, _ => {
+        operand = [Operand.whole, Operand.whole, Operand.remainder, Operand.quotient][rng.below(4)]
+        before: List<Word> = [
+          :text(one_of(["", "", "x"], edit rng)),
+          :handoff(Target { operand, set: one_of(drawing.sets, edit rng) }),
+        ]
+        Also {
+          wording: Wording { before, after: [:text(one_of(["", "y", "é"], edit rng))] },
+          divisor: 2,
+        }
+      })
+
+      own = Form { wording: Wording { before: [:text("{set}{number}")] }, also }
+      rows.push(Row { set, heading: :exactly(number), forms: [own] })
+    }
+  }
+
+  writing.write(rows, edit rng)
+}
+
+test "interpreting agrees with the model where loops of also lines cross" (seed: u64) {
+  var rng = random.new(seed)
+  table = knotted_table(edit rng)
+  rules = spellout.parse(table.source)
+  spellings = Map.of([0, 1, 2], number => (number, Text("a{number}")))
+  for _ in 0..20 {
+    var rows_left = 6
+    request = Request { set: "a", variant: "plain", number: rng.below(3) }
+    text = any_text(table, request, edit rng, edit rows_left) else continue
+    expect compare(table, rules, "plain", spellings, text) != :not_compared
+  }
+}
+
+// The model can't try every number here, but the one that a text was made from mustn't be missed.
+// Returns how many texts were made, and how many of their searches finished.
+fn interpret_large_numbers(seed: u64) -> (Int, Int) {
+  var rng = random.new(seed), made = 0, finished = 0
+  table = write(drawing.large_rows(edit rng), edit rng)
+  rules = spellout.parse(table.source)
+  edges = drawing.edges(table.rows.filter(row => row.set == "a"))
+  for number in rng.sample(edges, 8) + List.filled_by(4, _ => drawing.any_number(edit rng)) {
+    request = Request { set: "a", variant: one_of(drawing.variants, edit rng), number }
+    if table.spell("a", request.variant, number) is :failed(_) { continue }
+    var rows_left = 8
+    text = (any_text(table, request, edit rng, edit rows_left) else continue).replace("x", "X")
+    keys = accepting.accepted_keys(table, request, text) catch GaveUp(_) { continue }
+    if not keys.has(accepting.key(text)) { continue }
+
+    made += 1
+    match interpret(rules, request.variant, text) {
+      :gave(found) => {
+        expect found.number == number or found.spelling == text
+        expect_fits(table, request.variant, text, found)
+      }
+      :failed(:too_many_steps(_)) => continue
+      :failed(problem) => expect problem is :ambiguous(_, _)
+    }
+
+    finished += 1
+  }
+
+  (made, finished)
+}
+
+test "a number of any size isn't missed, or passed over for another" (seed: u64) {
+  set_time_limit(120s)
+  _ = interpret_large_numbers(seed)
+}
+
+test "most of those searches finish" {
+  set_time_limit(120s)
+  counts = List.filled_by(60, seed => interpret_large_numbers(u64(seed)))
+  made = counts.sum(((made, _)) => made)
+  expect made >= 200 and counts.sum(((_, finished)) => finished) * 10 >= made * 9
+}
