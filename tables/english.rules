@@ -31,12 +31,21 @@ set cardinal
   80: eighty[-<r>]
   90: ninety[-<r>]
   100: <q> hundred[ <r>]
+    also: <q> hundred[ and <r>]
   1_000: <q> thousand[ <r>]
+    also: <q> thousand[ and <r>]
+    also/100: <q hundreds> hundred[ <r>]
+    also/100: <q hundreds> hundred[ and <r>]
   1_000_000: <q> million[ <r>]
+    also: <q> million[ and <r>]
   1_000_000_000: <q> billion[ <r>]
+    also: <q> billion[ and <r>]
   1_000_000_000_000: <q> trillion[ <r>]
+    also: <q> trillion[ and <r>]
   1_000_000_000_000_000: <q> quadrillion[ <r>]
+    also: <q> quadrillion[ and <r>]
   1_000_000_000_000_000_000: <q> quintillion[ <r>]
+    also: <q> quintillion[ and <r>]
 
 set ordinal
   0: zeroth
@@ -62,12 +71,21 @@ set ordinal
   80: eight[y-<r>|ieth]
   90: ninet[y-<r>|ieth]
   100: <q cardinal> hundred[ <r>|th]
+    also: <q cardinal> hundred[ and <r>|th]
   1_000: <q cardinal> thousand[ <r>|th]
+    also: <q cardinal> thousand[ and <r>|th]
+    also/100: <q hundreds> hundred[ <r>|th]
+    also/100: <q hundreds> hundred[ and <r>|th]
   1_000_000: <q cardinal> million[ <r>|th]
+    also: <q cardinal> million[ and <r>|th]
   1_000_000_000: <q cardinal> billion[ <r>|th]
+    also: <q cardinal> billion[ and <r>|th]
   1_000_000_000_000: <q cardinal> trillion[ <r>|th]
+    also: <q cardinal> trillion[ and <r>|th]
   1_000_000_000_000_000: <q cardinal> quadrillion[ <r>|th]
+    also: <q cardinal> quadrillion[ and <r>|th]
   1_000_000_000_000_000_000: <q cardinal> quintillion[ <r>|th]
+    also: <q cardinal> quintillion[ and <r>|th]
 
 # 1st, 22nd, 113th
 set short-ordinal
@@ -94,3 +112,9 @@ set suffix
   4: th
   20: <r>
   100: <r>
+
+# The quotients from "eleven hundred" to "ninety-nine hundred". With any larger one, "one thousand
+# two hundred" could also be 1,002 hundreds.
+set hundreds
+  11: <n cardinal>
+  100: <none>

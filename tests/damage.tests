@@ -16,7 +16,7 @@ const scraps: List<Text> =
 
 const headings: List<Text> = [
   "negative", "0", "0/2", "=0", "=-1", "@plain", "@short", "9223372036854775807",
-  "=9223372036854775807", "=-9223372036854775808", "25/9223372036854775807",
+  "=9223372036854775807", "=-9223372036854775808", "25/9223372036854775807", "also", "also/2",
 ]
 
 fn one_of(texts: [Text], edit rng: Rng) -> Text { texts[rng.below(texts.size)] }
@@ -53,6 +53,15 @@ fn damaged(source: Str, edit rng: Rng) -> Text {
   lines.join("\n")
 }
 
+fn expect_interpreted(rules: Rules, set: Str, variant: Str, text: Str, number: Int) {
+  found = rules.interpret(set, text, variant, max_steps) catch problem {
+    expect problem is :ambiguous(_, _) | :too_many_steps(_)
+    return
+  }
+
+  expect found.number == number or found.spelling == text
+}
+
 fn expect_rules_hold(rules: Rules, set: Str, edit rng: Rng) {
   problems = rules.check()
   for number in [Int.min_value(), Int.max_value()] + List.filled_by(4, _ => any_number(edit rng)) {
@@ -68,6 +77,7 @@ fn expect_rules_hold(rules: Rules, set: Str, edit rng: Rng) {
     }
 
     expect found.explain().contains(found.text)
+    expect_interpreted(rules, set, variant, found.text + " ", number)
     again = rules.read(set, found.text, variant, max_steps) catch problem {
       expect problem is :ambiguous(_, _) | :too_many_steps(_)
       continue

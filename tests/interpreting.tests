@@ -1,5 +1,6 @@
 // Interprets texts as a user of the package would.
 
+import random { Rng }
 import spellout { Missing, Rules }
 
 const english: Str = embed "../tables/english.rules"
@@ -51,6 +52,7 @@ test "an exact spelling comes first, and otherwise nothing is guessed" {
 test "the part not understood follows the longest beginning that fits" {
   (text, part) = each(
     ("two hundred Fourty five", "Fourty five"),
+    ("one hundred and five dollars ", "dollars"),
     ("one hundred and", "and"),
     ("five,", ","),
     (" five - ", " -"),
@@ -181,4 +183,92 @@ test "the numbers that have no spelling aren't tried one by one" {
   expect unspelled.interpret("s", "x", max_steps: 200) fails :not_understood("x")
   looping = small("set s / {heading}: a<n t> / also: x / set t / 0: <n>")
   expect looping.interpret("s", "x", max_steps: 200) fails :circular(_)
+}
+
+test "English accepts \"and\", and counting in hundreds" {
+  (set, text, number) = each(
+    ("cardinal", "one hundred and five", 105),
+    ("cardinal", "two thousand and five", 2005),
+    ("cardinal", "minus one hundred and five thousand", -105_000),
+    ("cardinal", "twelve hundred and five", 1205),
+    ("cardinal", "one million and twelve hundred", 1_001_200),
+    ("ordinal", "One hundred and first", 101),
+    ("ordinal", "nineteen hundredth", 1900),
+  )
+
+  rules = spellout.parse(english)
+  found = rules.interpret(set, text)
+  expect found.number == number and found.spelling == rules.spell(set, number).text
+  expect rules.spell("cardinal", 1205).text == "one thousand two hundred five"
+}
+
+test "English accepts no more than that" {
+  (text, part) = each(
+    ("ten hundred", "hundred"),
+    ("one hundred one hundred", "hundred"),
+    ("twelve hundred thousand", "thousand"),
+    ("one thousand twelve hundred", "hundred"),
+    ("one hundred and zero", "and zero"),
+    ("twenty and one", "and one"),
+  )
+
+  expect spellout.parse(english).interpret("cardinal", text) fails :not_understood(part)
+}
+
+// A text in capitals is never an exact spelling, so it would be ambiguous if another number fitted.
+fn expect_only(rules: Rules, set: Str, text: Str, number: Int) {
+  expect rules.interpret(set, text.upper_ascii()).number == number
+}
+
+test "each count of hundreds fits one number, with or without a remainder" {
+  rules = spellout.parse(english)
+  (set, ending) = each(("cardinal", ""), ("ordinal", "th"))
+  for count in 11..100 {
+    hundreds = "{rules.spell("cardinal", count).text} hundred"
+    expect_only(rules, set, hundreds + ending, 100 * count)
+    for (remainder, joint) in [(1, " "), (99, " and "), (count, " "), (count - 10, " and ")] {
+      expect_only(
+        rules,
+        set,
+        hundreds + joint + rules.spell(set, remainder).text,
+        100 * count + remainder,
+      )
+    }
+  }
+}
+
+const scales: List<Text> = [
+  "thousand", "million", "billion", "trillion", "quadrillion", "quintillion",
+]
+
+// Says a positive number in any of the ways that English has to accept.
+fn said(rules: Rules, set: Str, number: Int, edit rng: Rng) -> Text {
+  if number < 100 { return rules.spell(set, number).text }
+  in_hundreds = number < 1000 or (1100 <= number < 10_000 and rng.below(2) == 0)
+  groups = ("{number}".size - 1) / 3
+  (unit, name) = if in_hundreds {
+    (100, "hundred")
+  } else {
+    (Int(1000).pow(groups), scales[groups - 1][..])
+  }
+
+  head = "{said(rules, "cardinal", number / unit, edit rng)} {name}"
+  if number % unit == 0 {
+    return if set == "ordinal" { head + "th" } else { head }
+  }
+
+  head + ["", " and", ","][rng.below(3)] + " " + said(rules, set, number % unit, edit rng)
+}
+
+test "no English text fits two numbers" (seed: u64) {
+  var rng = random.new(seed), number = 1 + rng.below(8)
+
+  // Runs of zeros are what bring the names next to each other.
+  for _ in 0..rng.below(19) { number = number * 10 + rng.below(2) * rng.below(10) }
+  rules = spellout.parse(english)
+  for set in ["cardinal", "ordinal"] {
+    expect_only(rules, set, said(rules, set, number, edit rng), number)
+  }
+
+  expect_only(rules, "cardinal", "minus " + said(rules, "cardinal", number, edit rng), -number)
 }
