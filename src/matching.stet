@@ -145,6 +145,10 @@ fn Matcher.match_choices(
   for choice in 0..=table.also_for(row.form(goal.variant)).size {
     if choice > 0 { budget.spend() }
     chosen = table.choice(row, goal.variant, choice)
+    if not chosen.form(goal.variant).divides {
+      @match_row(goal, chosen, choice, range, edit by_end, edit budget)
+      continue
+    }
 
     // Only 0 is its own quotient, and only a number below the divisor is its own remainder. So in
     // each of these parts a handoff keeps all numbers or none, and no loop is gone round even once.

@@ -16,12 +16,18 @@ pub type Heading = starts_at(Int) | exactly(Int) | negative
 // A variant changes only the wording, so it never affects which row governs a number.
 pub data Row { heading: Heading, divisor: Divisor, plain: Form, variants: Map<Text, Form> = Map() }
 
-// The variants that one line names share its template, which may be long.
-pub data Form { template: Frozen<Template>, line: Int, depends_on_remainder: Bool }
+// The variants that one line names share its template, which may be long. `divides` says that it
+// hands on a quotient or a remainder.
+pub data Form { template: Frozen<Template>, line: Int, depends_on_remainder: Bool, divides: Bool }
 
 pub fn Form.new(take template: Template, line: Int) -> Form {
   depends_on_remainder = template.pieces(true) != template.pieces(false)
-  Form { template: Frozen.of(template), line, depends_on_remainder }
+  divides = [true, false].any(has_remainder => {
+    template.pieces(has_remainder) is some(pieces)
+      and pieces.any(piece => piece is :handoff(to) and to.operand != :whole)
+  })
+
+  Form { template: Frozen.of(template), line, depends_on_remainder, divides }
 }
 
 // The variant that always uses a row's own wording.

@@ -103,3 +103,53 @@ test "no part of a table makes reading's steps slow by being large" {
 
   expect read_modestly(source, text).starts_with(answer)
 }
+
+fn interpret_modestly(source: Str, text: Str) -> Text {
+  tasks.isolated(limits: modest, () => {
+    rules = spellout.parse(source)
+    Text("{rules.interpret("s0", text).number}") catch problem { "{problem}" }
+  })
+}
+
+fn chain_with_also(sets: Size) -> Text {
+  lines(sets - 1, n => "set s{n}\n0: <n s{n + 1}>" + "\nalso: <n s{n + 1}>".repeat(3))
+    + "set s{sets - 1}\n=5: x\nalso: y"
+}
+
+test "an accepted text can be nested a thousand deep" {
+  expect interpret_modestly(chain_with_also(1000), "Y") == "5"
+  expect interpret_modestly(chain_with_also(1001), "Y") == "handoffs are nested more than 1000 deep"
+}
+
+test "ways that part and meet again aren't each followed, even if they lead into a loop" {
+  next = List.filled_by(100, n => "0: <n s{n + 1}>\nalso: <n t{n + 1}>")
+  ladder = lines(100, n => "set s{n}\n{next[n]}\nset t{n}\n{next[n]}")
+  back = each("", "also: <n s0>")
+  expect interpret_modestly("{ladder}set s100\n=5: x\nset t100\n=5: y\n{back}", "Y") == "5"
+}
+
+// Each set has an also line for each other set.
+fn knot(sets: Size) -> Text {
+  lines(sets, n => "set s{n}\n=5: x{n}\n" + lines(sets, other => "also: <n s{other}>"))
+}
+
+test "a small knot of also lines is searched in full" {
+  expect interpret_modestly(knot(10), "X9") == "5"
+}
+
+test "interpreting gives up in good time on what would be too costly" {
+  set_time_limit(120s)
+  (source, text) = each(
+    (knot(30), "X9"),
+    ("set s0\n0: x\n2/2: <q>{"-".repeat(4_000_000)}<q>", "X-".repeat(100)),
+    ("set s0\n=4611686018427387904: z\nalso: <n a>\nset a\n0:\n2/2: <q><q>", ""),
+  )
+
+  expect interpret_modestly(source, text).starts_with("this takes more than")
+}
+
+test "also lines aren't copied for each variant that their line names" {
+  names = List.filled_by(5000, n => "@v{n}").join(" ")
+  source = "set s0\n=1: x\nalso: z\n{names}: y\n" + lines(5000, n => "also: w{n}")
+  expect report(source).is_empty() and interpret_modestly(source, "z") == "1"
+}
