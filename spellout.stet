@@ -2,6 +2,7 @@
 
 pub module
 
+import ./src/alike
 import ./src/checking
 import ./src/derivation
 import ./src/failing { Request }
@@ -161,6 +162,23 @@ pub fn Rules.interpret(
   max_steps: Int = default_max_steps,
 ) -> Interpretation fails Problem {
   claim terminates
+  claim if succeeds {
+    meaning.is_spelling(result.spelling, @table, set, variant, result.number)
+  }
+
+  claim if succeeds { alike.are_alike(result.derivation.text, text) }
+  claim if succeeds {
+    if alike.are_alike(result.spelling, text) {
+      meaning.spells(result.derivation, @table, set, variant, result.number)
+    } else {
+      meaning.accepts(
+        result.derivation,
+        @table,
+        Request { set, variant, number: result.number },
+        [],
+      )
+    }
+  }
 
   interpreting.interpret(@table, set, variant, text, max_steps)
 }

@@ -2,6 +2,7 @@
 
 import ./derivation { Derivation, Part }
 import ./failing { Request }
+import ./meaning
 import ./number_sets { Id, NumberSets }
 import ./problem { Budget, Problem }
 import ./rule_set { Number, Table }
@@ -19,6 +20,10 @@ pub fn derive(
   edit budget: Budget,
 ) -> Derivation fails Problem | TooDeep {
   max_depth problem.max_nesting
+  claim if succeeds { above == old above }
+  claim if succeeds {
+    meaning.accepts(result, table, Request { set, variant, number }, old above)
+  }
 
   here = Request { set, variant, number }
   if above.has(here) { panic("a match doesn't go round a loop") }
@@ -30,8 +35,14 @@ pub fn derive(
   pieces = form.template.pieces(row.has_remainder(number)) else panic("a refusal matches nothing")
 
   above.push(here)
+  spec path = above
   var text = "", parts = List<Part>(), handoffs = 0
-  for piece in pieces {
+  for done, piece in pieces {
+    invariant above == path and parts.size == done and text.bytes == meaning.joined(parts)
+    invariant every at, part in parts {
+      meaning.is_accepted_part(part, table, pieces[at], row, variant, number, path)
+    }
+
     part: Part = match piece {
       :literal(words) => :literal(words)
       :handoff(to) => {

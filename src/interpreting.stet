@@ -5,6 +5,7 @@ import ./alike { Typed }
 import ./derivation { Derivation }
 import ./failing { Request }
 import ./matching { Matcher }
+import ./meaning
 import ./number_sets { Id, Range }
 import ./problem { Budget, Problem }
 import ./reading
@@ -89,11 +90,11 @@ type Search {
   variant: Str,
   matcher: Matcher,
 
-  // This finds which numbers have a spelling, and is only used once a candidate has had none.
-  speller: Matcher,
-
   // Their magnitudes, by the beginning's extent and by whether they're negative.
   candidates: Map<(Size, Bool), Id>,
+
+  // This finds which numbers have a spelling, and is only used once a candidate has had none.
+  speller: Matcher,
 
   // The first loop or missing name that was met, in matching or in spelling a candidate.
   obstacle: Problem?,
@@ -118,12 +119,19 @@ fn Search.new(table: Table, set: Str, variant: Str, typed: Typed, edit budget: B
 
   obstacle = matcher.obstacle
   speller = Matcher.new(table, :any_spelling)
-  Search { table, set, variant, matcher, speller, candidates, obstacle }
+  Search { table, set, variant, matcher, candidates, speller, obstacle }
 }
 
 // Returns up to `max_count` of the numbers that a beginning fits, in reading's order.
 fn Search.fits(edit self, extent: Size, max_count: Size, edit budget: Budget) -> List<Fit>
     fails Problem | TooDeep {
+  claim identical(@table, old @table) and @set == old @set and @variant == old @variant
+  claim if succeeds {
+    every fit in result {
+      meaning.spells(fit.spelling, @table, @set, @variant, fit.number)
+    }
+  }
+
   var fits = List<Fit>()
   for is_negative in [false, true] {
     candidates = @candidates.get((extent, is_negative)) else continue
@@ -163,10 +171,12 @@ fn Search.skip_unspelled(
   is_negative: Bool,
   edit budget: Budget,
 ) -> i128 fails Problem | TooDeep {
+  claim if succeeds { result > magnitude }
+
   pattern =
     @matcher.sets.pattern_with(candidates, magnitude, edit budget) else panic("the number matched")
   Range { low, high } = pattern.range
-  if magnitude == high { return high + 1 }
+  if magnitude >= high { return magnitude + 1 }
   range = if is_negative { Range { low: -high, high: -low } } else { pattern.range }
   [spelled] = @speller.match_beginnings(@set, @variant, range, edit budget) else return high + 1
   @speller.sets.least(spelled.numbers, magnitude + 1, edit budget) else high + 1

@@ -58,6 +58,7 @@ pub fn Matcher.match_beginnings(
 
 fn Matcher.match_goal(edit self, goal: Goal, edit budget: Budget) -> List<Match>
     fails Problem | TooDeep {
+  // allow(deep-input): Tables may nest 1,000 deep, and tests/limits.tests shows that this fits.
   if @wanted is :alike(_) { return @match_goal_with_choices(goal, edit budget) }
   if @matches.get(goal) is some(known) { return known }
   found: List<Match> = if @meets_obstacle(goal) { [] } else { @match_rows(goal, edit budget) }

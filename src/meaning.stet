@@ -3,6 +3,7 @@
 part proofs/meaning
 
 import ./derivation { Derivation, Part }
+import ./failing { Request }
 import ./rule_set { Row, Table }
 import ./template { Operand, Piece }
 
@@ -41,6 +42,68 @@ pub spec fn fills(
     :handoff(operand, inner) => piece is :handoff(to)
       and operand == to.operand
       and spells(inner, table, to.set, to.variant else variant, handed(row, operand, number))
+  }
+}
+
+pub spec fn is_spelling(text: Str, table: Table, set: Str, variant: Str, number: Int) -> Bool {
+  any found: Derivation {
+    spells(found, table, set, variant, number) and found.text == text
+  }
+}
+
+// The derivation uses the row that governs the number, in the variant's wording or one of that
+// wording's also lines, and so does each derivation inside it. None of them is for a request that's
+// above it, which would be going round a loop.
+pub spec fn accepts(found: Derivation, table: Table, request: Request, above: [Request]) -> Bool {
+  rule_set = table.sets.get(request.set) else return false
+  row = rule_set.row_for(request.number) else return false
+  form = row.variants.get(request.variant) else row.plain
+
+  found.set == request.set
+    and found.variant == request.variant
+    and found.number == request.number
+    and not above.has(request)
+    and rule_set.governs(row, request.number)
+    and found.text.bytes == joined(found.parts)
+    and (uses_wording(found, table, row, above + [request])
+      or (table.also.get(form.line) is some(others)
+        and any other in others { uses_wording(found, table, other, above + [request]) }))
+}
+
+pub spec fn uses_wording(found: Derivation, table: Table, row: Row, above: [Request]) -> Bool {
+  form = row.variants.get(found.variant) else row.plain
+  :wording(with_remainder, without) = form.template else return false
+  pieces = if handed(row, :remainder, found.number) != 0 { with_remainder } else { without }
+
+  found.heading == row.heading
+    and found.divisor == row.divisor
+    and found.line == form.line
+    and found.parts.size == pieces.size
+    and every at, part in found.parts {
+      is_accepted_part(part, table, pieces[at], row, found.variant, found.number, above)
+    }
+}
+
+pub spec fn is_accepted_part(
+  part: Part,
+  table: Table,
+  piece: Piece,
+  row: Row,
+  variant: Str,
+  number: Int,
+  above: [Request],
+) -> Bool {
+  match part {
+    :literal(text) => piece is :literal(words) and text == words
+    :handoff(operand, inner) => piece is :handoff(to)
+      and operand == to.operand
+      and inner.number == handed(row, operand, number)
+      and accepts(
+        inner,
+        table,
+        Request { set: to.set, variant: to.variant else variant, number: inner.number },
+        above,
+      )
   }
 }
 
