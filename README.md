@@ -1,5 +1,5 @@
 # spellout
-A Stet package that spells whole numbers by rule sets that you write: in words, as ordinals, or in traditional numerals. It shows how it got each text, reads text back, and checks a table for missing sets and circular handoffs.
+A Stet package that spells whole numbers by rule sets that you write: in words, as ordinals, or in traditional numerals. It shows how it got each text, reads text back, interprets numbers as people write them, and checks a table for missing sets and circular handoffs.
 
 Add it to your project with `stet add PATH/TO/spellout local/spellout`, and then:
 
@@ -11,6 +11,7 @@ const source = """
     1: uno
       @feminine: una
     2: dos
+      also: un par
     3: <none>
     100: ciento <r>
     =100: cien
@@ -26,9 +27,10 @@ fn main() {
   Console.print(rules.spell("cardinal", 100).text)              // cien
   Console.print(rules.spell("cardinal", 201, "feminine").text)  // doscientas una
   Console.print("{rules.read("cardinal", "ciento dos")}")       // 102
+  Console.print(rules.interpret("cardinal", "Un Par").spelling) // dos
 
   Console.print(rules.spell("cardinal", 202).explain())
-  // 202 by cardinal, row 200 (line 8): "doscientos dos"
+  // 202 by cardinal, row 200 (line 9): "doscientos dos"
   //   quotient 2 by cardinal, row 2 (line 4): "dos"
   //   remainder 2 by cardinal, row 2 (line 4): "dos"
 }
@@ -47,6 +49,8 @@ A table is a text of lines. Indentation doesn't matter, and nor does the order o
 | `negative: WORDING` | The row for numbers below zero. |
 | `80/20: WORDING` | A row with a divisor of 20. Otherwise the divisor is the greatest power of ten that doesn't exceed the row's number, but at least 10. |
 | `@feminine: WORDING` | The wording of the row above in a variant. One line can name several variants. A row that lacks a variant uses its own wording. |
+| `also: WORDING` | A wording that `interpret` accepts, and that's never spelled or read back. It belongs to the nearest row or variant line above it, and counts wherever that line's wording would be used. There may be several. It can't be `<none>`, or be under one. |
+| `also/100: WORDING` | The same, with a divisor of its own in place of its row's. |
 
 | In a wording | What it means |
 |-|-|
@@ -65,22 +69,39 @@ A wording can hand on the same value twice, which is how a word agrees with a nu
 | Call | What it does |
 |-|-|
 | `parse(source)` | Returns the `Rules`, or fails with a `SyntaxError` that has a line and a message. |
-| `rules.check()` | Lists each missing set or variant, and the loops. Where loops cross, it may show only one until that's mended. It doesn't look for numbers that have no row. If it runs out of steps, the list ends with `:too_many_steps`, and may lack some loops. Its `max_steps` is ten million by default, which hundreds of sets that hand numbers round in hundreds of variants can pass. |
+| `rules.check()` | Lists each missing set or variant, and the loops, including those of `also` lines. Where loops cross, it may show only one until that's mended. It doesn't look for numbers that have no row. If it runs out of steps, the list ends with `:too_many_steps`, and may lack some loops. Its `max_steps` is ten million by default, which hundreds of sets that hand numbers round in hundreds of variants can pass. |
 | `rules.spell(set, number, variant)` | Returns a `Derivation`, which has the `text`, the row's `heading` and `line`, and `parts` that are literals or further derivations. `explain()` prints it. |
 | `rules.read(set, text, variant)` | Returns the one number that spells to exactly that text, with the same case and spaces. |
 | `rules.read_all(set, text, max_count, variant)` | Lists the numbers that do, from 0 upward and then from -1 downward. |
+| `rules.interpret(set, text, variant)` | Returns an `Interpretation` of a text as people write it, which has the `number`, its proper `spelling`, and the `derivation` of the text that was accepted. See below. |
 | `rules.sets()`, `rules.variants()` | List the names. |
 
-The variant can be left out. A number is any Int. Spelling and reading fail with a `Problem`, which prints as a sentence:
+The variant can be left out. A number is any Int. Spelling, reading and interpreting fail with a `Problem`, which prints as a sentence:
 
 | Problem | When |
 |-|-|
 | `:missing_set`, `:missing_variant` | You or a handoff named a set that doesn't exist, or a variant that no row has. |
 | `:circular` | A number came back to the same set and variant, as in `circular rules for 10: cardinal (line 3) -> teens (line 5) -> cardinal`. |
 | `:no_spelling` | A set has no row for a number, or the row says `<none>`. |
-| `:unreadable`, `:ambiguous` | `read` found no number, or more than one. |
-| `:too_many_steps` | The work passed `max_steps`, an optional last argument that's a million by default. Reading the longest English number takes about 2,000. A set of some hundred thousand rows may need more, and so may odd rules, such as those that double their text at each level, or whose text never narrows down a number's size. `check` lists this problem, and doesn't fail. |
+| `:unreadable`, `:ambiguous` | `read` found no number, or more than one. `interpret` can be ambiguous too. |
+| `:not_understood` | `interpret` found no number. This holds the part that wasn't understood, as it was typed. |
+| `:too_many_steps` | The work passed `max_steps`, an optional last argument that's a million by default. Reading the longest English number takes about 2,000, and interpreting it about 2,500. A set of some hundred thousand rows may need more, and so may odd rules, such as those that double their text at each level, whose text never narrows down a number's size, or whose `also` lines make many loops that cross. `check` lists this problem, and doesn't fail. |
 | `:too_deep` | Handoffs were nested more than 1,000 deep. |
+
+## Interpreting
+Reading back is exact. `interpret` is for text from cheques, forms and transcripts, such as "Twenty one" or "twelve hundred and five".
+
+- A number's *accepted texts* are made by choosing, at each use of a row, its wording or one of that wording's `also` lines, without going round a loop.
+- A *gap* is a run of white space, hyphens (`-`) and commas. Two texts are *alike* if, once white space is dropped from their ends, they differ only in capitals and in what their gaps are made of. A gap can't be left out or added.
+- A text *fits* a number if that number has a spelling, and one of its accepted texts is alike.
+
+If the text is exactly some number's spelling, `interpret` answers as `read` does. Otherwise it gives the one number that fits, or fails as `:ambiguous` with the first two in `read_all`'s order. The derivation is the spelling's own if that's alike, and otherwise any that fits.
+
+If no number fits, a loop or a missing name that was met gets the blame. Otherwise the part not understood is what follows the longest beginning that ends just before a gap and fits some number: "Fourty five" in "two hundred Fourty five". It's the gap if nothing follows, and the whole text if there's no such beginning. One `max_steps` covers the whole call.
+
+**Capitals** are compared by Unicode's simple case folding, which takes one character to one, in the same way for every language. So Д matches д, and Σ matches both σ and ς. But ß doesn't match SS, and Turkish ı and İ don't match I and i. Accents count, and é doesn't match an e with a combining accent. White space is all that Unicode calls so, but other dashes and commas, such as – and ，, aren't gaps. An `also` line can accept any of these.
+
+The English table accepts "and" after "hundred", "thousand" and the larger names, and "eleven hundred" to "ninety-nine hundred" with any remainder, in cardinals and ordinals.
 
 ## What's proved, and what's tested
 **Proved,** for every parsed table and every number:
@@ -91,15 +112,19 @@ The variant can be left out. A number is any Int. Spelling and reading fail with
 - When `spell` reports a missing set or variant, or a number with no spelling, that's true, your number leads to it, and the line is the handoff's. Going round a loop never counts toward `:too_deep`.
 - `read_all` returns at most `max_count` numbers, from 0 upward and then from -1 downward, with no repeats. `read` returns a number exactly when `read_all`, asked for two, finds just that one.
 - Putting a set's rows in order loses none and adds none.
-- `parse`, `check`, `spell`, `read` and `read_all` always come to an end. That doesn't say how soon.
+- When `interpret` returns, its number has the spelling that comes with it. If that spelling is alike, the derivation is the spelling's own. Otherwise each row in the derivation is the one that governs its number, it used the variant's wording or one of that wording's `also` lines and handed on the right values, and the text is its parts joined together.
+- `parse`, `check`, `spell`, `read`, `read_all` and `interpret` always come to an end. That doesn't say how soon.
 
-**Checked on every call:** any number that `read` or `read_all` returns spells to exactly the text given. Each is spelled again first, and it's proved that none skips that check.
+**Checked on every call:** any number that `read` or `read_all` returns spells to exactly the text given. Each is spelled again first, and it's proved that none skips that check. In the same way, the derivation that `interpret` returns has a text that's alike, and goes round no loop. So its number fits. The comparison of texts that this uses is only tested.
 
 **Only tested,** by examples and against a plain speller, on random tables that use the whole format and have rows up to the ends of Int:
 - The text of a table is parsed into the rows and lines that it describes. The proofs start from those rows.
 - Which problem `spell` reports for a number that has several, and that it reports the loop or other problem at all. For a number with no spelling, the claims would also allow `:too_many_steps`.
 - Reading misses no number, whether small, large or negative, so `read_all` only returns fewer than `max_count` if there are no more. Searches that run out of steps aren't compared, and are under 2% of a fixed sample.
 - A loop or a missing name that reading reports is real.
+- `interpret` puts an exact spelling first, misses no number, gives none if two fit, and names the right part as not understood. The claims would allow it to fail on every text. It only blames a missing name that `check` lists, or a loop if `check` lists one. Searches that run out of steps aren't compared, and are under 2% of a fixed sample of small tables, and at most 10% of one of large tables.
+- No `also` line changes what spelling or reading answers.
+- No English cardinal or ordinal text fits two numbers.
 - `check` lists exactly the missing sets and variants. Each loop that it lists is real, and for each number it lists one from each group of loops that cross. If it runs out of steps, it says so.
-- `check` takes modest time and memory on tables with thousands of sets, rows, variants and handoffs. So does `read`, on very long wordings and loops.
-- Nothing panics. The sample tables and their spellings are also damaged at random, and a table that still parses is then checked, spelled by and read by.
+- `check` takes modest time and memory on tables with thousands of sets, rows, variants and handoffs. So does `read`, on very long wordings and loops, and `interpret`, on long chains and knots of `also` lines.
+- Nothing panics. The sample tables and their spellings are also damaged at random, and a table that still parses is then checked, spelled by, read by and interpreted by.

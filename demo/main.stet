@@ -1,4 +1,5 @@
-// A tour of the package: spelling, variants, a derivation, reading back, and checking a table.
+// A tour of the package: spelling, variants, a derivation, reading back, interpreting, and checking
+// a table.
 
 import spellout
 
@@ -28,6 +29,11 @@ fn main() {
   in_roman = spellout.parse(roman)
   for text in ["MCMXCIV", "IIII"] {
     answer = "{in_roman.read("roman", text)}" catch problem { "{problem}" }
+    Console.print("{text}: {answer}")
+  }
+
+  for text in ["Twelve hundred and five", "two hundred Fourty five"] {
+    answer = in_english.interpret("cardinal", text).spelling catch problem { "{problem}" }
     Console.print("{text}: {answer}")
   }
 

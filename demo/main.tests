@@ -14,6 +14,8 @@ test "the demo prints its tour" {
       remainder 100 by cardinal, exception 100 (line 40): "cien"
     MCMXCIV: 1994
     IIII: no number is spelled that way
+    Twelve hundred and five: one thousand two hundred five
+    two hundred Fourty five: "Fourty five" isn't understood
     line 2: there's no set named digit
     circular rules for 10: cardinal (line 3) -> teens (line 5) -> cardinal
 
