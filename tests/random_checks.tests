@@ -1,6 +1,7 @@
 // Compares the problems that checking and reading report with the model, on tables that have gaps,
 // refusals and missing names.
 
+import graph
 import random
 import spellout { Loop, Missing, Problem }
 import ./drawing
@@ -93,16 +94,12 @@ fn follow(table: Table, numbers: [Int]) -> Handoffs {
   handoffs
 }
 
-// This only has the request itself if it's on a loop.
-fn reached_from(handoffs: Handoffs, request: Request) -> Set<Request> {
-  var reached = Set<Request>(), left = copy handoffs[request]
-  while left.pop() is some(next) {
-    if reached.has(next) { continue }
-    left.extend(handoffs[next])
-    reached.add(next)
-  }
-
-  reached
+// Returns each group of requests that all lead to each other, and so are on loops. Also lines can
+// make a request lead to thousands, which is too many to follow from each.
+fn knots(handoffs: Handoffs) -> List<List<Request>> {
+  edges = handoffs.keys().flat_map(from => handoffs[from].map(to => (from, to)))
+  graph.strongly_connected_components(handoffs.keys(), edges)
+    .filter(knot => knot.size > 1 or handoffs[knot[0]].has(knot[0]))
 }
 
 fn expect_real(table: Table, handoffs: Handoffs, found: Loop) {
@@ -130,13 +127,11 @@ fn expect_loops_listed(table: Table) {
   for found in loops { expect_real(table, handoffs, found) }
   expect Set.of(loops.map(found => found.links.map(link => link.line).sorted())).size == loops.size
 
-  reach = Map.of(handoffs.keys(), request => (request, reached_from(handoffs, request)))
-  for request, reached in reach {
-    if not reached.has(request) { continue }
-    knot = reached.keys().filter(other => reach[other].has(request))
+  for knot in knots(handoffs) {
     lines = knot.flat_map(other => table.choices(other).map(row => row.forms[0].line))
     expect loops.any(found => {
-      found.number <= request.number and found.links.all(link => lines.has(link.line))
+      knot.all(request => found.number <= request.number)
+        and found.links.all(link => lines.has(link.line))
     })
   }
 }
@@ -148,6 +143,11 @@ test "each loop that's reported is real, and each knot of loops has one" (seed: 
 
 test "a knot that comes apart at a divisor has a loop for each part" {
   expect_loops_listed(draw(562943717201907883, :small))
+}
+
+test "each knot has a loop where also lines lead to a hundred thousand requests" {
+  set_time_limit(120s)
+  expect_loops_listed(draw(1123875841236506589, :small_with_also))
 }
 
 test "each knot has a loop in a hundred tangled tables" {
