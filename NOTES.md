@@ -1,8 +1,8 @@
 # Notes
 
 ## Open questions about the spec
-- **Can the beginning that `interpret` understands be empty?** Yes, if the text starts with a gap and some number has an empty text. The part not understood in "-five" is then "five". A gap is the whole run, so a beginning never ends inside one.
-- **Do the numbers that an `also` line hands on need spellings of their own?** No, only accepted texts. It's the number that `interpret` gives that needs a spelling.
+- **Where does a derivation show a `^`'s capital?** In the handoff's own derivation, and in each one inside it down to the literal that has the character. So in "Chapter One", the row `1: one` has the text "One". That keeps rule 2 at every level.
+- **Does an accepted text have the capitals of its `^` marks?** Yes. This only matters for the dotless ı, whose capital I is alike with i and not with ı. If `^` turns "ılık" into "Ilık", `interpret` accepts "ilık", and not "ılık".
 
 ## Rules that must always hold
 1. A number uses its exact exception if it has one, and otherwise the row with the greatest starting value that doesn't exceed it, at every handoff.
@@ -13,6 +13,8 @@
 6. A table that passes the check never runs into a missing name or a loop, in spelling, reading or interpreting, and every loop that the check reports is real.
 7. `interpret` never guesses or misses: a number that it gives fits the text, and no other does, unless the text is exactly that number's spelling. It never calls a text not understood if some number fits.
 8. No `also` line changes what spelling or reading answers, apart from line numbers.
+9. A `^` changes only the first character of its handoff's text, and never which rows are used.
+10. A table with no `^` in a handoff gives the answers that it gave before the mark was added.
 
 ## Other rules
 Tables
@@ -38,6 +40,8 @@ Reading and interpreting
 - If several numbers spell to the same text, `read` fails and names two of them, so that it never guesses. `read_all` lists them.
 - Both search all numbers at once. So they can fail with `:too_deep` or `:too_many_steps` because of rows that the text's own number doesn't use.
 - Both give up early on rules that double their text, with `:too_many_steps`. Tally marks written as `2/2: <q><q>[I]` spell 24, but can't read it back by default.
+- The beginning that `interpret` understands may be empty, if the text starts with a gap and some number has an empty text. The part not understood in "-five" is then "five". A gap is the whole run, so a beginning never ends inside one.
+- The numbers that an `also` line hands on need only accepted texts. It's the number that `interpret` gives that needs a spelling.
 - In the English table, no cardinal or ordinal text fits two numbers.
 
 Steps
