@@ -56,31 +56,37 @@ pub fn Matcher.match_beginnings(
   @match_goal(Goal { set, variant, range, offset: 0 }, edit budget)
 }
 
+// Each level of nesting takes four calls: this, `match_rows`, `match_row` and `extend`. With a
+// fifth, the prover could no longer show that `max_nesting` levels fit in the stack.
 fn Matcher.match_goal(edit self, goal: Goal, edit budget: Budget) -> List<Match>
     fails Problem | TooDeep {
-  // allow(deep-input): Tables may nest 1,000 deep, and tests/limits.tests shows that this fits.
-  if @wanted is :alike(_) { return @match_goal_with_choices(goal, edit budget) }
-  if @matches.get(goal) is some(known) { return known }
-  found: List<Match> = if @meets_obstacle(goal) { [] } else { @match_rows(goal, edit budget) }
-  @matches[goal] = found
+  if @wanted is :alike(_) {
+    @returns.enter(goal, is_kept: @waiting.last()?.keeps_numbers == true)
+  }
+
+  found = @recall(goal, edit budget) else {
+    fresh: List<Match> = if @meets_obstacle(goal) { [] } else { @match_rows(goal, edit budget) }
+    @remember(goal, fresh, edit budget)
+    fresh
+  }
+
+  if @wanted is :alike(_) { @returns.leave(edit budget) }
   found
 }
 
 // A number on a loop has no spelling, however it got there. But it may leave the loop by an also
 // line, so its accepted texts depend on where it has been.
-fn Matcher.match_goal_with_choices(edit self, goal: Goal, edit budget: Budget) -> List<Match>
-    fails Problem | TooDeep {
-  @returns.enter(goal, is_kept: @waiting.last()?.keeps_numbers == true)
-  var found = List<Match>()
-  if @matches_by_barred.get(@returns.key(edit budget)) is some(known) {
-    found = known
-  } else {
-    if not @meets_obstacle(goal) { found = @match_rows(goal, edit budget) }
-    @matches_by_barred[@returns.key(edit budget)] = found
-  }
+fn Matcher.recall(self, goal: Goal, edit budget: Budget) -> List<Match>? fails Problem {
+  if @wanted is :alike(_) { return try @matches_by_barred.get(@returns.key(edit budget)) }
+  try @matches.get(goal)
+}
 
-  @returns.leave(edit budget)
-  found
+fn Matcher.remember(edit self, goal: Goal, found: [Match], edit budget: Budget) fails Problem {
+  if @wanted is :alike(_) {
+    @matches_by_barred[@returns.key(edit budget)] = found
+  } else {
+    @matches[goal] = found
+  }
 }
 
 fn Matcher.match_rows(edit self, goal: Goal, edit budget: Budget) -> List<Match>
@@ -96,7 +102,13 @@ fn Matcher.match_rows(edit self, goal: Goal, edit budget: Budget) -> List<Match>
     if set.row_for(low) is some(row) {
       magnitudes = if low >= 0 { Range { low, high } } else { Range { low: -high, high: -low } }
       if @wanted is :alike(_) {
-        @match_choices(goal, row, magnitudes, edit by_end, edit budget)
+        for choice in 0..=table.also_for(row.form(goal.variant)).size {
+          if choice > 0 { budget.spend() }
+          chosen = table.choice(row, goal.variant, choice)
+          for part in split_by_kept(magnitudes, chosen.divisor, chosen.form(goal.variant)) {
+            @match_row(goal, chosen, choice, part, edit by_end, edit budget)
+          }
+        }
       } else {
         @match_row(goal, row, 0, magnitudes, edit by_end, edit budget)
       }
@@ -131,35 +143,6 @@ fn Matcher.meets_obstacle(edit self, goal: Goal) -> Bool {
   }
 
   false
-}
-
-// Matches the row's wording, and then each of its also lines.
-fn Matcher.match_choices(
-  edit self,
-  goal: Goal,
-  row: Row,
-  range: Range,
-  edit by_end: Map<Size, List<Pattern>>,
-  edit budget: Budget,
-) {
-  table = @table
-  for choice in 0..=table.also_for(row.form(goal.variant)).size {
-    if choice > 0 { budget.spend() }
-    chosen = table.choice(row, goal.variant, choice)
-    if not chosen.form(goal.variant).divides {
-      @match_row(goal, chosen, choice, range, edit by_end, edit budget)
-      continue
-    }
-
-    // Only 0 is its own quotient, and only a number below the divisor is its own remainder. So in
-    // each of these parts a handoff keeps all numbers or none, and no loop is gone round even once.
-    for (low, high) in [(0, 0), (1, i128(chosen.divisor) - 1), (chosen.divisor, range.high)] {
-      part = Range { low: max(low, range.low), high: min(high, range.high) }
-      if part.low <= part.high {
-        @match_row(goal, chosen, choice, part, edit by_end, edit budget)
-      }
-    }
-  }
 }
 
 // Adds a pattern to `by_end` for each way in which the row's wording matches.
@@ -241,6 +224,19 @@ fn Matcher.after(self, words: Str, offset: Size, edit budget: Budget) -> Size? {
     :alike(typed) => typed.after(words, offset, edit budget)
     :any_spelling => offset
   }
+}
+
+// Only 0 is its own quotient, and only a number below the divisor is its own remainder. So in each
+// of these parts a handoff keeps all numbers or none, and no loop is gone round even once.
+fn split_by_kept(numbers: Range, divisor: Divisor, form: Form) -> List<Range> {
+  if not form.divides { return [numbers] }
+  var parts = List<Range>()
+  for (low, high) in [(0, 0), (1, i128(divisor) - 1), (divisor, numbers.high)] {
+    part = Range { low: max(low, numbers.low), high: min(high, numbers.high) }
+    if part.low <= part.high { parts.push(part) }
+  }
+
+  parts
 }
 
 // Returns ranges that cover the numbers' remainders, each of which has only one wording.
