@@ -1,5 +1,6 @@
 // Derives the accepted text that matching found for a number.
 
+import ./capitals
 import ./derivation { Derivation, Part }
 import ./failing { Request }
 import ./meaning
@@ -14,6 +15,7 @@ pub fn derive(
   set: Str,
   variant: Str,
   number: Number,
+  wants_capital: Bool,
   among: Id,
   edit sets: NumberSets,
   edit above: List<Request>,
@@ -43,8 +45,9 @@ pub fn derive(
       meaning.is_accepted_part(part, table, pieces[at], row, variant, number, path)
     }
 
+    is_capital_due = wants_capital and text.is_empty()
     part: Part = match piece {
-      :literal(words) => :literal(words)
+      :literal(words) => :literal(if is_capital_due { capitals.capitalized(words) } else { words })
       :handoff(to) => {
         handed = row.operand(to.operand, number)
         matched = pattern.conditions[handoffs].set
@@ -54,6 +57,7 @@ pub fn derive(
           to.set,
           to.variant_from(variant),
           handed,
+          is_capital_due or to.is_marked,
           matched,
           edit sets,
           edit above,

@@ -5,7 +5,8 @@ import ./template { Operand }
 
 // `heading` and `divisor` are those of the row that governed `number` in `set`, and `line` has the
 // wording that was used. If that's an also line, the divisor is the line's. The texts of the parts,
-// in order, make up `text`.
+// in order, make up `text`. So the capital that a ^ asks for is in the handoff's derivation, and in
+// each part inside it that has that character.
 pub data Derivation {
   text: Text,
   number: Number,

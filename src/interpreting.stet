@@ -74,6 +74,7 @@ fn by_accepted_texts(
     set,
     variant,
     number,
+    wants_capital: false,
     fit.among,
     edit search.matcher.sets,
     edit above,
@@ -108,7 +109,7 @@ fn Search.new(table: Table, set: Str, variant: Str, typed: Typed, edit budget: B
   var matcher = Matcher.new(table, :alike(typed)), candidates = Map<(Size, Bool), Id>()
   for range in [reading.upward, reading.downward] {
     for found in matcher.match_beginnings(set, variant, range, edit budget) {
-      key = (typed.extent(found.end) else continue, range.high < 0)
+      key = (typed.extent(found.end.offset) else continue, range.high < 0)
       candidates[key] = if candidates.get(key) is some(earlier) {
         matcher.sets.union(earlier, found.numbers)
       } else {

@@ -1,6 +1,7 @@
 // Matches a text against a table, and describes all the numbers that could have been spelled so.
 
 import ./alike { Typed }
+import ./capitals
 import ./number_sets { Condition, Id, NumberSets, Pattern, Range }
 import ./problem { Budget, Link, Loop, Problem }
 import ./returns { Returns }
@@ -11,15 +12,19 @@ import ./template { Piece }
 // lines count only toward a text that's alike.
 pub type Wanted = exactly(Str) | alike(read Typed) | any_spelling
 
-// Asks which numbers in a range have a spelling that's found at this offset in the text. The range
-// shrinks with each quotient, which is what ends the recursion in a row such as "<q> hundred".
-pub data Goal { set: Text, variant: Text, range: Range, offset: Size }
+// A capital is due from the start of a handoff that has a ^, until that has some text or ends. The
+// offset can't tell, since white space may be alike without moving it.
+pub data Position { offset: Size, is_capital_due: Bool = false }
 
-// The magnitudes of the numbers whose spelling runs from a goal's offset to `end`.
-pub data Match { end: Size, numbers: Id }
+// Asks which numbers in a range have a spelling that's found at this position. The range
+// shrinks with each quotient, which is what ends the recursion in a row such as "<q> hundred".
+pub data Goal { set: Text, variant: Text, range: Range, start: Position }
+
+// The magnitudes of the numbers whose spelling runs from a goal's start to `end`.
+pub data Match { end: Position, numbers: Id }
 
 // The first few pieces of a row's wording match up to `end`, given these conditions.
-data Partial { end: Size, conditions: List<Condition> }
+data Partial { end: Position, conditions: List<Condition> }
 
 // A row that's waiting for one of its handoffs to be matched. `keeps_numbers` says that the handoff
 // passes on each of the row's numbers unchanged.
@@ -53,7 +58,7 @@ pub fn Matcher.match_beginnings(
 ) -> List<Match> fails Problem | TooDeep {
   require range.low >= 0 or range.high < 0
 
-  @match_goal(Goal { set, variant, range, offset: 0 }, edit budget)
+  @match_goal(Goal { set, variant, range, start: Position { offset: 0 } }, edit budget)
 }
 
 // Each level of nesting takes four calls: this, `match_rows`, `match_row` and `extend`. With a
@@ -95,7 +100,7 @@ fn Matcher.match_rows(edit self, goal: Goal, edit budget: Budget) -> List<Match>
 
   table = @table
   set = table.sets[goal.set]
-  var by_end = Map<Size, List<Pattern>>(), low = goal.range.low
+  var by_end = Map<Position, List<Pattern>>(), low = goal.range.low
   while low <= goal.range.high {
     budget.spend()
     high = min(set.last_with_same_row(low), goal.range.high)
@@ -152,20 +157,20 @@ fn Matcher.match_row(
   row: Row,
   choice: Size,
   range: Range,
-  edit by_end: Map<Size, List<Pattern>>,
+  edit by_end: Map<Position, List<Pattern>>,
   edit budget: Budget,
 ) {
   form = row.form(goal.variant)
   for remainders in remainder_cases(range, row.divisor, form) {
     pieces = form.template.pieces(remainders.low > 0) else return
-    if pieces is [:literal(words), ..] and @after(words, goal.offset, edit budget) is none {
+    if pieces is [:literal(words), ..] and @after(words, goal.start, edit budget) is none {
       continue
     }
 
     pattern = Pattern { range, divisor: row.divisor, remainders, conditions: [], choice }
     link = Link { set: goal.set, variant: goal.variant, line: form.line }
     @waiting.push(Waiting { link })
-    var partials: List<Partial> = [Partial { end: goal.offset, conditions: [] }]
+    var partials: List<Partial> = [Partial { end: goal.start, conditions: [] }]
     for piece in pieces {
       // A handoff that keeps a number keeps the smaller ones too, down to zero.
       @waiting[@waiting.size - 1].keeps_numbers = goal.range.low >= 0
@@ -200,11 +205,18 @@ fn Matcher.extend(
       }
       :handoff(to) => {
         range = pattern.range_of(to.operand)
-        goal = Goal { set: to.set, variant: to.variant_from(variant), range, offset: partial.end }
+
+        // Where any spelling will do, a capital would only split the matches for nothing.
+        var start = partial.end
+        if to.is_marked and @wanted is not :any_spelling { start.is_capital_due = true }
+        goal = Goal { set: to.set, variant: to.variant_from(variant), range, start }
         for found in @match_goal(goal, edit budget) {
           conditions = partial.conditions + [Condition { operand: to.operand, set: found.numbers }]
           budget.spend(conditions.size)
-          extended.push(Partial { end: found.end, conditions })
+
+          // If the text was empty, the handoff's own capital doesn't move on.
+          is_capital_due = partial.end.is_capital_due and found.end.is_capital_due
+          extended.push(Partial { end: Position { ..found.end, is_capital_due }, conditions })
         }
       }
     }
@@ -213,8 +225,19 @@ fn Matcher.extend(
   extended
 }
 
-// Returns the offset after some words, if they match at this one.
-fn Matcher.after(self, words: Str, offset: Size, edit budget: Budget) -> Size? {
+// Returns the position after a literal, if it matches at this one. No literal is empty.
+fn Matcher.after(self, words: Str, start: Position, edit budget: Budget) -> Position? {
+  if not start.is_capital_due {
+    return Position { offset: try @offset_after(words, start.offset, edit budget) }
+  }
+
+  // This matters even to a text that's alike, since ı isn't alike with its capital, I.
+  (capital, rest) = capitals.split_off_capital(words)
+  after_capital = try @offset_after(capital, start.offset, edit budget)
+  Position { offset: try @offset_after(rest, after_capital, edit budget) }
+}
+
+fn Matcher.offset_after(self, words: Str, offset: Size, edit budget: Budget) -> Size? {
   match @wanted {
     :exactly(text) => {
       if words.size > text.size - offset { return none }

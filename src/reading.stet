@@ -87,7 +87,7 @@ fn search_range(
   }
 
   matches = matcher.match_beginnings(set, variant, range, edit budget)
-  magnitudes = matches.first_where(found => found.end == text.size)?.numbers else return []
+  magnitudes = matches.first_where(found => found.end.offset == text.size)?.numbers else return []
   is_negative = range.high < 0
   var numbers = List<Int>(), from: i128 = if is_negative { 1 } else { 0 }
   while numbers.size < max_count {

@@ -1,5 +1,6 @@
 // Spells a number by following handoffs from one row to the next.
 
+import ./capitals
 import ./derivation { Derivation, Part }
 import ./failing { Request }
 import ./meaning
@@ -26,7 +27,7 @@ pub fn spell(table: Table, set: Str, variant: Str, number: Number, max_steps: In
 
   var waiting = List<Waiting>(), budget = Budget.new(max_steps)
   asked: ProofOnly<Request> = proof_only(Request { set, variant, number })
-  derive(table, set, variant, number, edit waiting, edit budget, asked)
+  derive(table, set, variant, number, false, edit waiting, edit budget, asked)
 }
 
 // Spells a number as one part of a larger job, whose steps it adds to.
@@ -41,14 +42,16 @@ pub fn spell_within(
 
   var waiting = List<Waiting>()
   asked: ProofOnly<Request> = proof_only(Request { set, variant, number })
-  derive(table, set, variant, number, edit waiting, edit budget, asked)
+  derive(table, set, variant, number, false, edit waiting, edit budget, asked)
 }
 
+// `wants_capital` says that the text begins that of a handoff with a ^.
 fn derive(
   table: Table,
   set: Str,
   variant: Str,
   number: Number,
+  wants_capital: Bool,
   edit waiting: List<Waiting>,
   edit budget: Budget,
   asked: ProofOnly<Request>,
@@ -113,12 +116,21 @@ fn derive(
       and budget.used <= budget.limit
 
     proof meaning.take_at_least(table, set, variant, number, row, pieces, parts)
+    is_capital_due = wants_capital and text.is_empty()
     part: Part = match piece {
-      :literal(words) => :literal(words)
+      :literal(words) => :literal(if is_capital_due { capitals.capitalized(words) } else { words })
       :handoff(to) => {
         handed = row.operand(to.operand, number)
-        inner =
-          derive(table, to.set, to.variant_from(variant), handed, edit waiting, edit budget, asked)
+        inner = derive(
+          table,
+          to.set,
+          to.variant_from(variant),
+          handed,
+          is_capital_due or to.is_marked,
+          edit waiting,
+          edit budget,
+          asked,
+        )
         :handoff(to.operand, inner)
       }
     }

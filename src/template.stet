@@ -7,7 +7,8 @@ import unicode
 // number itself.
 pub type Operand = quotient | remainder | whole
 
-pub data Handoff { operand: Operand, set: Text, variant: Text? = none }
+// `is_marked` says that it ends with ^, so its text begins with a capital.
+pub data Handoff { operand: Operand, set: Text, variant: Text? = none, is_marked: Bool = false }
 pub type Piece = literal(Text) | handoff(Handoff)
 
 // Brackets are resolved as a template is parsed, which leaves one list of pieces for the numbers
@@ -102,7 +103,13 @@ fn parse_piece(edit input: Scanner, own_set: Str) -> Piece fails Malformed {
 }
 
 fn parse_handoff(inside: Str, own_set: Str) -> Handoff fails Malformed {
-  words = inside.words().list()
+  var words = inside.words().list()
+  is_marked = words.last() == "^"
+  if is_marked { _ = words.pop() }
+  if words.any(word => word.has('^')) {
+    fail Malformed { message: "<{inside}> can have ^ only at its end, as a word of its own" }
+  }
+
   operand: Operand = match words {
     ["q", ..] => :quotient
     ["r", ..] => :remainder
@@ -112,12 +119,14 @@ fn parse_handoff(inside: Str, own_set: Str) -> Handoff fails Malformed {
   }
 
   match words[1..] {
-    [] => Handoff { operand, set: own_set }
+    [] => Handoff { operand, set: own_set, is_marked }
     [variant] if variant.starts_with("@") => {
-      Handoff { operand, set: own_set, variant: parse_variant(variant) }
+      Handoff { operand, set: own_set, variant: parse_variant(variant), is_marked }
     }
-    [set] => Handoff { operand, set: parse_name(set) }
-    [set, variant] => Handoff { operand, set: parse_name(set), variant: parse_variant(variant) }
+    [set] => Handoff { operand, set: parse_name(set), is_marked }
+    [set, variant] => {
+      Handoff { operand, set: parse_name(set), variant: parse_variant(variant), is_marked }
+    }
     else => fail Malformed { message: "<{inside}> can name only one set and one variant" }
   }
 }

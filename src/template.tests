@@ -14,6 +14,18 @@ test "a handoff can pass on the whole number" {
     == [to(:whole, "digits"), :literal(".")]
 }
 
+test "a handoff can end with ^, which is an ordinary character outside one" {
+  (source, set, variant) = each(
+    ("^<q ^>^", "a", none),
+    ("^<q b ^ >^", "b", none),
+    ("^<q @f\t^>^", "a", some(Text("f"))),
+    ("^<q b @f ^>^", "b", some(Text("f"))),
+  )
+
+  marked = Handoff { operand: :quotient, set, variant, is_marked: true }
+  expect parse(source, "a").pieces(true) == [:literal("^"), :handoff(marked), :literal("^")]
+}
+
 test "spaces at the ends are kept only in quotes" {
   expect parse("  vingt et un ", "a").pieces(true) == [:literal("vingt et un")]
   expect parse(` " et " `, "a").pieces(true) == [:literal(" et ")]
@@ -44,6 +56,11 @@ test "a malformed template is refused with its reason" {
     ("<q a b>", "expected @VARIANT, not b"),
     ("<q a @b @c>", "<q a @b @c> can name only one set and one variant"),
     ("<q a:b>", `"a:b" isn't a name: use letters, digits, - and _`),
+    ("<^>", "<^> has to begin with q, r or n"),
+    ("<q @f^>", "<q @f^> can have ^ only at its end, as a word of its own"),
+    ("<q ^ @f>", "<q ^ @f> can have ^ only at its end, as a word of its own"),
+    ("<none ^>", "<none> has to be the whole wording"),
+    ("[<n ^>]", "<n> can't be inside brackets"),
     ("[<n b>]", "<n> can't be inside brackets"),
   )
 
