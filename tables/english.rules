@@ -118,3 +118,8 @@ set suffix
 set hundreds
   11: <n cardinal>
   100: <none>
+
+# The cardinals, with a capital first letter. A handoff drops the sign, so "Minus" is written out.
+set sentence
+  negative: Minus <n cardinal>
+  0: <n cardinal ^>

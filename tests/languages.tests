@@ -46,6 +46,30 @@ test "English" {
   ])
 }
 
+test "English sentences" {
+  rules = spellout.parse(english)
+  expect_spellings(rules, "sentence", "plain", [
+    (0, "Zero"),
+    (21, "Twenty-one"),
+    (1250, "One thousand two hundred fifty"),
+    (-5, "Minus five"),
+  ])
+
+  expect_spellings(rules, "cardinal", "plain", [(21, "twenty-one")])
+  expect rules.interpret("sentence", "twelve hundred and five").spelling
+    == "One thousand two hundred five"
+}
+
+test "an English sentence is the cardinal with a capital" (number: Int) {
+  rules = spellout.parse(english)
+  for tried in [number, Int.min_value(), Int.max_value()] {
+    cardinal = rules.spell("cardinal", tried).text
+    expect_spellings(rules, "sentence", "plain", [
+      (tried, cardinal[..1].upper_ascii() + cardinal[1..]),
+    ])
+  }
+}
+
 test "Spanish" {
   rules = spellout.parse(spanish)
   expect_spellings(rules, "cardinal", "plain", [
