@@ -110,7 +110,13 @@ fn Matcher.match_rows(edit self, goal: Goal, edit budget: Budget) -> List<Match>
         for choice in 0..=table.also_for(row.form(goal.variant)).size {
           if choice > 0 { budget.spend() }
           chosen = table.choice(row, goal.variant, choice)
-          for part in split_by_kept(magnitudes, chosen.divisor, chosen.form(goal.variant)) {
+          if not chosen.form(goal.variant).divides {
+            @match_row(goal, chosen, choice, magnitudes, edit by_end, edit budget)
+            continue
+          }
+
+          for part in split_by_kept(magnitudes, chosen.divisor) {
+            if part.low > part.high { continue }
             @match_row(goal, chosen, choice, part, edit by_end, edit budget)
           }
         }
@@ -226,18 +232,24 @@ fn Matcher.extend(
 }
 
 // Returns the position after a literal, if it matches at this one. No literal is empty.
-fn Matcher.after(self, words: Str, start: Position, edit budget: Budget) -> Position? {
-  if not start.is_capital_due {
-    return Position { offset: try @offset_after(words, start.offset, edit budget) }
+inline fn Matcher.after(self, words: Str, start: Position, edit budget: Budget) -> Position? {
+  end = if start.is_capital_due {
+    @offset_after_capitalized(words, start.offset, edit budget)
+  } else {
+    @offset_after(words, start.offset, edit budget)
   }
 
-  // This matters even to a text that's alike, since ı isn't alike with its capital, I.
-  (capital, rest) = capitals.split_off_capital(words)
-  after_capital = try @offset_after(capital, start.offset, edit budget)
-  Position { offset: try @offset_after(rest, after_capital, edit budget) }
+  Position { offset: try end }
 }
 
-fn Matcher.offset_after(self, words: Str, offset: Size, edit budget: Budget) -> Size? {
+// The capital matters even to a text that's alike, since ı isn't alike with its capital, I.
+fn Matcher.offset_after_capitalized(self, words: Str, offset: Size, edit budget: Budget) -> Size? {
+  (capital, rest) = capitals.split_off_capital(words)
+  after_capital = try @offset_after(capital, offset, edit budget)
+  @offset_after(rest, after_capital, edit budget)
+}
+
+inline fn Matcher.offset_after(self, words: Str, offset: Size, edit budget: Budget) -> Size? {
   match @wanted {
     :exactly(text) => {
       if words.size > text.size - offset { return none }
@@ -250,16 +262,15 @@ fn Matcher.offset_after(self, words: Str, offset: Size, edit budget: Budget) -> 
 }
 
 // Only 0 is its own quotient, and only a number below the divisor is its own remainder. So in each
-// of these parts a handoff keeps all numbers or none, and no loop is gone round even once.
-fn split_by_kept(numbers: Range, divisor: Divisor, form: Form) -> List<Range> {
-  if not form.divides { return [numbers] }
-  var parts = List<Range>()
-  for (low, high) in [(0, 0), (1, i128(divisor) - 1), (divisor, numbers.high)] {
-    part = Range { low: max(low, numbers.low), high: min(high, numbers.high) }
-    if part.low <= part.high { parts.push(part) }
-  }
-
-  parts
+// of these parts a handoff keeps all numbers or none, and no loop is gone round even once. Some may
+// be empty.
+fn split_by_kept(numbers: Range, divisor: Divisor) -> [Range; 3] {
+  Range { low, high } = numbers
+  [
+    Range { low, high: min(high, 0) },
+    Range { low: max(low, 1), high: min(high, i128(divisor) - 1) },
+    Range { low: max(low, divisor), high },
+  ]
 }
 
 // Returns ranges that cover the numbers' remainders, each of which has only one wording.
