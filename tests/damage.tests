@@ -8,11 +8,14 @@ const samples = embed "../tables/"
 // Damage can make rules that double their text, which would be slow to follow for long.
 const max_steps = 20_000
 
-const handoffs: List<Text> = ["<q>", "<r>", "<n>", "<none>", "<n @short>", "<q cardinal>"]
+const handoffs: List<Text> = [
+  "<q>", "<r>", "<n>", "<none>", "<n @short>", "<q cardinal>", "<q ^>", "<r ^>",
+]
+
 const oddities: List<Text> = ["", "\n", "\r", "\u{0}", "\u{feff}", "é", "𝟡", "/2", "set "]
 
 const scraps: List<Text> =
-  `<>[]|"\:/=-_@# 09`.char_list().map(mark => "{mark}") + handoffs + oddities
+  `<>[]|"\:/=-_@#^ 09`.char_list().map(mark => "{mark}") + handoffs + oddities
 
 const headings: List<Text> = [
   "negative", "0", "0/2", "=0", "=-1", "@plain", "@short", "9223372036854775807",

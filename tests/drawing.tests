@@ -115,6 +115,37 @@ pub fn with_also_lines(take rows: List<Row>, edit rng: Rng) -> List<Row> {
   rows
 }
 
+// Ends about half of the handoffs with ^, and changes some letters to those that make capitals
+// hard.
+pub fn with_marks(take rows: List<Row>, edit rng: Rng) -> List<Row> {
+  for edit row in rows {
+    for edit form in row.forms {
+      if edit form.wording is some(own) { mark_wording(edit own, edit rng) }
+      for edit also in form.also { mark_wording(edit also.wording, edit rng) }
+    }
+  }
+
+  rows
+}
+
+fn mark_wording(edit wording: Wording, edit rng: Rng) {
+  mark_words(edit wording.before, edit rng)
+  mark_words(edit wording.if_remainder, edit rng)
+  mark_words(edit wording.otherwise, edit rng)
+  mark_words(edit wording.after, edit rng)
+}
+
+fn mark_words(edit words: List<Word>, edit rng: Rng) {
+  for edit word in words {
+    match edit word {
+      :handoff(to) => to.is_marked = rng.below(2) == 0
+      :text(letters) => if rng.below(3) == 0 {
+        letters = ["ı", "ı", "i", "ɐ", "X", "^", " "][rng.below(7)]
+      }
+    }
+  }
+}
+
 // Half of these are a power of ten or next to one, where a row's usual divisor changes.
 fn number_near(bits: Int, edit rng: Rng) -> Int {
   number = (1 << bits) + rng.below(1 << bits)

@@ -5,7 +5,7 @@ import spellout {
 }
 
 pub type Word = text(Text) | handoff(Target)
-pub data Target { operand: Operand, set: Text, variant: Text? = none }
+pub data Target { operand: Operand, set: Text, variant: Text? = none, is_marked: Bool = false }
 
 // This is written as "before[if_remainder|otherwise]after".
 pub data Wording {
@@ -69,7 +69,8 @@ fn Table.derive(self, request: Request, above: [Request], edit steps: Int) -> De
         }
       }
       :handoff(to) => {
-        inner = @derive(row.handed(request, to), above + [request], edit steps)
+        var inner = @derive(row.handed(request, to), above + [request], edit steps)
+        if to.is_marked { capitalize(edit inner) }
         spend(edit steps, inner.text.size / 100)
         text.add(inner.text)
         parts.push(:handoff(to.operand, inner))
@@ -79,6 +80,26 @@ fn Table.derive(self, request: Request, above: [Request], edit steps: Int) -> De
 
   line = row.form(variant).line
   Derivation { text, number, set, variant, heading: row.heading, divisor: row.divisor, line, parts }
+}
+
+// Drawn texts have no other letters than these and ASCII's.
+pub fn capitalized(text: Str) -> Text {
+  for (small, capital) in [("é", "É"), ("ı", "I"), ("ɐ", "Ɐ")] {
+    if text.starts_with(small) { return text.replace_first(small, capital) }
+  }
+
+  first = text.first_bytes(1)
+  first.upper_ascii() + text[first.size..]
+}
+
+// Changes the first character, wherever the derivation shows it.
+fn capitalize(edit found: Derivation) {
+  found.text = capitalized(found.text)
+  match edit found.parts.first_where(part => not part.text().is_empty()) {
+    some(:literal(letters)) => letters = capitalized(letters)
+    some(:handoff(_, inner)) => capitalize(edit inner)
+    none => {}
+  }
 }
 
 fn spend(edit steps: Int, more: Int) fails Problem {

@@ -38,9 +38,14 @@ fn window(low: Int) -> List<Row> {
   rows
 }
 
-fn read_through_window(seed: u64) {
-  var rng = random.new(seed)
+fn large_rows(has_marks: Bool, edit rng: Rng) -> List<Row> {
   rows = drawing.large_rows(edit rng)
+  if has_marks { drawing.with_marks(rows, edit rng) } else { rows }
+}
+
+fn read_through_window(seed: u64, has_marks: Bool = false) {
+  var rng = random.new(seed)
+  rows = large_rows(has_marks, edit rng)
   centers = drawing.edges(rows) + List.filled_by(20, _ => drawing.any_number(edit rng))
   center = rng.choice(centers.filter(number => number > window_size)) else panic("no large edge")
   low = min(center - window_size / 2, Int.max_value() - window_size + 1)
@@ -59,7 +64,7 @@ fn read_through_window(seed: u64) {
 }
 
 test "reading finds exactly the large numbers that the model spells so" (seed: u64) {
-  read_through_window(seed)
+  read_through_window(seed, has_marks: each(false, true))
 }
 
 test "it does so where a row's few numbers lie on both sides of a multiple of its divisor" {
@@ -104,9 +109,9 @@ fn read_unbounded(table: Table, rules: Rules, set: Str, edit rng: Rng, edit tall
   }
 }
 
-fn read_drawn_table(seed: u64, edit tally: Tally) {
+fn read_drawn_table(seed: u64, has_marks: Bool, edit tally: Tally) {
   var rng = random.new(seed)
-  rows = drawing.large_rows(edit rng)
+  rows = large_rows(has_marks, edit rng)
 
   // In set a, positive numbers with the same text may fill the list before any negative one.
   below_zero = rows
@@ -122,14 +127,15 @@ fn read_drawn_table(seed: u64, edit tally: Tally) {
 
 test "reading from a set with no bounds misses no number, of either sign" (seed: u64) {
   var tally = Tally {}
-  read_drawn_table(seed, edit tally)
+  read_drawn_table(seed, has_marks: each(false, true), edit tally)
 }
 
 // The test above would pass if every search gave up, or if drawn tables spelled nothing.
 test "most of those searches finish, and they reach each kind of row" {
   set_time_limit(120s)
   var tally = Tally {}
-  for seed in 0..100 { read_drawn_table(u64(seed), edit tally) }
+  has_marks = each(false, true)
+  for seed in 0..100 { read_drawn_table(u64(seed), has_marks, edit tally) }
   found = tally.read_back
   expect tally.out_of_steps * 50 < tally.texts
   expect found.count(each => each.heading is :negative) >= 500

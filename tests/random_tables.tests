@@ -11,6 +11,12 @@ fn small_table(seed: u64) -> Table {
   writing.write(drawing.small_rows(edit rng), edit rng)
 }
 
+fn each_small_table(seed: u64) -> Table {
+  if each(true, false) { return small_table(seed) }
+  var rng = random.new(seed)
+  writing.write(drawing.with_marks(drawing.small_rows(edit rng), edit rng), edit rng)
+}
+
 fn by_package(rules: Rules, set: Str, variant: Str, number: Int) -> Outcome {
   Outcome.spelled(rules.spell(set, number, variant, model.max_steps)) catch problem {
     :failed(problem)
@@ -38,6 +44,23 @@ test "spelling agrees with the model on large numbers" (seed: u64) {
   for number in edges + List.filled_by(20, _ => drawing.any_number(edit rng)) {
     variant = drawing.variants[rng.below(drawing.variants.size)]
     expect by_package(rules, "a", variant, number) == table.spell("a", variant, number)
+  }
+}
+
+// The model spells a handoff as if it had no mark, and only then changes its first character.
+test "a mark changes what it does in the model, and nothing else" (seed: u64, is_large: Bool) {
+  var rng = random.new(seed)
+  rows = if is_large { drawing.large_rows(edit rng) } else { drawing.small_rows(edit rng) }
+  table = writing.write(drawing.with_marks(rows, edit rng), edit rng)
+  rules = spellout.parse(table.source)
+  for number in drawing.edges(table.rows) {
+    variant = drawing.variants[rng.below(drawing.variants.size)]
+
+    // The model counts a capital's bytes later than the package, so their limits can't be compared.
+    expected = table.spell("a", variant, number)
+    if expected is :failed(:too_many_steps(_)) { continue }
+    found = Outcome.spelled(rules.spell("a", number, variant)) catch problem { :failed(problem) }
+    expect found == expected
   }
 }
 
@@ -112,12 +135,14 @@ fn spellings(table: Table, set: Str, variant: Str, highest: Int) -> Map<Text, Li
 const bounded_set = "\nset bounded\n0: <n a>\n61: <none>"
 
 test "reading finds exactly the numbers that the model spells so" (seed: u64) {
-  table = small_table(seed)
+  set_time_limit(120s)
+  table = each_small_table(seed)
   rules = spellout.parse(table.source + bounded_set)
   for variant in drawing.variants {
     numbers_of = spellings(table, "a", variant, 60)
     for spelled, _ in numbers_of {
-      for text in [spelled, spelled + "x", "y" + spelled, spelled.replace_first("x", "")] {
+      near: List<Text> = [spelled + "x", "y" + spelled, spelled.replace_first("x", "")]
+      for text in Set.of([spelled, spelled.lower_ascii(), model.capitalized(spelled)] + near) {
         expected = numbers_of.get(text).map(all => all.filter(number => number >= 0)) else []
         found = rules.read_all("bounded", text, 100, variant) catch problem {
           expect problem is :circular(_) | :missing_set(_) | :missing_variant(_)
@@ -132,7 +157,7 @@ test "reading finds exactly the numbers that the model spells so" (seed: u64) {
 }
 
 test "reading finds exactly the negative numbers too" (seed: u64) {
-  table = small_table(seed)
+  table = each_small_table(seed)
 
   // Here it's the negative numbers that are bounded, by giving each an exception.
   var source = table.source + "\nset mirror"

@@ -99,5 +99,6 @@ fn handoff_source(to: Target, own_set: Str, edit rng: Rng) -> Text {
 
   set = if to.set == own_set and rng.below(4) > 0 { "" } else { " {to.set}" }
   variant = to.variant.map(name => " @{name}") else ""
-  "<{gap(edit rng)}{letter}{set}{variant}{gap(edit rng)}>"
+  mark = if to.is_marked { " {gap(edit rng)}^" } else { "" }
+  "<{gap(edit rng)}{letter}{set}{variant}{mark}{gap(edit rng)}>"
 }
