@@ -15,10 +15,15 @@ pub fn without_ends(text: Str) -> Text {
 
 // Texts are alike if they have the same key.
 pub fn key(text: Str) -> Text {
-  var plain = without_ends(text).replace("X", "x").replace("Y", "y").replace("É", "é")
+  var plain = without_ends(text).lower_ascii().replace("É", "é").replace("Ɐ", "ɐ")
   for mark in [" ", "\u{a0}", ","] { plain = plain.replace(mark, "-") }
   while plain.contains("--") { plain = plain.replace("--", "-") }
   plain
+}
+
+// A mark may yet turn an ı into an I, so those can't be told apart until the text is complete.
+fn could_begin(wanted: Str, text: Str) -> Bool {
+  wanted.replace("ı", "i").starts_with(key(text).replace("ı", "i"))
 }
 
 // The model gives up on some tables, which have too many accepted texts to list.
@@ -46,12 +51,14 @@ fn continued(
       var longer = Set<Text>()
       for text in texts {
         match word {
-          :text(letters) => if wanted.starts_with(key(text + letters)) {
-            longer.add(text + letters)
+          :text(letters) => if could_begin(wanted, text + letters) { longer.add(text + letters) }
+          :handoff(to) => {
+            handed = row.handed(request, to)
+            for whole in continued(table, text, handed, above + [request], wanted, edit work) {
+              own = whole[text.size..]
+              longer.add(if to.is_marked { text + model.capitalized(own) } else { whole })
+            }
           }
-          :handoff(to) => longer.add_all(
-            continued(table, text, row.handed(request, to), above + [request], wanted, edit work)
-          )
         }
       }
 
@@ -89,7 +96,13 @@ pub fn divisions(text: Str) -> List<(Text, Text)> {
 }
 
 // Expects a derivation to be one way of making an accepted text for the request.
-pub fn expect_accepted(table: Table, found: Derivation, request: Request, above: [Request]) {
+pub fn expect_accepted(
+  table: Table,
+  found: Derivation,
+  request: Request,
+  above: [Request],
+  has_capital: Bool = false,
+) {
   expect Request { set: found.set, variant: found.variant, number: found.number } == request
   expect not above.has(request)
   row = table.choices(request).first_where(each => each.forms[0].line == found.line)
@@ -105,12 +118,14 @@ pub fn expect_accepted(table: Table, found: Derivation, request: Request, above:
       :handoff(to) => {
         :handoff(operand, handed) = inner[next] else panic("only handoffs were kept")
         expect operand == to.operand
-        expect_accepted(table, handed, row.handed(request, to), above + [request])
+        begins_mark = to.is_marked or (has_capital and text.is_empty())
+        expect_accepted(table, handed, row.handed(request, to), above + [request], begins_mark)
         text.add(handed.text)
         next += 1
       }
     }
   }
 
-  expect next == inner.size and text == found.text
+  expect next == inner.size
+  expect found.text == if has_capital { model.capitalized(text) } else { text }
 }

@@ -25,7 +25,7 @@ fn reword(edit wording: Wording, edit rng: Rng) {
   wording.after = reworded(wording.after, edit rng)
 }
 
-fn write(take plain_rows: List<Row>, edit rng: Rng) -> Table {
+fn write(take plain_rows: List<Row>, has_marks: Bool, edit rng: Rng) -> Table {
   var rows = drawing.with_also_lines(plain_rows, edit rng)
   for edit row in rows {
     for edit form in row.forms {
@@ -34,6 +34,7 @@ fn write(take plain_rows: List<Row>, edit rng: Rng) -> Table {
     }
   }
 
+  if has_marks { rows = drawing.with_marks(rows, edit rng) }
   writing.write(rows, edit rng)
 }
 
@@ -46,7 +47,10 @@ fn any_text(table: Table, request: Request, edit rng: Rng, edit rows_left: Int) 
   for word in try row.words(request) {
     text.add(match word {
       :text(letters) => letters
-      :handoff(to) => try any_text(table, row.handed(request, to), edit rng, edit rows_left)
+      :handoff(to) => {
+        inner = try any_text(table, row.handed(request, to), edit rng, edit rows_left)
+        if to.is_marked { model.capitalized(inner) } else { inner }
+      }
     })
   }
 
@@ -59,7 +63,7 @@ fn retyped(text: Str, edit rng: Rng) -> Text {
     2 => text + one_of(gaps, edit rng) + one_of(["", "x", "Y z"], edit rng)
     3 => one_of(gaps, edit rng) + text
     4 => text.replace_first(" ", "")
-    5 => text.replace("x", "X").replace("É", "é")
+    5 => text.replace("x", "X").replace("É", "é").replace("I", "ı")
     else => text.replace("y", "Y").replace("-", " - ").replace(" ", one_of(gaps, edit rng))
   }
 }
@@ -149,9 +153,9 @@ fn compare(table: Table, rules: Rules, variant: Str, spellings: Map<Int, Text>, 
   }
 }
 
-fn compare_drawn_table(seed: u64) -> List<Kind> {
+fn compare_drawn_table(seed: u64, has_marks: Bool) -> List<Kind> {
   var rng = random.new(seed)
-  table = write(bounded(drawing.small_rows(edit rng)), edit rng)
+  table = write(bounded(drawing.small_rows(edit rng)), has_marks, edit rng)
   rules = spellout.parse(table.source)
   variant = one_of(drawing.variants, edit rng)
   numbers = List.filled_by(highest + 1, n => n) + [-1, -2, -3, -4, -5]
@@ -177,13 +181,15 @@ fn compare_drawn_table(seed: u64) -> List<Kind> {
 
 test "interpreting gives the model's number, or its problem" (seed: u64) {
   set_time_limit(120s)
-  _ = compare_drawn_table(seed)
+  _ = compare_drawn_table(seed, has_marks: each(false, true))
 }
 
 // The test above would pass if every search gave up, or if every table got the blame.
 test "those texts have every kind of answer, and nearly all are compared" {
   set_time_limit(120s)
-  kinds = List.filled_by(150, seed => u64(seed)).flat_map(compare_drawn_table)
+  has_marks = each(false, true)
+  kinds =
+    List.filled_by(150, seed => u64(seed)).flat_map(seed => compare_drawn_table(seed, has_marks))
   for kind in Kind.all {
     count = kinds.count(each => each == kind)
     expect if kind is :not_compared { count * 50 < kinds.size } else { count >= 10 }
@@ -191,7 +197,7 @@ test "those texts have every kind of answer, and nearly all are compared" {
 }
 
 // Every number has a spelling of its own, and loops of also lines that it may enter anywhere.
-fn knotted_table(edit rng: Rng) -> Table {
+fn knotted_table(has_marks: Bool, edit rng: Rng) -> Table {
   var rows = List<Row>()
   for set in drawing.sets {
     for number in 0..3 {
@@ -212,14 +218,19 @@ fn knotted_table(edit rng: Rng) -> Table {
     }
   }
 
+  if has_marks { rows = drawing.with_marks(rows, edit rng) }
   writing.write(rows, edit rng)
 }
 
 test "interpreting agrees with the model where loops of also lines cross" (seed: u64) {
   var rng = random.new(seed)
-  table = knotted_table(edit rng)
+  table = knotted_table(has_marks: each(false, true), edit rng)
   rules = spellout.parse(table.source)
-  spellings = Map.of([0, 1, 2], number => (number, Text("a{number}")))
+  spellings = Map.of([0, 1, 2], number => {
+    :spelled(found) = table.spell("a", "plain", number) else panic("{number} has an exception")
+    (number, found.text)
+  })
+
   for _ in 0..20 {
     var rows_left = 6
     request = Request { set: "a", variant: "plain", number: rng.below(3) }
@@ -230,9 +241,9 @@ test "interpreting agrees with the model where loops of also lines cross" (seed:
 
 // The model can't try every number here, but the one that a text was made from mustn't be missed.
 // Returns how many texts were made, and how many of their searches finished.
-fn interpret_large_numbers(seed: u64) -> (Int, Int) {
+fn interpret_large_numbers(seed: u64, has_marks: Bool) -> (Int, Int) {
   var rng = random.new(seed), made = 0, finished = 0
-  table = write(drawing.large_rows(edit rng), edit rng)
+  table = write(drawing.large_rows(edit rng), has_marks, edit rng)
   rules = spellout.parse(table.source)
   edges = drawing.edges(table.rows.filter(row => row.set == "a"))
   for number in rng.sample(edges, 8) + List.filled_by(4, _ => drawing.any_number(edit rng)) {
@@ -261,12 +272,13 @@ fn interpret_large_numbers(seed: u64) -> (Int, Int) {
 
 test "a number of any size isn't missed, or passed over for another" (seed: u64) {
   set_time_limit(120s)
-  _ = interpret_large_numbers(seed)
+  _ = interpret_large_numbers(seed, has_marks: each(false, true))
 }
 
 test "most of those searches finish" {
   set_time_limit(120s)
-  counts = List.filled_by(60, seed => interpret_large_numbers(u64(seed)))
+  has_marks = each(false, true)
+  counts = List.filled_by(60, seed => interpret_large_numbers(u64(seed), has_marks))
   made = counts.sum(((made, _)) => made)
   expect made >= 200 and counts.sum(((_, finished)) => finished) * 10 >= made * 9
 }
