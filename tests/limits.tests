@@ -80,7 +80,7 @@ test "reading gives up on a long wording at its first piece that doesn't match" 
 }
 
 // What a step of reading may have to go through.
-type Bulk = many_pieces | long_literal | long_loop
+type Bulk = many_pieces | long_literal | long_capitalized | long_loop
 
 test "no part of a table makes reading's steps slow by being large" {
   set_time_limit(120s)
@@ -93,6 +93,11 @@ test "no part of a table makes reading's steps slow by being large" {
     :long_literal => {
       (tried_often("0: {"x".repeat(4_000_000)}y"), "x".repeat(5_000_000), "this takes more than")
     }
+    :long_capitalized => (
+      tried_often("0: <n long ^>\nset long\n0: y{"x".repeat(4_000_000)}"),
+      "x".repeat(100),
+      "no number is spelled that way",
+    )
     :long_loop => {
       ring = lines(900, n => "set s{n}\n0: <n s{n + 1}>")
         + "set s900\n0: <q run><q run><n s0>\nset run\n"
@@ -119,6 +124,17 @@ fn chain_with_also(sets: Size) -> Text {
 test "an accepted text can be nested a thousand deep" {
   expect interpret_modestly(chain_with_also(1000), "Y") == "5"
   expect interpret_modestly(chain_with_also(1001), "Y") == "handoffs are nested more than 1000 deep"
+}
+
+test "a capital reaches through a thousand marked handoffs" {
+  rules = spellout.parse(chain_with_also(1000).replace(">", " ^>"))
+  expect rules.spell("s0", 5).text == "X" and rules.read("s0", "X") == 5
+  expect rules.interpret("s0", "y").derivation.text == "Y"
+}
+
+test "marks don't multiply the ways to search for the numbers that have a spelling" {
+  source = "set s0\n0: {"<n t ^>".repeat(40)}\nalso: x\nset t\n=5:\n=6: y"
+  expect interpret_modestly(source, "x") == "both 5 and 6 are spelled that way"
 }
 
 test "ways that part and meet again aren't each followed, even if they lead into a loop" {
