@@ -176,6 +176,7 @@ pub fn Rules.interpret(
         @table,
         Request { set, variant, number: result.number },
         [],
+        has_capital: false,
       )
     }
   }

@@ -24,7 +24,7 @@ pub fn derive(
   max_depth problem.max_nesting
   claim if succeeds { above == old above }
   claim if succeeds {
-    meaning.accepts(result, table, Request { set, variant, number }, old above)
+    meaning.accepts(result, table, Request { set, variant, number }, old above, wants_capital)
   }
 
   here = Request { set, variant, number }
@@ -42,7 +42,16 @@ pub fn derive(
   for done, piece in pieces {
     invariant above == path and parts.size == done and text.bytes == meaning.joined(parts)
     invariant every at, part in parts {
-      meaning.is_accepted_part(part, table, pieces[at], row, variant, number, path)
+      meaning.is_accepted_part(
+        part,
+        table,
+        pieces[at],
+        row,
+        variant,
+        number,
+        path,
+        meaning.is_due(wants_capital, parts, at),
+      )
     }
 
     is_capital_due = wants_capital and text.is_empty()

@@ -14,8 +14,17 @@ pub spec fn request_of(link: Link, number: Number) -> Request {
   Request { set: link.set, variant: link.variant, number }
 }
 
+// With a capital or without.
 pub spec fn answers(found: Derivation, table: Table, request: Request) -> Bool {
   meaning.spells(found, table, request.set, request.variant, request.number)
+    or meaning.derives(
+      found,
+      table,
+      request.set,
+      request.variant,
+      request.number,
+      has_capital: true,
+    )
 }
 
 pub spec fn has_spelling(table: Table, request: Request) -> Bool {

@@ -2,14 +2,27 @@
 
 part proofs/meaning
 
+import unicode
 import ./derivation { Derivation, Part }
 import ./failing { Request }
 import ./rule_set { Row, Table }
 import ./template { Operand, Piece }
 
-// The derivation uses the row that governs the number, in the variant's wording, and so does each
-// derivation inside it. Its text is that of its parts.
 pub spec fn spells(found: Derivation, table: Table, set: Str, variant: Str, number: Int) -> Bool {
+  derives(found, table, set, variant, number, has_capital: false)
+}
+
+// The derivation uses the row that governs the number, in the variant's wording, and so does each
+// derivation inside it. Its text is that of its parts. `has_capital` says that it begins the text
+// of a handoff with a ^.
+pub spec fn derives(
+  found: Derivation,
+  table: Table,
+  set: Str,
+  variant: Str,
+  number: Int,
+  has_capital: Bool,
+) -> Bool {
   rule_set = table.sets.get(set) else return false
   row = rule_set.row_for(found.number) else return false
   form = row.variants.get(variant) else row.plain
@@ -26,7 +39,27 @@ pub spec fn spells(found: Derivation, table: Table, set: Str, variant: Str, numb
     and found.line == form.line
     and found.text.bytes == joined(found.parts)
     and found.parts.size == pieces.size
-    and every at, part in found.parts { fills(part, table, pieces[at], row, variant, number) }
+    and every at, part in found.parts {
+      fills(part, table, pieces[at], row, variant, number, is_due(has_capital, found.parts, at))
+    }
+}
+
+// A capital goes to the first part that has any text, and to no later one.
+pub spec fn is_due(has_capital: Bool, parts: [Part], at: Int) -> Bool {
+  has_capital and every earlier, part in parts { earlier >= at or part.text().is_empty() }
+}
+
+// The first character in Unicode's simple title case, and all the others as they were.
+pub spec fn capitalized(text: [u8]) -> [u8] {
+  claim (result.size == 0) == (text.size == 0)
+
+  if text.size == 0 or not utf8_whole(text, 0) { return text }
+  utf8_of(unicode.title_char_spec(utf8_point(text, 0))) + text[utf8_width(text[0])..]
+}
+
+pub spec fn is_literal(text: Str, piece: Piece, has_capital: Bool) -> Bool {
+  piece is :literal(words)
+    and text.bytes == if has_capital { capitalized(words) } else { words.bytes }
 }
 
 pub spec fn fills(
@@ -36,12 +69,20 @@ pub spec fn fills(
   row: Row,
   variant: Str,
   number: Int,
+  has_capital: Bool,
 ) -> Bool {
   match part {
-    :literal(text) => piece is :literal(words) and text == words
+    :literal(text) => is_literal(text, piece, has_capital)
     :handoff(operand, inner) => piece is :handoff(to)
       and operand == to.operand
-      and spells(inner, table, to.set, to.variant else variant, handed(row, operand, number))
+      and derives(
+        inner,
+        table,
+        to.set,
+        to.variant else variant,
+        handed(row, operand, number),
+        has_capital or to.is_marked,
+      )
   }
 }
 
@@ -54,7 +95,13 @@ pub spec fn is_spelling(text: Str, table: Table, set: Str, variant: Str, number:
 // The derivation uses the row that governs the number, in the variant's wording or one of that
 // wording's also lines, and so does each derivation inside it. None of them is for a request that's
 // above it, which would be going round a loop.
-pub spec fn accepts(found: Derivation, table: Table, request: Request, above: [Request]) -> Bool {
+pub spec fn accepts(
+  found: Derivation,
+  table: Table,
+  request: Request,
+  above: [Request],
+  has_capital: Bool,
+) -> Bool {
   rule_set = table.sets.get(request.set) else return false
   row = rule_set.row_for(request.number) else return false
   form = row.variants.get(request.variant) else row.plain
@@ -65,12 +112,19 @@ pub spec fn accepts(found: Derivation, table: Table, request: Request, above: [R
     and not above.has(request)
     and rule_set.governs(row, request.number)
     and found.text.bytes == joined(found.parts)
-    and (uses_wording(found, table, row, above + [request])
-      or (table.also.get(form.line) is some(others)
-        and any other in others { uses_wording(found, table, other, above + [request]) }))
+    and (uses_wording(found, table, row, above + [request], has_capital)
+      or (table.also.get(form.line) is some(others) and any other in others {
+        uses_wording(found, table, other, above + [request], has_capital)
+      }))
 }
 
-pub spec fn uses_wording(found: Derivation, table: Table, row: Row, above: [Request]) -> Bool {
+pub spec fn uses_wording(
+  found: Derivation,
+  table: Table,
+  row: Row,
+  above: [Request],
+  has_capital: Bool,
+) -> Bool {
   form = row.variants.get(found.variant) else row.plain
   :wording(with_remainder, without) = form.template else return false
   pieces = if handed(row, :remainder, found.number) != 0 { with_remainder } else { without }
@@ -80,7 +134,16 @@ pub spec fn uses_wording(found: Derivation, table: Table, row: Row, above: [Requ
     and found.line == form.line
     and found.parts.size == pieces.size
     and every at, part in found.parts {
-      is_accepted_part(part, table, pieces[at], row, found.variant, found.number, above)
+      is_accepted_part(
+        part,
+        table,
+        pieces[at],
+        row,
+        found.variant,
+        found.number,
+        above,
+        is_due(has_capital, found.parts, at),
+      )
     }
 }
 
@@ -92,9 +155,10 @@ pub spec fn is_accepted_part(
   variant: Str,
   number: Int,
   above: [Request],
+  has_capital: Bool,
 ) -> Bool {
   match part {
-    :literal(text) => piece is :literal(words) and text == words
+    :literal(text) => is_literal(text, piece, has_capital)
     :handoff(operand, inner) => piece is :handoff(to)
       and operand == to.operand
       and inner.number == handed(row, operand, number)
@@ -103,6 +167,7 @@ pub spec fn is_accepted_part(
         table,
         Request { set: to.set, variant: to.variant else variant, number: inner.number },
         above,
+        has_capital or to.is_marked,
       )
   }
 }
@@ -117,6 +182,8 @@ pub spec fn handed(row: Row, operand: Operand, number: Int) -> Int {
 }
 
 pub spec fn joined(parts: [Part]) -> [u8] {
+  claim (result.size == 0) == every part in parts { part.text().is_empty() }
+
   last = parts.last() else return []
   joined(parts[..parts.size - 1]) + match last {
     :literal(text) => text.bytes

@@ -60,7 +60,10 @@ fn derive(
   proved require failing.leads(table, asked, waiting, here) and failing.has_no_repeats(waiting)
   decreases problem.max_nesting - waiting.size
   claim if succeeds { waiting == old waiting }
-  claim if succeeds { meaning.spells(result, table, set, variant, number) }
+  claim if succeeds {
+    meaning.derives(result, table, set, variant, number, wants_capital)
+  }
+
   claim budget.limit == old budget.limit
   claim if fails failure {
     failure == :too_many_steps(budget.limit) or failing.runs_into(table, asked, failure)
@@ -72,7 +75,7 @@ fn derive(
 
   claim if fails :too_many_steps(_) {
     every found: Derivation {
-      if failing.answers(found, table, here) {
+      if meaning.derives(found, table, set, variant, number, wants_capital) {
         old budget.used + meaning.steps(found) > budget.limit
       }
     }
@@ -109,13 +112,21 @@ fn derive(
     invariant waiting == path and budget.limit == old budget.limit
     invariant parts.size == done and text.bytes == meaning.joined(parts)
     invariant every at, part in parts {
-      meaning.fills(part, table, pieces[at], row, variant, number)
+      meaning.fills(
+        part,
+        table,
+        pieces[at],
+        row,
+        variant,
+        number,
+        meaning.is_due(wants_capital, parts, at),
+      )
     }
 
     invariant budget.used == old budget.used + 1 + meaning.steps_of_all(parts)
       and budget.used <= budget.limit
 
-    proof meaning.take_at_least(table, set, variant, number, row, pieces, parts)
+    proof meaning.take_at_least(table, set, variant, number, wants_capital, row, pieces, parts)
     is_capital_due = wants_capital and text.is_empty()
     part: Part = match piece {
       :literal(words) => :literal(if is_capital_due { capitals.capitalized(words) } else { words })
@@ -135,7 +146,16 @@ fn derive(
       }
     }
 
-    proof meaning.take_at_least(table, set, variant, number, row, pieces, parts + [part])
+    proof meaning.take_at_least(
+      table,
+      set,
+      variant,
+      number,
+      wants_capital,
+      row,
+      pieces,
+      parts + [part],
+    )
     budget.spend(part.text().size / problem.bytes_per_step)
     text.add(part.text())
     parts.push(part)

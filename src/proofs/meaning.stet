@@ -1,27 +1,65 @@
 part of meaning
 
-// A number has only one spelling, and it takes only one number of steps.
+// A number has only one spelling, and it takes only one number of steps. Whether that's empty
+// doesn't depend on a capital.
 proof fn is_unique(
   one: Derivation,
   other: Derivation,
   table: Table,
-  set: Str,
-  variant: Str,
-  number: Int,
+  has_capital: Bool,
+  other_has_capital: Bool,
 ) {
-  require spells(one, table, set, variant, number), spells(other, table, set, variant, number)
-  claim one.text == other.text and steps(one) == steps(other)
+  require derives(one, table, one.set, one.variant, one.number, has_capital)
+  require derives(other, table, one.set, one.variant, one.number, other_has_capital)
+  claim one.text.is_empty() == other.text.is_empty()
+  claim if has_capital == other_has_capital {
+    one.text == other.text and steps(one) == steps(other)
+  }
 
+  spec pieces = pieces_of(one, table)
   prove every at in 0..one.parts.size {
-    one.parts[at].text() == other.parts[at].text()
-      and steps_of(one.parts[at]) == steps_of(other.parts[at])
+    agree(
+      one.parts[at],
+      other.parts[at],
+      is_due(has_capital, one.parts, at) == is_due(other_has_capital, other.parts, at),
+    )
   } by {
-    if one.parts[at] is :handoff(_, inner) and other.parts[at] is :handoff(_, other_inner) {
-      is_unique(inner, other_inner, table, inner.set, inner.variant, inner.number)
+    if one.parts[at] is :handoff(_, inner)
+        and other.parts[at] is :handoff(_, other_inner)
+        and pieces[at] is :handoff(to) {
+      is_unique(
+        inner,
+        other_inner,
+        table,
+        is_due(has_capital, one.parts, at) or to.is_marked,
+        is_due(other_has_capital, other.parts, at) or to.is_marked,
+      )
     }
   }
 
-  add_up_alike(one.parts, other.parts)
+  if has_capital == other_has_capital {
+    prove every at in 0..one.parts.size {
+      is_due(has_capital, one.parts, at) == is_due(has_capital, other.parts, at)
+    }
+
+    add_up_alike(one.parts, other.parts)
+  }
+}
+
+spec fn pieces_of(found: Derivation, table: Table) -> [Piece] {
+  rule_set = table.sets.get(found.set) else return []
+  row = rule_set.row_for(found.number) else return []
+  :wording(with_remainder, without) =
+    (row.variants.get(found.variant) else row.plain).template else return []
+  if handed(row, :remainder, found.number) != 0 { with_remainder } else { without }
+}
+
+// What two parts for the same piece have in common.
+spec fn agree(one: Part, other: Part, has_same_capital: Bool) -> Bool {
+  one.text().is_empty() == other.text().is_empty()
+    and if has_same_capital {
+      one.text() == other.text() and steps_of(one) == steps_of(other)
+    }
 }
 
 proof fn add_up_alike(one: [Part], other: [Part]) {
@@ -42,34 +80,65 @@ pub proof fn take_at_least(
   set: Str,
   variant: Str,
   number: Int,
+  has_capital: Bool,
   row: Row,
   pieces: [Piece],
   done: [Part],
 ) {
   require done.size <= pieces.size
-  require every at, part in done { fills(part, table, pieces[at], row, variant, number) }
+  require every at, part in done {
+    fills(part, table, pieces[at], row, variant, number, is_due(has_capital, done, at))
+  }
+
   require every found: Derivation {
-    if spells(found, table, set, variant, number) {
-      found.parts.size == pieces.size
-        and every at, part in found.parts { fills(part, table, pieces[at], row, variant, number) }
+    if derives(found, table, set, variant, number, has_capital) {
+      found.parts.size == pieces.size and every at, part in found.parts {
+        fills(part, table, pieces[at], row, variant, number, is_due(has_capital, found.parts, at))
+      }
     }
   }
 
   claim every found: Derivation {
-    if spells(found, table, set, variant, number) {
+    if derives(found, table, set, variant, number, has_capital) {
       steps(found) >= 1 + steps_of_all(done)
         and if done.size < pieces.size {
-          fills(found.parts[done.size], table, pieces[done.size], row, variant, number)
-            and steps(found) >= 1 + steps_of_all(done) + steps_of(found.parts[done.size])
+          fills(
+            found.parts[done.size],
+            table,
+            pieces[done.size],
+            row,
+            variant,
+            number,
+            is_due(has_capital, done, done.size),
+          ) and steps(found) >= 1 + steps_of_all(done) + steps_of(found.parts[done.size])
         }
     }
   } by {
-    prove every at, part in done { steps_of(part) == steps_of(found.parts[at]) } by {
-      if part is :handoff(_, inner) and found.parts[at] is :handoff(_, other) {
-        is_unique(inner, other, table, inner.set, inner.variant, inner.number)
+    prove every at, part in done {
+      agree(
+        part,
+        found.parts[at],
+        is_due(has_capital, done, at) == is_due(has_capital, found.parts, at),
+      )
+    } by {
+      if part is :handoff(_, inner)
+          and found.parts[at] is :handoff(_, other)
+          and pieces[at] is :handoff(to) {
+        is_unique(
+          inner,
+          other,
+          table,
+          is_due(has_capital, done, at) or to.is_marked,
+          is_due(has_capital, found.parts, at) or to.is_marked,
+        )
       }
     }
 
+    prove every at in 0..=done.size {
+      is_due(has_capital, done, at) == is_due(has_capital, found.parts, at)
+    }
+
+    prove every at, part in done { steps_of(part) == steps_of(found.parts[at]) }
     prove steps_of_all(done) == steps_of_all(found.parts[..done.size])
   }
 }
