@@ -1,6 +1,6 @@
 // What it means to spell a number by a table. This is only for claims, and is never built.
 
-part proofs/meaning
+part proofs/marks, proofs/meaning
 
 import unicode
 import ./derivation { Derivation, Part }
@@ -216,4 +216,20 @@ pub spec fn steps_of(part: Part) -> Int {
     :literal(text) => text.size / 100
     :handoff(_, inner) => steps(inner) + inner.text.size / 100
   }
+}
+
+// The two use the same rows for the same numbers, all the way down.
+pub spec fn use_same_rows(one: Derivation, other: Derivation) -> Bool {
+  one.number == other.number
+    and one.set == other.set
+    and one.variant == other.variant
+    and one.line == other.line
+    and one.parts.size == other.parts.size
+    and every at, part in one.parts {
+      match part {
+        :literal(_) => other.parts[at] is :literal(_)
+        :handoff(_, inner) =>
+          other.parts[at] is :handoff(_, other_inner) and use_same_rows(inner, other_inner)
+      }
+    }
 }
