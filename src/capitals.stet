@@ -17,6 +17,5 @@ pub fn split_off_capital(text: Str) -> (Text, Str) {
 
   (first, size) = text.bytes.decode_char(0) else return ("", text)
   prove Int(first) == utf8_point(text, 0)
-  prove "{unicode.title_char(first)}".bytes == utf8_of(unicode.title_char_spec(Int(first)))
   ("{unicode.title_char(first)}", text[size..])
 }

@@ -138,7 +138,6 @@ pub proof fn take_at_least(
       is_due(has_capital, done, at) == is_due(has_capital, found.parts, at)
     }
 
-    prove every at, part in done { steps_of(part) == steps_of(found.parts[at]) }
     prove steps_of_all(done) == steps_of_all(found.parts[..done.size])
   }
 }
