@@ -57,6 +57,7 @@ A table is a text of lines. Indentation doesn't matter, and nor does the order o
 | `<q>`, `<r>`, `<n>` | Spells the quotient, the remainder or the number itself. A negative number's sign is dropped first. |
 | `<q cardinal>` | The same, by another set. |
 | `<q @short>`, `<q cardinal @plain>` | The same, in a named variant. Otherwise the current variant is passed on. `plain` is each row's own wording. |
+| `<q ^>`, `<n cardinal ^>`, `<r cardinal @feminine ^>` | The same, and then the first character of that text becomes a capital. The `^` is the handoff's last word, and is a syntax error anywhere else in one. Outside a handoff it's an ordinary character. |
 | `[ and <r>]` | Left out if the remainder is zero. Brackets can't be nested, or hold an `<n>`. |
 | `[ <r>\|th]` | The first part if there's a remainder, and otherwise the second. |
 | `<none>` | As the whole wording: these numbers have no spelling. Use it to end a set, as Roman numerals end at 3999. |
@@ -64,6 +65,10 @@ A table is a text of lines. Indentation doesn't matter, and nor does the order o
 | `\<` | The character itself. This is needed for `<`, `>`, `[`, `]`, `\|`, `"` and `\`. |
 
 A wording can hand on the same value twice, which is how a word agrees with a number: `<n digits><n suffix>` gives "22nd".
+
+**A `^`'s capital** is Unicode's simple title case, which takes one character to one, in the same way for every language. So é becomes É, and ǆ becomes ǅ. But ß, the ligature ﬁ and Georgian letters stay as they are, Dutch "ij" becomes "Ij", and Turkish i becomes I and not İ. Write such a word out in a row of its own. If the first character has no capital, as in "2nd" or "(a)", or the text is empty, nothing changes, and the capital never moves on to a later character. A derivation shows the capital in each part that has that character, and `read` needs it in the text.
+
+The English table's `sentence` set spells as `cardinal` does, with a capital: "Twenty-one", "Minus five".
 
 ## Calls
 | Call | What it does |
@@ -91,7 +96,7 @@ The variant can be left out. A number is any Int. Spelling, reading and interpre
 ## Interpreting
 Reading back is exact. `interpret` is for text from cheques, forms and transcripts, such as "Twenty one" or "twelve hundred and five".
 
-- A number's *accepted texts* are made by choosing, at each use of a row, its wording or one of that wording's `also` lines, without going round a loop.
+- A number's *accepted texts* are made by choosing, at each use of a row, its wording or one of that wording's `also` lines, without going round a loop. They have the capitals that each `^` asks for.
 - A *gap* is a run of white space, hyphens (`-`) and commas. Two texts are *alike* if, once white space is dropped from their ends, they differ only in capitals and in what their gaps are made of. A gap can't be left out or added.
 - A text *fits* a number if that number has a spelling, and one of its accepted texts is alike.
 
@@ -99,21 +104,23 @@ If the text is exactly some number's spelling, `interpret` answers as `read` doe
 
 If no number fits, a loop or a missing name that was met gets the blame. Otherwise the part not understood is what follows the longest beginning that ends just before a gap and fits some number: "Fourty five" in "two hundred Fourty five". It's the gap if nothing follows, and the whole text if there's no such beginning. One `max_steps` covers the whole call.
 
-**Capitals** are compared by Unicode's simple case folding, which takes one character to one, in the same way for every language. So Д matches д, and Σ matches both σ and ς. But ß doesn't match SS, and Turkish ı and İ don't match I and i. Accents count, and é doesn't match an e with a combining accent. White space is all that Unicode calls so, but other dashes and commas, such as – and ，, aren't gaps. An `also` line can accept any of these.
+**Capitals** are compared by Unicode's simple case folding, which takes one character to one, in the same way for every language. So Д matches д, and Σ matches both σ and ς. But ß doesn't match SS, and Turkish ı and İ don't match I and i, even where a `^` made the I from an ı. Accents count, and é doesn't match an e with a combining accent. White space is all that Unicode calls so, but other dashes and commas, such as – and ，, aren't gaps. An `also` line can accept any of these.
 
 The English table accepts "and" after "hundred", "thousand" and the larger names, and "eleven hundred" to "ninety-nine hundred" with any remainder, in cardinals and ordinals.
 
 ## What's proved, and what's tested
 **Proved,** for every parsed table and every number:
 - When `spell` returns, the number and each one that was handed on used its exact exception if it has one, and otherwise the row with the greatest start that doesn't exceed it, or the `negative` row if it's below zero.
-- That derivation is true. Each row used the variant's wording and handed on the right values to the right sets, and the text is its parts joined together.
+- That derivation is true. Each row used the variant's wording and handed on the right values to the right sets, and the text is its parts joined together. The first character of each handoff with a `^` is in title case, and every other character is as its wording has it.
+- A handoff uses the same rows with a `^` as without, and its text differs at most by the first character becoming its capital.
 - If the table has a spelling for a number, `spell` returns it, unless it takes more than `max_steps` or is nested more than 1,000 deep. It never returns one that takes more than `max_steps`.
 - A loop that `spell` names is real. Your number leads into it, and each link hands the loop's number to the next from the line that's shown. No link is there twice, and the first has the earliest line.
 - When `spell` reports a missing set or variant, or a number with no spelling, that's true, your number leads to it, and the line is the handoff's. Going round a loop never counts toward `:too_deep`.
 - `read_all` returns at most `max_count` numbers, from 0 upward and then from -1 downward, with no repeats. `read` returns a number exactly when `read_all`, asked for two, finds just that one.
 - Putting a set's rows in order loses none and adds none.
-- When `interpret` returns, its number has the spelling that comes with it. If that spelling is alike, the derivation is the spelling's own. Otherwise each row in the derivation is the one that governs its number, it used the variant's wording or one of that wording's `also` lines and handed on the right values, and the text is its parts joined together.
+- When `interpret` returns, its number has the spelling that comes with it. If that spelling is alike, the derivation is the spelling's own. Otherwise each row in the derivation is the one that governs its number, it used the variant's wording or one of that wording's `also` lines and handed on the right values, and the text is its parts joined together, with the capitals that each `^` asks for.
 - `parse`, `check`, `spell`, `read`, `read_all` and `interpret` always come to an end. That doesn't say how soon.
+- Reading and interpreting, nested up to their limit of 1,000, stay within the 4,096 calls that the prover allows for the stack. This isn't a claim: `stet check` warns if it stops being so.
 
 **Checked on every call:** any number that `read` or `read_all` returns spells to exactly the text given. Each is spelled again first, and it's proved that none skips that check. In the same way, the derivation that `interpret` returns has a text that's alike, and goes round no loop. So its number fits. The comparison of texts that this uses is only tested.
 
@@ -124,6 +131,8 @@ The English table accepts "and" after "hundred", "thousand" and the larger names
 - A loop or a missing name that reading reports is real.
 - `interpret` puts an exact spelling first, misses no number, gives none if two fit, and names the right part as not understood. The claims would allow it to fail on every text. It only blames a missing name that `check` lists, or a loop if `check` lists one. Searches that run out of steps aren't compared, and are under 2% of a fixed sample of small tables, and at most 10% of one of large tables.
 - No `also` line changes what spelling or reading answers.
+- Several `^` marks on one character give the same capital as one does. This is tried on every character.
+- The English `sentence` set differs from `cardinal` only by its capital.
 - No English cardinal or ordinal text fits two numbers.
 - `check` lists exactly the missing sets and variants. Each loop that it lists is real, and for each number it lists one from each group of loops that cross. If it runs out of steps, it says so.
 - `check` takes modest time and memory on tables with thousands of sets, rows, variants and handoffs. So does `read`, on very long wordings and loops, and `interpret`, on long chains and knots of `also` lines.
