@@ -2,7 +2,7 @@
 
 ## Open questions about the spec
 - **Where does a derivation show a `^`'s capital?** In the handoff's own derivation, and in each one inside it down to the literal that has the character. So in "Chapter One", the row `1: one` has the text "One". That keeps rule 2 at every level.
-- **Does an accepted text have the capitals of its `^` marks?** Yes. This only matters for the dotless ı, whose capital I is alike with i and not with ı. If `^` turns "ılık" into "Ilık", `interpret` accepts "ilık", and not "ılık".
+- **Does an accepted text have the capitals of its `^` marks?** Yes. That only changes what fits for the dotless ı, whose capital I is alike with i and not with ı. If `^` turns "ılık" into "Ilık", `interpret` accepts "ilık", and not "ılık".
 
 ## Rules that must always hold
 1. A number uses its exact exception if it has one, and otherwise the row with the greatest starting value that doesn't exceed it, at every handoff.

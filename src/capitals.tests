@@ -30,3 +30,11 @@ test "a capital is its own capital" {
     expect unicode.title_char(capital) == capital
   }
 }
+
+test "only the dotless ı isn't alike with its capital" {
+  for code in 0..0x11_0000 {
+    letter = Char.of(u32(code)) else continue
+    is_alike = unicode.fold_char(unicode.title_char(letter)) == unicode.fold_char(letter)
+    expect is_alike == (letter != 'ı')
+  }
+}
