@@ -109,27 +109,29 @@ If no number fits, a loop or a missing name that was met gets the blame. Otherwi
 The English table accepts "and" after "hundred", "thousand" and the larger names, and "eleven hundred" to "ninety-nine hundred" with any remainder, in cardinals and ordinals.
 
 ## What's proved, and what's tested
-**Proved,** for every parsed table and every number:
-- When `spell` returns, the number and each one that was handed on used its exact exception if it has one, and otherwise the row with the greatest start that doesn't exceed it, or the `negative` row if it's below zero.
+**Proved,** for every parsed table and every number. Parsing itself is only tested.
+- When `spell` returns, every number in the derivation used the right row. That's its exact exception if it has one. Otherwise it's the `negative` row for a number below zero, or else the row with the greatest start that doesn't exceed it.
 - That derivation is true. Each row used the variant's wording and handed on the right values to the right sets, and the text is its parts joined together. The first character of each handoff with a `^` is in title case, and every other character is as its wording has it.
 - A handoff uses the same rows with a `^` as without, and its text differs at most by the first character becoming its capital.
 - If the table has a spelling for a number, `spell` returns it, unless it takes more than `max_steps` or is nested more than 1,000 deep. It never returns one that takes more than `max_steps`.
 - A loop that `spell` names is real. Your number leads into it, and each link hands the loop's number to the next from the line that's shown. No link is there twice, and the first has the earliest line.
-- When `spell` reports a missing set or variant, or a number with no spelling, that's true, your number leads to it, and the line is the handoff's. Going round a loop never counts toward `:too_deep`.
-- `read_all` returns at most `max_count` numbers, from 0 upward and then from -1 downward, with no repeats. `read` returns a number exactly when `read_all`, asked for two, finds just that one.
+- When `spell` reports a missing set or variant, or a number with no spelling, that's true, and your number leads to it. A missing name comes with the line that uses it.
+- `spell` only reports `:too_deep` after 1,000 nested handoffs that haven't come back round. So a loop that takes more than that to close is reported as `:too_deep`, and isn't named.
+- `read_all` returns at most `max_count` numbers, from 0 upward and then from -1 downward, with no repeats. `read` returns a number exactly when `read_all`, asked for two, finds just that one. Finding every number is only tested, so it isn't proved that `read` notices each ambiguous text.
 - Putting a set's rows in order loses none and adds none.
-- When `interpret` returns, its number has the spelling that comes with it. If that spelling is alike, the derivation is the spelling's own. Otherwise each row in the derivation is the one that governs its number, it used the variant's wording or one of that wording's `also` lines and handed on the right values, and the text is its parts joined together, with the capitals that each `^` asks for.
-- `parse`, `check`, `spell`, `read`, `read_all` and `interpret` always come to an end. That doesn't say how soon.
-- Reading and interpreting, nested up to their limit of 1,000, stay within the 4,096 calls that the prover allows for the stack. This isn't a claim: `stet check` warns if it stops being so.
+- When `interpret` returns, the `spelling` is that of its number. If that spelling is alike with your text, the derivation is the spelling's own. Otherwise the derivation is true in the same way as `spell`'s, except that a row may use one of its wording's `also` lines. That no other number fits is only tested.
+- `parse`, `check`, `spell`, `read`, `read_all` and `interpret` never run forever. How soon they end, and that they don't panic, are only tested.
 
-**Checked on every call:** any number that `read` or `read_all` returns spells to exactly the text given. Each is spelled again first, and it's proved that none skips that check. In the same way, the derivation that `interpret` returns has a text that's alike, and goes round no loop. So its number fits. The comparison of texts that this uses is only tested.
+**Checked by the compiler:** reading and interpreting, nested up to their limit of 1,000, stay within the 4,096 calls that it allows for the stack. If that stops being so, `stet check` warns, but doesn't fail. A browser's stack may hold fewer calls than that.
+
+**Checked on every call:** any number that `read` or `read_all` returns spells to exactly the text given. Each is spelled again first, and it's proved that none skips that check. In the same way, the derivation that `interpret` returns is alike with your text and goes round no loop, so its number fits. If one of these checks failed, the call would panic and not give a wrong number. The code that decides whether two texts are alike is only tested.
 
 **Only tested,** by examples and against a plain speller, on random tables that use the whole format and have rows up to the ends of Int:
 - The text of a table is parsed into the rows and lines that it describes. The proofs start from those rows.
-- Which problem `spell` reports for a number that has several, and that it reports the loop or other problem at all. For a number with no spelling, the claims would also allow `:too_many_steps`.
+- Which problem `spell` reports for a number that has several, and that it names the loop or other problem at all. It's proved to fail for a number with no spelling, but the proofs would also allow `:too_many_steps`.
 - Reading misses no number, whether small, large or negative, so `read_all` only returns fewer than `max_count` if there are no more. Searches that run out of steps aren't compared, and are under 2% of a fixed sample.
 - A loop or a missing name that reading reports is real.
-- `interpret` puts an exact spelling first, misses no number, gives none if two fit, and names the right part as not understood. The claims would allow it to fail on every text. It only blames a missing name that `check` lists, or a loop if `check` lists one. Searches that run out of steps aren't compared, and are under 2% of a fixed sample of small tables, and at most 10% of one of large tables.
+- `interpret` puts an exact spelling first, misses no number, gives none if two fit, and names the right part as not understood. The proofs would allow it to fail on every text. It only blames a missing name that `check` lists, or a loop if `check` lists one. Searches that run out of steps aren't compared, and are under 2% of a fixed sample of small tables, and at most 10% of one of large tables.
 - No `also` line changes what spelling or reading answers.
 - Several `^` marks on one character give the same capital as one does. This is tried on every character.
 - The English `sentence` set differs from `cardinal` only by its capital.
