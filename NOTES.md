@@ -1,8 +1,7 @@
 # Notes
 
 ## Open questions about the spec
-- **Where does a derivation show a `^`'s capital?** In the handoff's own derivation, and in each one inside it down to the literal that has the character. So in "Chapter One", the row `1: one` has the text "One". That keeps rule 2 at every level.
-- **Does an accepted text have the capitals of its `^` marks?** Yes. That only changes what fits for the dotless ı, whose capital I is alike with i and not with ı. If `^` turns "ılık" into "Ilık", `interpret` accepts "ilık", and not "ılık".
+None.
 
 ## Rules that must always hold
 1. A number uses its exact exception if it has one, and otherwise the row with the greatest starting value that doesn't exceed it, at every handoff.
@@ -27,6 +26,10 @@ Tables
 - A divisor is at least 2, and a row can't start below 0.
 - A negative exception's usual divisor is 10, so `=-100: <q>` hands on 10, where `=100: <q>` hands on 1.
 - An `also` line's own divisor decides its brackets too, and is the `divisor` in a derivation that uses the line.
+
+Capitals
+- A derivation shows a `^`'s capital in the handoff's own derivation, and in each one inside it down to the literal that has the character. So in "Chapter One", the row `1: one` has the text "One". That keeps rule 2 at every level.
+- An accepted text has the capitals of its `^` marks. That only changes what fits for the dotless ı, whose capital I is alike with i and not with ı. If `^` turns "ılık" into "Ilık", `interpret` accepts "ilık", and not "ılık".
 
 Loops and missing names
 - A loop is named starting from its first line in the table, wherever it was entered. If it passes that line in several variants, it starts from the one whose name sorts first. `check` gives the smallest number for which it found that loop.
