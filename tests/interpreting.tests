@@ -21,6 +21,47 @@ test "capitals and gaps don't matter, except to reading" {
   expect rules.read("cardinal", "Twenty-One") fails :unreadable
 }
 
+test "a range or a list isn't taken for a number" {
+  (text, part) = each(
+    ("fifty - one hundred", "one hundred"),
+    ("fifty--one hundred", "one hundred"),
+    ("twenty, five hundred", "five hundred"),
+    ("TWENTY - ONE", "ONE"),
+    ("one hundred, two", "two"),
+    ("one thousand - five", "five"),
+  )
+
+  expect spellout.parse(english).interpret("cardinal", text) fails :not_understood(part)
+}
+
+test "English accepts any join, and a pause after a thousand or more" {
+  (set, text, number) = each(
+    ("cardinal", "Twenty one", 21),
+    ("cardinal", "twenty- one", 21),
+    ("cardinal", "fifty-one hundred", 5100),
+    ("cardinal", "One Thousand, Two Hundred Fifty", 1250),
+    ("cardinal", "one thousand ,five", 1005),
+    ("cardinal", "two million, and one", 2_000_001),
+    ("ordinal", "one thousand, first", 1001),
+  )
+
+  rules = spellout.parse(english)
+  expect rules.interpret(set, text).number == number and rules.check().is_empty()
+}
+
+test "a comma or a dash isn't a minus sign" {
+  rules = small("set s / negative: -<n> / =5: 5")
+  expect rules.interpret("s", " -5").number == -5
+  text = each(",5", "--5")
+  expect rules.interpret("s", text) fails :not_understood(text)
+}
+
+test "a gap's kind is that of the whole run, even if two rows share it" {
+  rules = small(`set s / =1: "a <n t>" / set t / =1: -b`)
+  expect rules.spell("s", 1).text == "a -b" and rules.interpret("s", "A - B").number == 1
+  expect rules.interpret("s", "a-b") fails :not_understood("a-b")
+}
+
 test "capitals don't matter in any script" {
   found = spellout.parse(roman).interpret("roman", "mcmxciv")
   expect found.number == 1994 and found.spelling == "MCMXCIV"
