@@ -13,17 +13,29 @@ pub fn without_ends(text: Str) -> Text {
   letters.map(letter => "{letter}").join("")
 }
 
+// One character stands for each kind of gap: a pause, a dash and a join.
+fn kind_of(gap: Str) -> Str {
+  if gap.has(',') { "," } else if gap.char_list()[1..].has('-') { "-" } else { " " }
+}
+
 // Texts are alike if they have the same key.
 pub fn key(text: Str) -> Text {
-  var plain = without_ends(text).lower_ascii().replace("É", "é").replace("Ɐ", "ɐ")
-  for mark in [" ", "\u{a0}", ","] { plain = plain.replace(mark, "-") }
-  while plain.contains("--") { plain = plain.replace("--", "-") }
+  letters = without_ends(text).lower_ascii().replace("É", "é").replace("Ɐ", "ɐ").char_list()
+  var plain = ""
+  for run in letters.chunks_by(letter => is_gap(letter)) {
+    written = run.map(letter => "{letter}").join("")
+    plain.add(if is_gap(run[0]) { kind_of(written) } else { written })
+  }
+
   plain
 }
 
-// A mark may yet turn an ı into an I, so those can't be told apart until the text is complete.
+// A mark may yet turn an ı into an I, and a last gap may yet grow into another kind. So those can't
+// be told apart until the text is complete.
 fn could_begin(wanted: Str, text: Str) -> Bool {
-  wanted.replace("ı", "i").starts_with(key(text).replace("ı", "i"))
+  var settled = key(text).replace("ı", "i")
+  if settled.char_list().last() is some(last) and is_gap(last) { _ = settled.pop() }
+  wanted.replace("ı", "i").starts_with(settled)
 }
 
 // The model gives up on some tables, which have too many accepted texts to list.

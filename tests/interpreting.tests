@@ -298,18 +298,45 @@ fn said(rules: Rules, set: Str, number: Int, edit rng: Rng) -> Text {
     return if set == "ordinal" { head + "th" } else { head }
   }
 
-  head + ["", " and", ","][rng.below(3)] + " " + said(rules, set, number % unit, edit rng)
+  pause = if not in_hundreds and rng.below(2) == 0 { "," } else { "" }
+  head + pause + [" ", " and "][rng.below(2)] + said(rules, set, number % unit, edit rng)
+}
+
+// Runs of zeros are what bring the names next to each other.
+fn number_with_zeros(edit rng: Rng) -> Int {
+  var number = 1 + rng.below(8)
+  for _ in 0..rng.below(19) { number = number * 10 + rng.below(2) * rng.below(10) }
+  number
 }
 
 test "no English text fits two numbers" (seed: u64) {
-  var rng = random.new(seed), number = 1 + rng.below(8)
-
-  // Runs of zeros are what bring the names next to each other.
-  for _ in 0..rng.below(19) { number = number * 10 + rng.below(2) * rng.below(10) }
+  var rng = random.new(seed)
+  number = number_with_zeros(edit rng)
   rules = spellout.parse(english)
   for set in ["cardinal", "ordinal"] {
     expect_only(rules, set, said(rules, set, number, edit rng), number)
   }
 
   expect_only(rules, "cardinal", "minus " + said(rules, "cardinal", number, edit rng), -number)
+}
+
+test "English has no dash, and a pause only after a thousand or more" (seed: u64) {
+  var rng = random.new(seed)
+  number = number_with_zeros(edit rng)
+  rules = spellout.parse(english)
+  set = ["cardinal", "ordinal"][rng.below(2)]
+  text = said(rules, set, number, edit rng).replace(",", "").replace("-", " ")
+  words = text.words().list()
+  for at in rng.sample(List.filled_by(words.size - 1, n => n + 1), min(words.size - 1, 4)) {
+    (before, after) = (words[..at].join(" "), words[at..].join(" "))
+    dash = [" - ", "--", " -", "- -"][rng.below(4)]
+    expect rules.interpret(set, before + dash + after) fails :not_understood(_)
+
+    paused = before + [", ", ",", " , ", "-,"][rng.below(4)] + after
+    if scales.has(words[at - 1]) {
+      expect rules.interpret(set, paused).number == number
+    } else {
+      expect rules.interpret(set, paused) fails :not_understood(_)
+    }
+  }
 }

@@ -7,7 +7,7 @@ import ./drawing
 import ./model { Also, Form, Request, Row, Table, Target, Word, Wording }
 import ./writing
 
-const gaps: List<Text> = [" ", " ", "\u{a0}", "-", ",", ", "]
+const gaps: List<Text> = [" ", " ", "\u{a0}", "-", "-", "- ", " -", "--", ",", ", "]
 
 fn one_of(texts: [Text], edit rng: Rng) -> Text { texts[rng.below(texts.size)] }
 
@@ -64,6 +64,7 @@ fn retyped(text: Str, edit rng: Rng) -> Text {
     3 => one_of(gaps, edit rng) + text
     4 => text.replace_first(" ", "")
     5 => text.replace("x", "X").replace("É", "é").replace("I", "ı")
+    6 => text.replace("y", "Y").replace(" ", "\u{a0} ").replace("-", "- ").replace(",", " -,")
     else => text.replace("y", "Y").replace("-", " - ").replace(" ", one_of(gaps, edit rng))
   }
 }
