@@ -10,10 +10,10 @@ None.
 4. Any number returned by reading back spells to exactly the text given.
 5. Reading never misses a number: it doesn't call a text unreadable if some number spells to it, or pick one number if two do.
 6. A table that passes the check never runs into a missing name or a loop, in spelling, reading or interpreting, and every loop that the check reports is real.
-7. `interpret` never guesses or misses: a number that it gives fits the text, and no other does, unless the text is exactly that number's spelling. It never calls a text not understood if some number fits.
+7. `interpret` never guesses or misses: a number that it gives fits the text, and no other does, unless the text is exactly that number's spelling. It never calls a text not understood if some number fits, and never takes one kind of gap for another.
 8. No `also` line changes what spelling or reading answers, apart from line numbers.
 9. A `^` changes only the first character of its handoff's text, and never which rows are used.
-10. A table with no `^` in a handoff gives the answers that it gave before the mark was added.
+10. A table that still parses spells and reads the same numbers and texts as it did before a change to the package.
 
 ## Other rules
 Tables

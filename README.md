@@ -90,14 +90,15 @@ The variant can be left out. A number is any Int. Spelling, reading and interpre
 | `:no_spelling` | A set has no row for a number, or the row says `<none>`. |
 | `:unreadable`, `:ambiguous` | `read` found no number, or more than one. `interpret` can be ambiguous too. |
 | `:not_understood` | `interpret` found no number. This holds the part that wasn't understood, as it was typed. |
-| `:too_many_steps` | The work passed `max_steps`, an optional last argument that's a million by default. Reading the longest English number takes about 2,000, and interpreting it about 2,500. A set of some hundred thousand rows may need more, and so may odd rules, such as those that double their text at each level, whose text never narrows down a number's size, or whose `also` lines make many loops that cross. `check` lists this problem, and doesn't fail. |
+| `:too_many_steps` | The work passed `max_steps`, an optional last argument that's a million by default. Reading the longest English number takes about 2,000, and interpreting it about 3,000. A set of some hundred thousand rows may need more, and so may odd rules, such as those that double their text at each level, whose text never narrows down a number's size, or whose `also` lines make many loops that cross. `check` lists this problem, and doesn't fail. |
 | `:too_deep` | Handoffs were nested more than 1,000 deep. |
 
 ## Interpreting
 Reading back is exact. `interpret` is for text from cheques, forms and transcripts, such as "Twenty one" or "twelve hundred and five".
 
 - A number's *accepted texts* are made by choosing, at each use of a row, its wording or one of that wording's `also` lines, without going round a loop. They have the capitals that each `^` asks for.
-- A *gap* is a run of white space, hyphens (`-`) and commas. Two texts are *alike* if, once white space is dropped from their ends, they differ only in capitals and in what their gaps are made of. A gap can't be left out or added.
+- A *gap* is a run of white space, hyphens (`-`) and commas. It's the whole run, however the rows divide it up. A gap that has a comma is a *pause*. Otherwise, one with a hyphen after its first character is a *dash*, such as " - " or "--". Any other is a *join*, such as " ", "-" or "- ".
+- Two texts are *alike* if, once white space is dropped from their ends, they differ only in capitals and in how each gap is typed. A gap can't be left out, added or changed to another kind.
 - A text *fits* a number if that number has a spelling, and one of its accepted texts is alike.
 
 If the text is exactly some number's spelling, `interpret` answers as `read` does. Otherwise it gives the one number that fits, or fails as `:ambiguous` with the first two in `read_all`'s order. The derivation is the spelling's own if that's alike, and otherwise any that fits.
@@ -106,7 +107,9 @@ If no number fits, a loop or a missing name that was met gets the blame. Otherwi
 
 **Capitals** are compared by Unicode's simple case folding, which takes one character to one, in the same way for every language. So Д matches д, and Σ matches both σ and ς. But ß doesn't match SS, and Turkish ı and İ don't match I and i, even where a `^` made the I from an ı. Accents count, and é doesn't match an e with a combining accent. White space is all that Unicode calls so, but other dashes and commas, such as – and ，, aren't gaps. An `also` line can accept any of these.
 
-The English table accepts "and" after "hundred", "thousand" and the larger names, and "eleven hundred" to "ninety-nine hundred" with any remainder, in cardinals and ordinals.
+The English table accepts "and" after "hundred", "thousand" and the larger names, and "eleven hundred" to "ninety-nine hundred" with any remainder, in cardinals and ordinals. It also accepts a pause before the remainder after "thousand" and the larger names, with or without "and". It accepts no other pause, and no dash, so the range "fifty - one hundred" and the list "twenty, five hundred" aren't understood.
+
+**The text can't always tell a range or a list from a number.** "one thousand, five" is still one number, 1,005, and "fifty-one hundred" is 5,100.
 
 ## What's proved, and what's tested
 **Proved,** for every parsed table and every number. Parsing itself is only tested.
@@ -131,11 +134,11 @@ The English table accepts "and" after "hundred", "thousand" and the larger names
 - Which problem `spell` reports for a number that has several, and that it names the loop or other problem at all. It's proved to fail for a number with no spelling, but the proofs would also allow `:too_many_steps`.
 - Reading misses no number, whether small, large or negative, so `read_all` only returns fewer than `max_count` if there are no more. Searches that run out of steps aren't compared, and are under 2% of a fixed sample.
 - A loop or a missing name that reading reports is real.
-- `interpret` puts an exact spelling first, misses no number, gives none if two fit, and names the right part as not understood. The proofs would allow it to fail on every text. It only blames a missing name that `check` lists, or a loop if `check` lists one. Searches that run out of steps aren't compared, and are under 2% of a fixed sample of small tables, and at most 10% of one of large tables.
+- `interpret` puts an exact spelling first, misses no number, never takes one kind of gap for another, gives none if two fit, and names the right part as not understood. The proofs would allow it to fail on every text. It only blames a missing name that `check` lists, or a loop if `check` lists one. Searches that run out of steps aren't compared, and are under 2% of a fixed sample of small tables, and at most 10% of one of large tables.
 - No `also` line changes what spelling or reading answers.
 - Several `^` marks on one character give the same capital as one does. This is tried on every character.
 - The English `sentence` set differs from `cardinal` only by its capital.
-- No English cardinal or ordinal text fits two numbers.
+- No English cardinal or ordinal text fits two numbers. None has a dash, or a pause anywhere but after "thousand" and the larger names.
 - `check` lists exactly the missing sets and variants. Each loop that it lists is real, and for each number it lists one from each group of loops that cross. If it runs out of steps, it says so.
 - `check` takes modest time and memory on tables with thousands of sets, rows, variants and handoffs. So does `read`, on very long wordings and loops, and `interpret`, on long chains and knots of `also` lines.
 - Nothing panics. The sample tables and their spellings are also damaged at random, and a table that still parses is then checked, spelled by, read by and interpreted by.

@@ -152,7 +152,7 @@ pub fn Rules.read_all(
 }
 
 // Returns the number that a text stands for, as people write it: in any capitals, with any gaps
-// between its words, and in the wordings of the table's also lines. An exact spelling comes first.
+// of the right kinds, and in the wordings of the table's also lines. An exact spelling comes first.
 // It fails if several numbers fit, or with the part that isn't understood if none does.
 pub fn Rules.interpret(
   self,

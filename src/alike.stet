@@ -1,28 +1,50 @@
-// Compares texts as people write them, without regard to capitals or to what a gap is made of.
+// Compares texts as people write them, without regard to capitals or to how a kind of gap is typed.
 
 import unicode
 import ./problem { Budget, Problem }
 
 // A text that someone typed, ready to be compared with a wording's pieces one after another.
 //
-// `folded` has no capitals. Each gap there is " -", and one more " " follows the end. White space
-// in a wording only gets halfway through a gap, to after the " ", because it's dropped if it turns
-// out to end the whole text. A hyphen, a comma or the next word takes it the rest of the way.
+// `folded` has no capitals. It has each gap's marks in place of the gap, and one more " " follows
+// the end.
 pub type Typed { pub readonly trimmed: Str, folded: Text }
+
+// A gap only moves down this table as it grows, and each row's marks begin the next row's. So an
+// offset among a typed gap's marks says what a wording's gap is so far. White space alone is
+// `blank` until a word makes it a join, because it's dropped if it turns out to end the whole text.
+table Gap | marks: Str {
+  absent  | ""
+  blank   | " "
+  join    | " -"
+  dash    | " --"
+  pause   | " --,"
+}
 
 fn is_in_gap(character: Char) -> Bool { character.is_space() or character is '-' | ',' }
 
+// Returns what the gap is once this character has been added to it, or has ended it.
+fn Gap.followed_by(self, character: Char) -> Gap {
+  match (self, character) {
+    (:pause, _) | (_, ',') => :pause
+    (:absent, '-') => :join
+    (_, '-') => :dash
+    (:absent, _) if character.is_space() => :blank
+    (:blank, _) if not character.is_space() => :join
+    else => self
+  }
+}
+
 fn fold(text: Str) -> Text {
-  var folded = ""
+  var folded = "", gap = Gap.absent
   for character in unicode.trim(text).chars {
-    if not is_in_gap(character) {
-      folded.push_char(unicode.fold_char(character))
-    } else if not folded.ends_with("-") {
-      folded.add(" -")
-    }
+    gap = gap.followed_by(character)
+    if is_in_gap(character) { continue }
+    folded.add(gap.marks)
+    folded.push_char(unicode.fold_char(character))
+    gap = :absent
   }
 
-  folded
+  folded + gap.marks
 }
 
 pub fn are_alike(one: Str, other: Str) -> Bool { fold(one) == fold(other) }
@@ -42,21 +64,30 @@ pub fn Typed.after(self, words: Str, offset: Size, edit budget: Budget) -> Size?
       unpaid -= problem.bytes_per_step
     }
 
-    is_in_a_gap = @follows(' ', at) or @follows('-', at)
-    if character.is_space() {
-      if at > 0 and not is_in_a_gap { at = try @after_char(' ', at) }
-      continue
+    if at == 0 and character.is_space() { continue }
+    gap = @gap_before(at)
+    grown = gap.followed_by(character)
+    if grown != gap {
+      marks = grown.marks[gap.marks.size..]
+      if not @folded.bytes[at..].starts_with(marks) { return none }
+      at += marks.size
     }
 
-    if is_in_gap(character) and not is_in_a_gap { at = try @after_char(' ', at) }
-    if @follows(' ', at) { at = try @after_char('-', at) }
     if not is_in_gap(character) { at = try @after_char(unicode.fold_char(character), at) }
   }
 
   at
 }
 
-fn Typed.follows(self, byte: u8, offset: Size) -> Bool { @folded.get(offset - 1) == byte }
+fn Typed.gap_before(self, offset: Size) -> Gap {
+  match @folded.bytes[..offset] {
+    [.., ' '] => :blank
+    [.., ' ', '-'] => :join
+    [.., '-'] => :dash
+    [.., ','] => :pause
+    else => :absent
+  }
+}
 
 fn Typed.after_char(self, expected: Char, offset: Size) -> Size? {
   (found, size) = try @folded.bytes.decode_char(offset)
@@ -66,7 +97,7 @@ fn Typed.after_char(self, expected: Char, offset: Size) -> Size? {
 // Returns how much of the text is alike with an accepted text that ends at this offset. That has to
 // be the whole, or a beginning that ends just before a gap.
 pub fn Typed.extent(self, end: Size) -> Size? {
-  if @follows(' ', end) { return end - 1 }
+  if @gap_before(end) is :blank { return end - 1 }
   if @folded.get(end) == ' ' { end } else { none }
 }
 
@@ -75,7 +106,7 @@ pub fn Typed.whole_extent(self) -> Size { @folded.size - 1 }
 // Returns what was typed after the gap that follows a beginning, or the gap if nothing was.
 pub fn Typed.rest(self, extent: Size) -> Str {
   var from_gap = without_word(@trimmed)
-  for _ in 0..@folded.bytes[..extent].count(byte => byte == '-') {
+  for _ in 0..@folded.bytes[..extent].count(byte => byte == ' ') {
     from_gap = without_word(without_gap(from_gap))
   }
 

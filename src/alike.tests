@@ -1,15 +1,26 @@
-test "texts are alike if only their capitals, their gaps and the white space at their ends differ" {
+test "texts are alike if they differ only in capitals, gaps of one kind and white space at the ends" {
   (one, other) = each(
-    ("twenty-one", "  TWENTY - ONE "),
-    ("a b", "a,\u{a0}\t-\nb\u{3000}"),
+    ("twenty-one", "  TWENTY  ONE "),
+    ("a b", "a-\u{a0}\t\nb\u{3000}"),
+    ("a--b", "a\u{a0}-b"),
+    ("a,b", "a -\t,,\n-b"),
     ("двадцать одна", "ДВАДЦАТЬ ОДНА"),
     ("τρεις", "ΤΡΕΙΣ"),
     ("ⅻ k", "Ⅻ \u{212a}"),
-    ("-a,", " , a - "),
+    ("-a,", " - a -, "),
     ("", " "),
   )
 
   expect are_alike(one, other)
+}
+
+test "a join, a dash and a pause aren't alike, wherever they are" {
+  joins = ["-", "-  "]
+  dashes = ["--", "- - "]
+  pauses = [",", "--, "]
+  place = each("a?b", "?a", "a?", "?")
+  (ones, others) = each((joins, dashes), (joins, pauses), (dashes, pauses))
+  expect not are_alike(place.replace("?", ones[each(0, 1)]), place.replace("?", others[each(0, 1)]))
 }
 
 test "a gap can't be left out or added, and a capital is one character for one" {
@@ -33,6 +44,7 @@ table Sign | written: Str {
   other    | "x"
   space    | " "
   hyphen   | "-"
+  comma    | ","
 }
 
 // Returns every text of up to this many signs.
@@ -67,7 +79,8 @@ fn rest_after(accepted: Str, text: Str) -> Text? {
 }
 
 test "the rest of a text is what was typed after the gap that follows a beginning" {
-  expect rest_after(each("k b", " k-b "), " \u{212a} ,, B - Fourty,  five ") == "Fourty,  five"
+  expect rest_after(each("k,b", " k-, b "), " \u{212a} ,, B - Fourty,  five ") == "Fourty,  five"
+  expect rest_after("a--b c", "a - b-c--d") == "d"
   expect rest_after("five", "five , ") == " ,"
   expect rest_after("", "-five") == "five"
   expect rest_after(each("fi", "five,"), "five, six") is none

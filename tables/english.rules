@@ -34,18 +34,30 @@ set cardinal
     also: <q> hundred[ and <r>]
   1_000: <q> thousand[ <r>]
     also: <q> thousand[ and <r>]
+    also: <q> thousand[, <r>]
+    also: <q> thousand[, and <r>]
     also/100: <q hundreds> hundred[ <r>]
     also/100: <q hundreds> hundred[ and <r>]
   1_000_000: <q> million[ <r>]
     also: <q> million[ and <r>]
+    also: <q> million[, <r>]
+    also: <q> million[, and <r>]
   1_000_000_000: <q> billion[ <r>]
     also: <q> billion[ and <r>]
+    also: <q> billion[, <r>]
+    also: <q> billion[, and <r>]
   1_000_000_000_000: <q> trillion[ <r>]
     also: <q> trillion[ and <r>]
+    also: <q> trillion[, <r>]
+    also: <q> trillion[, and <r>]
   1_000_000_000_000_000: <q> quadrillion[ <r>]
     also: <q> quadrillion[ and <r>]
+    also: <q> quadrillion[, <r>]
+    also: <q> quadrillion[, and <r>]
   1_000_000_000_000_000_000: <q> quintillion[ <r>]
     also: <q> quintillion[ and <r>]
+    also: <q> quintillion[, <r>]
+    also: <q> quintillion[, and <r>]
 
 set ordinal
   0: zeroth
@@ -74,18 +86,30 @@ set ordinal
     also: <q cardinal> hundred[ and <r>|th]
   1_000: <q cardinal> thousand[ <r>|th]
     also: <q cardinal> thousand[ and <r>|th]
+    also: <q cardinal> thousand[, <r>|th]
+    also: <q cardinal> thousand[, and <r>|th]
     also/100: <q hundreds> hundred[ <r>|th]
     also/100: <q hundreds> hundred[ and <r>|th]
   1_000_000: <q cardinal> million[ <r>|th]
     also: <q cardinal> million[ and <r>|th]
+    also: <q cardinal> million[, <r>|th]
+    also: <q cardinal> million[, and <r>|th]
   1_000_000_000: <q cardinal> billion[ <r>|th]
     also: <q cardinal> billion[ and <r>|th]
+    also: <q cardinal> billion[, <r>|th]
+    also: <q cardinal> billion[, and <r>|th]
   1_000_000_000_000: <q cardinal> trillion[ <r>|th]
     also: <q cardinal> trillion[ and <r>|th]
+    also: <q cardinal> trillion[, <r>|th]
+    also: <q cardinal> trillion[, and <r>|th]
   1_000_000_000_000_000: <q cardinal> quadrillion[ <r>|th]
     also: <q cardinal> quadrillion[ and <r>|th]
+    also: <q cardinal> quadrillion[, <r>|th]
+    also: <q cardinal> quadrillion[, and <r>|th]
   1_000_000_000_000_000_000: <q cardinal> quintillion[ <r>|th]
     also: <q cardinal> quintillion[ and <r>|th]
+    also: <q cardinal> quintillion[, <r>|th]
+    also: <q cardinal> quintillion[, and <r>|th]
 
 # 1st, 22nd, 113th
 set short-ordinal

@@ -10,10 +10,10 @@ const russian: Str = embed "../tables/russian.rules"
 // Parses a table that has " / " for each line break.
 fn small(source: Str) -> Rules { spellout.parse(source.replace(" / ", "\n")) }
 
-test "capitals and gaps don't matter, except to reading" {
+test "capitals and how a join is typed don't matter, except to reading" {
   rules = spellout.parse(english)
   found =
-    rules.interpret("cardinal", each("twenty-one", "Twenty-One", "twenty one", "  TWENTY - ONE "))
+    rules.interpret("cardinal", each("twenty-one", "Twenty-One", "twenty one", "  TWENTY-  ONE "))
   expect found.number == 21 and found.spelling == "twenty-one"
   expect found.derivation == rules.spell("cardinal", 21)
   expect rules.interpret("cardinal", "One Thousand, Two Hundred Fifty").number == 1250
@@ -77,16 +77,19 @@ test "the ends of Int are interpreted" {
 
 test "whole texts are compared, however the rows divide them up" {
   rules = small(`set s / =1: " a <n t>- b " / =2: <n t>c / =3: -d, / set t / 0: " "`)
-  (text, number) = each(("A B", 1), ("c", 2), (" , d - ", 3))
+  (text, number) = each(("A--B", 1), ("c", 2), (" - d -, ", 3))
   expect rules.interpret("s", text).number == number
-  expect rules.interpret("s", each("ab", "-a b", "a b,", ",c", "d", "-d")) fails :not_understood(_)
+  expect rules.interpret(
+    "s",
+    each("ab", "a b", "-a - b", "a - b,", ",c", "d", "-d", ",d,", "-d-"),
+  ) fails :not_understood(_)
 }
 
 test "an exact spelling comes first, and otherwise nothing is guessed" {
   rules = small("set s / =-1: ab / =1: a-b / =2: a b / =3: a b / =-2: AB / =4: aB")
   expect rules.interpret("s", "a-b").number == 1 and rules.interpret("s", "AB").number == -2
   expect rules.interpret("s", "a b") fails :ambiguous(2, 3)
-  expect rules.interpret("s", each("a,b", "a-b ")) fails :ambiguous(1, 2)
+  expect rules.interpret("s", each("a  b", "a-b ")) fails :ambiguous(1, 2)
   expect rules.interpret("s", "Ab") fails :ambiguous(4, -1)
 }
 

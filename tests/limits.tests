@@ -157,7 +157,7 @@ test "interpreting gives up in good time on what would be too costly" {
   set_time_limit(120s)
   (source, text) = each(
     (knot(30), "X9"),
-    ("set s0\n0: x\n2/2: <q>{"-".repeat(4_000_000)}<q>", "X-".repeat(100)),
+    ("set s0\n0: x\n2/2: <q>{"-".repeat(4_000_000)}<q>", "X--".repeat(100)),
     ("set s0\n=4611686018427387904: z\nalso: <n a>\nset a\n0:\n2/2: <q><q>", ""),
   )
 
