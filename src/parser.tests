@@ -46,6 +46,31 @@ test "a colon or a # in the wording is plain text" {
     == [:literal("#1: x")]
 }
 
+test "a line can't belong to one that's commented out" {
+  below = each("# =2: b\n@f: c", "## 20/20: b\nalso: c", "# @f: b\nalso: c")
+  message = "this would belong to line 3, which is commented out"
+  expect parse("set s\n=1: a\n{below}") fails SyntaxError { line: 4, message }
+}
+
+test "other comments can come between a row and its lines" {
+  table = parse("set s\n=1: a\n# Note: for nouns\n# @f: b\n@g: c\n# =2: d\n# @g: e\n=3: f")
+  expect table.sets["s"].exceptions[0].form("g").template.pieces(true) == [:literal("c")]
+}
+
+test "a comment can't follow a wording" {
+  (rows, line) = each(("1: one  # the unit", 2), ("1: one #", 2), ("1: one\n@f: una # hers", 3))
+  expect parse("set s\n{rows}") fails SyntaxError {
+    line,
+    message: "a comment needs its own line: put quotes around the whole wording to keep a #",
+  }
+}
+
+test "a # is kept in quotes, or next to another character" {
+  rows = parse("set s\n=1: \"one # two\"\n=2: No. #2\n=3: C# major").sets["s"].exceptions
+  (at, text) = each((0, "one # two"), (1, "No. #2"), (2, "C# major"))
+  expect rows[at].plain.template.pieces(true) == [:literal(text)]
+}
+
 test "the default divisor is a power of ten" {
   expect default_divisor(:starts_at(each(0, 9, 10, 99))) == 10
   expect default_divisor(:negative) == 10

@@ -174,3 +174,9 @@ test "what's nearly a spelling isn't read" {
 
   expect spellout.parse(source).read(set, text) fails :unreadable
 }
+
+test "a Spanish row that's commented out doesn't leave its variants to the row above" {
+  source = spanish.replace("=21: veintiuno", "# =21: veintiuno")
+  expect spellout.parse(source) fails error
+    and source.lines()[error.line - 1].trim() == "@feminine: veintiuna"
+}
