@@ -33,7 +33,14 @@ pub fn write(take rows: List<Row>, edit rng: Rng) -> Table {
 }
 
 fn add_line(edit lines: List<Text>, line: Str, edit rng: Rng) {
-  if rng.below(8) == 0 { lines.push(["", " \t", "# set a", "  #1: <q"][rng.below(4)]) }
+  if rng.below(8) == 0 {
+    // A comment that looks like a row can't come between a real row and its lines.
+    is_below_a_row = line.starts_with("@") or line.starts_with("also")
+    lines.push(
+      ["", " \t", "# set a", if is_below_a_row { "# 1st: <q" } else { "  #1: <q" }][rng.below(4)]
+    )
+  }
+
   lines.push("{gap(edit rng)}{line}{gap(edit rng)}")
 }
 
@@ -71,7 +78,7 @@ fn wording_source(wording: Wording?, own_set: Str, edit rng: Rng) -> Text {
   }
 
   text.add(words_source(after, own_set, edit rng))
-  needs_quotes = text.starts_with(" ") or text.ends_with(" ")
+  needs_quotes = text.starts_with(" ") or text.ends_with(" ") or text.words().has("#")
   if needs_quotes or rng.below(4) == 0 { "\"{text}\"" } else { text }
 }
 
