@@ -23,6 +23,8 @@ Tables
 - A name has at most 255 bytes. Each step copies its names, so with no limit a small table could use up the memory, against rule 3.
 - A set name can be used once in a table, a heading once in a set, and a variant once in a row. A second is a syntax error, and never replaces the first.
 - A line ends at LF or CR LF, and not at a CR alone. Only ASCII spaces are trimmed.
+- A comment is judged by itself, so `# 1: old` is a commented-out row even if the set has another row 1, and so is `# 2024: revised`. `# @plain: x` isn't one, since no table can have that line.
+- The space after a line's colon counts as one before a `#`, so `0: # nothing` and `1: #` are syntax errors.
 - A divisor is at least 2, and a row can't start below 0.
 - A negative exception's usual divisor is 10, so `=-100: <q>` hands on 10, where `=100: <q>` hands on 1.
 - An `also` line's own divisor decides its brackets too, and is the `divisor` in a derivation that uses the line.

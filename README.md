@@ -64,6 +64,10 @@ A table is a text of lines. Indentation doesn't matter, and nor does the order o
 | `" and "` | Quotes around the whole wording keep the spaces at its ends. |
 | `\<` | The character itself. This is needed for `<`, `>`, `[`, `]`, `\|`, `"` and `\`. |
 
+**A comment needs its own line.** In a wording without quotes around it, a `#` with a space or tab before it, and one after it or the line's end, is a syntax error. So write `"one # two"` to keep it. `No. #2` and `C# major` need no quotes.
+
+**To comment out a row or a variant line,** comment out the lines that belong to it too. A variant or `also` line is a syntax error if it would belong to a commented-out line, were that restored. A comment counts as such a line if, after its leading `#` marks and spaces, it's a valid row or variant line up to its first colon.
+
 A wording can hand on the same value twice, which is how a word agrees with a number: `<n digits><n suffix>` gives "22nd".
 
 **A `^`'s capital** is Unicode's simple title case, which takes one character to one, in the same way for every language. So é becomes É, and ǆ becomes ǅ. But ß, the ligature ﬁ and Georgian letters stay as they are, Dutch "ij" becomes "Ij", and Turkish i becomes I and not İ. Write such a word out in a row of its own. If the first character has no capital, as in "2nd" or "(a)", or the text is empty, nothing changes, and the capital never moves on to a later character. A derivation shows the capital in each part that has that character, and `read` needs it in the text.
@@ -131,6 +135,7 @@ The English table accepts "and" after "hundred", "thousand" and the larger names
 
 **Only tested,** by examples and against a plain speller, on random tables that use the whole format and have rows up to the ends of Int:
 - The text of a table is parsed into the rows and lines that it describes. The proofs start from those rows.
+- Commenting out some of a row's lines removes just those, or is refused. A comment at the end of one is refused.
 - Which problem `spell` reports for a number that has several, and that it names the loop or other problem at all. It's proved to fail for a number with no spelling, but the proofs would also allow `:too_many_steps`.
 - Reading misses no number, whether small, large or negative, so `read_all` only returns fewer than `max_count` if there are no more. Searches that run out of steps aren't compared, and are under 2% of a fixed sample.
 - A loop or a missing name that reading reports is real.

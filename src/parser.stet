@@ -10,7 +10,8 @@ SyntaxError is Shown {
   fn text(self) -> Text { "line {@line}: {@message}" }
 }
 
-data Line { number: Int, text: Str }
+// `commented_owner` is the commented-out line that this one would belong to, were that restored.
+data Line { number: Int, text: Str, commented_owner: Int? = none }
 
 // A line that starts a set or a row, and the variant lines and also lines that follow it.
 data Entry { line: Line, lines_below: List<Line> }
@@ -55,18 +56,52 @@ pub fn parse(source: Str) -> Table fails SyntaxError {
 fn entries(source: Str) -> List<Entry> fails SyntaxError {
   var found = List<Entry>()
 
+  // The commented-out lines that a variant line and an also line would now belong to.
+  var commented_row: Int? = none, commented_wording: Int? = none
+
   // Some editors begin a file with a byte order mark.
   for index, untrimmed in source.trim_prefix("\u{feff}").lines() {
     line = Line { number: index + 1, text: untrimmed.trim() }
-    if line.text.starts_with("@") or line.is_also() {
+    if line.text.starts_with("#") {
+      kind = commented_out(line.text) else continue
+      commented_wording = line.number
+      if kind is :row { commented_row = line.number }
+    } else if line.text.starts_with("@") or line.is_also() {
       edit above = found.last() else fail line.misplaced()
-      above.lines_below.push(line)
-    } else if not line.text.is_empty() and not line.text.starts_with("#") {
+      commented_owner = if line.is_also() { commented_wording } else { commented_row }
+      above.lines_below.push(Line { ..line, commented_owner })
+      commented_wording = none
+    } else if not line.text.is_empty() {
       found.push(Entry { line, lines_below: [] })
+      commented_row = none
+      commented_wording = none
     }
   }
 
   found
+}
+
+type CommentedOut = row | variant
+
+const comment_marks = ascii_set("# \t")
+
+// Returns the kind of line that a comment would be without its marks, if that's valid up to its
+// first colon.
+fn commented_out(comment: Str) -> CommentedOut? {
+  start = comment.bytes.skip(0, comment_marks)
+  head = comment[start..=try comment.find(':')].trim()
+  {
+    if head.starts_with("@") {
+      var any_row = parse_row("0:", "", 0)
+      _ = add_variants(edit any_row, head, "", 0)
+      CommentedOut.variant
+    } else {
+      _ = parse_row(head, "", 0)
+      CommentedOut.row
+    }
+  } catch Malformed(_) {
+    return none
+  }
 }
 
 fn parse_entry(entry: Entry, own_set: Str, edit also: Map<Int, List<Row>>) -> Row
@@ -77,6 +112,10 @@ fn parse_entry(entry: Entry, own_set: Str, edit also: Map<Int, List<Row>>) -> Ro
 
   var above = row.plain
   for line in entry.lines_below {
+    if line.commented_owner is some(owner) {
+      fail line.error("this would belong to line {owner}, which is commented out")
+    }
+
     if line.is_also() {
       other = parse_also(row, above, line.text, own_set, line.number) catch error {
         fail line.error(error.message)

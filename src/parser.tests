@@ -57,8 +57,21 @@ test "other comments can come between a row and its lines" {
   expect table.sets["s"].exceptions[0].form("g").template.pieces(true) == [:literal("c")]
 }
 
+test "a comment is only a commented-out line if it's valid up to its colon" {
+  comment = each("2", "2 b: c", "-2: b", "2/1: b", "@f", "@f g: b", "@plain: b", "also: b", "set t")
+  expect parse("set s\n=1: a\n# {comment}\nalso: c\n@g: d") succeeds
+  head = each("negative:", "= -2 / 3 :", "@f @g:")
+  expect parse("set s\n=1: a\n# {head} <\n\n# a note\nalso: c") fails SyntaxError { line: 6, .. }
+}
+
 test "a comment can't follow a wording" {
-  (rows, line) = each(("1: one  # the unit", 2), ("1: one #", 2), ("1: one\n@f: una # hers", 3))
+  (rows, line) = each(
+    ("1: one  # the unit", 2),
+    ("1: one #", 2),
+    ("1: one\n@f: una # hers", 3),
+    ("1: # empty", 2),
+  )
+
   expect parse("set s\n{rows}") fails SyntaxError {
     line,
     message: "a comment needs its own line: put quotes around the whole wording to keep a #",
@@ -66,8 +79,8 @@ test "a comment can't follow a wording" {
 }
 
 test "a # is kept in quotes, or next to another character" {
-  rows = parse("set s\n=1: \"one # two\"\n=2: No. #2\n=3: C# major").sets["s"].exceptions
-  (at, text) = each((0, "one # two"), (1, "No. #2"), (2, "C# major"))
+  rows = parse("set s\n=1: \"one # two\"\n=2: No. #2\n=3: C# major\n=4:# 4").sets["s"].exceptions
+  (at, text) = each((0, "one # two"), (1, "No. #2"), (2, "C# major"), (3, "# 4"))
   expect rows[at].plain.template.pieces(true) == [:literal(text)]
 }
 

@@ -43,8 +43,14 @@ type Branch = outside | with_remainder | without_remainder
 
 const special = ascii_set(`<>[]|\"`)
 
-// Parses a template. A handoff that names no set goes to `own_set`.
+// Parses all that follows a line's colon. A handoff that names no set goes to `own_set`.
 pub fn parse(source: Str, own_set: Str) -> Template fails Malformed {
+  if has_comment(source) {
+    fail Malformed {
+      message: "a comment needs its own line: put quotes around the whole wording to keep a #",
+    }
+  }
+
   if source.trim() == "<none>" { return :refusal }
 
   var input = scan.new(source.trim()), branch = Branch.outside
@@ -76,6 +82,16 @@ pub fn parse(source: Str, own_set: Str) -> Template fails Malformed {
   if branch is not :outside { fail Malformed { message: "[ has no closing ]" } }
   if is_quoted and input.is_at_end() { fail Malformed { message: "the closing quote is missing" } }
   :wording(with_remainder, without)
+}
+
+const blanks = ascii_set(" \t")
+
+// A # that stands alone outside quotes was probably meant as a comment, and would be spelled.
+fn has_comment(source: Str) -> Bool {
+  if not source.has('#') { return false }
+  wording = source.trim()
+  if wording.starts_with(`"`) and wording.ends_with(`"`) { return false }
+  source.split_in(blanks)[1..].has("#")
 }
 
 fn parse_piece(edit input: Scanner, own_set: Str) -> Piece fails Malformed {
