@@ -93,6 +93,12 @@ test "an exact spelling comes first, and otherwise nothing is guessed" {
   expect rules.interpret("s", "Ab") fails :ambiguous(4, -1)
 }
 
+test "an ambiguous text isn't said to be a spelling" {
+  rules = small("set s / =1: ab / =2: AB / =3: c / =4: c")
+  expect rules.interpret("s", "Ab") fails problem and "{problem}" == "that could be 1 or 2"
+  expect rules.read("s", "c") fails problem and "{problem}" == "that could be 3 or 4"
+}
+
 test "the part not understood follows the longest beginning that fits" {
   (text, part) = each(
     ("two hundred Fourty five", "Fourty five"),
