@@ -107,6 +107,13 @@ fn bounded(rows: [Row]) -> List<Row> {
   )
 }
 
+// The message has to name the numbers, and can only speak of spelling if the text is theirs.
+fn expect_true_message(problem: Problem, numbers: [Int], spelled_so: [Int]) {
+  message = "{problem}"
+  expect message.words().filter_map(word => word.to_int()) == numbers
+  if message.contains("spell") { expect numbers.all(number => spelled_so.has(number)) }
+}
+
 type Kind = exact | by_spelling | by_also | ambiguous | whole | part | blamed | not_compared
 
 // `spellings` has each number that has one, in reading's order.
@@ -124,6 +131,7 @@ fn compare(table: Table, rules: Rules, variant: Str, spellings: Map<Int, Text>, 
   match if exact.is_empty() { fitting } else { exact } {
     [first, second, ..] => {
       expect answer == :failed(:ambiguous(first, second))
+      expect_true_message(:ambiguous(first, second), [first, second], exact)
       :ambiguous
     }
     [number] => {
