@@ -92,7 +92,7 @@ The variant can be left out. A number is any Int. Spelling, reading and interpre
 | `:missing_set`, `:missing_variant` | You or a handoff named a set that doesn't exist, or a variant that no row has. |
 | `:circular` | A number came back to the same set and variant, as in `circular rules for 10: cardinal (line 3) -> teens (line 5) -> cardinal`. |
 | `:no_spelling` | A set has no row for a number, or the row says `<none>`. |
-| `:unreadable`, `:ambiguous` | `read` found no number, or more than one. `interpret` can be ambiguous too. |
+| `:unreadable`, `:ambiguous` | `read` found no number, or more than one. `interpret` can be ambiguous too, and both then print as `that could be 1 or 2`. |
 | `:not_understood` | `interpret` found no number. This holds the part that wasn't understood, as it was typed. |
 | `:too_many_steps` | The work passed `max_steps`, an optional last argument that's a million by default. Reading the longest English number takes about 2,000, and interpreting it about 3,000. A set of some hundred thousand rows may need more, and so may odd rules, such as those that double their text at each level, whose text never narrows down a number's size, or whose `also` lines make many loops that cross. `check` lists this problem, and doesn't fail. |
 | `:too_deep` | Handoffs were nested more than 1,000 deep. |

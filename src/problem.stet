@@ -36,7 +36,7 @@ Problem is Shown {
         "{rule_set.label(set, variant)} has no spelling for {number}"
       }
       :unreadable => "no number is spelled that way"
-      :ambiguous(first, second) => "both {first} and {second} are spelled that way"
+      :ambiguous(first, second) => "that could be {first} or {second}"
       :too_many_steps(limit) => "this takes more than {limit} steps, which is max_steps"
       :too_deep => "handoffs are nested more than {max_nesting} deep"
       :not_understood(part) => "\"{part}\" isn't understood"

@@ -7,7 +7,7 @@ test "each problem prints as a sentence" {
       "a @f has no spelling for -3",
     ),
     (Problem.unreadable, "no number is spelled that way"),
-    (Problem.ambiguous(1, -1), "both 1 and -1 are spelled that way"),
+    (Problem.ambiguous(1, -1), "that could be 1 or -1"),
     (Problem.too_many_steps(9), "this takes more than 9 steps, which is max_steps"),
     (Problem.too_deep, "handoffs are nested more than 1000 deep"),
     (Problem.not_understood("Fourty  five"), `"Fourty  five" isn't understood`),

@@ -134,7 +134,7 @@ test "a capital reaches through a thousand marked handoffs" {
 
 test "marks don't multiply the ways to search for the numbers that have a spelling" {
   source = "set s0\n0: {"<n t ^>".repeat(40)}\nalso: x\nset t\n=5:\n=6: y"
-  expect interpret_modestly(source, "x") == "both 5 and 6 are spelled that way"
+  expect interpret_modestly(source, "x") == "that could be 5 or 6"
 }
 
 test "ways that part and meet again aren't each followed, even if they lead into a loop" {
