@@ -1,0 +1,26 @@
+// Tables that are nested as deep as they can be. test/builds.sh also runs these as JavaScript and
+// as Wasm, whose stacks are far smaller than a native one.
+
+import spellout { Rules }
+
+// Each set hands its number to the next, and the last has these rows.
+fn chain(sets: Size, last_rows: Str) -> Rules {
+  links = List.filled_by(sets - 1, n => "set s{n + 1}\n0: <n s{n + 2}>\n").join("")
+  spellout.parse("{links}set s{sets}\n{last_rows}")
+}
+
+test "a chain of up to a thousand sets is read and interpreted" {
+  rules = chain(each(1000, 900, 450), "1: one\n2: <none>")
+  expect rules.read("s1", "one") == 1
+  expect rules.interpret("s1", "One").number == 1
+}
+
+test "a longer chain is too deep" {
+  rules = chain(1001, "1: one\n2: <none>")
+  expect rules.read("s1", "one") fails :too_deep
+  expect rules.interpret("s1", "One") fails :too_deep
+}
+
+test "a short chain that each binary digit goes through is read" {
+  expect chain(8, "0: 0\n1: 1\n2/2: <q s1><r s1>").read("s1", "101") == 5
+}
