@@ -6,7 +6,7 @@ None.
 ## Rules that must always hold
 1. A number uses its exact exception if it has one, and otherwise the row with the greatest starting value that doesn't exceed it, at every handoff.
 2. The derivation is the truth: it shows the rows that were used and the numbers that were handed on, and its parts add up to the text.
-3. Circular rules give an error that names the loop. No table or text makes a call hang or crash.
+3. Circular rules give an error that names the loop. No table or text makes a call hang or crash, in native, JavaScript or Wasm builds.
 4. Any number returned by reading back spells to exactly the text given.
 5. Reading never misses a number: it doesn't call a text unreadable if some number spells to it, or pick one number if two do.
 6. A table that passes the check never runs into a missing name or a loop, in spelling, reading or interpreting, and every loop that the check reports is real.

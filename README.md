@@ -95,7 +95,7 @@ The variant can be left out. A number is any Int. Spelling, reading and interpre
 | `:unreadable`, `:ambiguous` | `read` found no number, or more than one. `interpret` can be ambiguous too, and both then print as `that could be 1 or 2`. |
 | `:not_understood` | `interpret` found no number. This holds the part that wasn't understood, as it was typed. |
 | `:too_many_steps` | The work passed `max_steps`, an optional last argument that's a million by default. Reading the longest English number takes about 2,000, and interpreting it about 3,000. A set of some hundred thousand rows may need more, and so may odd rules, such as those that double their text at each level, whose text never narrows down a number's size, or whose `also` lines make many loops that cross. `check` lists this problem, and doesn't fail. |
-| `:too_deep` | Handoffs were nested more than 1,000 deep. |
+| `:too_deep` | Handoffs were nested more than 1,000 deep. The limit is the same in native, JavaScript and Wasm builds. |
 
 ## Interpreting
 Reading back is exact. `interpret` is for text from cheques, forms and transcripts, such as "Twenty one" or "twelve hundred and five".
@@ -129,8 +129,6 @@ The English table accepts "and" after "hundred", "thousand" and the larger names
 - When `interpret` returns, the `spelling` is that of its number. If that spelling is alike with your text, the derivation is the spelling's own. Otherwise the derivation is true in the same way as `spell`'s, except that a row may use one of its wording's `also` lines. That no other number fits is only tested.
 - `parse`, `check`, `spell`, `read`, `read_all` and `interpret` never run forever. How soon they end, and that they don't panic, are only tested.
 
-**Checked by the compiler:** reading and interpreting, nested up to their limit of 1,000, stay within the 4,096 calls that it allows for the stack. If that stops being so, `stet check` warns, but doesn't fail. A browser's stack may hold fewer calls than that.
-
 **Checked on every call:** any number that `read` or `read_all` returns spells to exactly the text given. Each is spelled again first, and it's proved that none skips that check. In the same way, the derivation that `interpret` returns is alike with your text and goes round no loop, so its number fits. If one of these checks failed, the call would panic and not give a wrong number. The code that decides whether two texts are alike is only tested.
 
 **Only tested,** by examples and against a plain speller, on random tables that use the whole format and have rows up to the ends of Int:
@@ -147,3 +145,4 @@ The English table accepts "and" after "hundred", "thousand" and the larger names
 - `check` lists exactly the missing sets and variants. Each loop that it lists is real, and for each number it lists one from each group of loops that cross. If it runs out of steps, it says so.
 - `check` takes modest time and memory on tables with thousands of sets, rows, variants and handoffs. So does `read`, on very long wordings and loops, and `interpret`, on long chains and knots of `also` lines.
 - Nothing panics. The sample tables and their spellings are also damaged at random, and a table that still parses is then checked, spelled by, read by and interpreted by.
+- Under node, JavaScript and Wasm builds give the same answers as a native one on tables nested up to the limit and past it. A table at the limit takes up to 85% of Wasm's stack, so don't use one from deep inside a recursion of your own. Browsers aren't tested.

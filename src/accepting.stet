@@ -10,11 +10,11 @@ import ./rule_set { Number, Table }
 
 // `among` is the set that the number matched in. Its patterns say which wording was chosen, and
 // what each handoff matched in. `above` has the requests that are waiting for this one.
+//
+// A thousand of these calls take most of Wasm's stack, and each further argument takes more.
 pub fn derive(
   table: Table,
-  set: Str,
-  variant: Str,
-  number: Number,
+  here: Request,
   wants_capital: Bool,
   among: Id,
   edit sets: NumberSets,
@@ -24,17 +24,19 @@ pub fn derive(
   max_depth problem.max_nesting
   claim if succeeds { above == old above }
   claim if succeeds {
-    meaning.accepts(result, table, Request { set, variant, number }, old above, wants_capital)
+    meaning.accepts(result, table, here, old above, wants_capital)
   }
 
-  here = Request { set, variant, number }
   if above.has(here) { panic("a match doesn't go round a loop") }
   budget.spend()
-  pattern = sets.pattern_with(among, number.abs(), edit budget) else panic("the number matched")
-  governing = table.sets[set].row_for(number) else panic("a number that matched has a row")
-  row = table.choice(governing, variant, pattern.choice)
-  form = row.form(variant)
-  pieces = form.template.pieces(row.has_remainder(number)) else panic("a refusal matches nothing")
+  pattern =
+    sets.pattern_with(among, here.number.abs(), edit budget) else panic("the number matched")
+  governing =
+    table.sets[here.set].row_for(here.number) else panic("a number that matched has a row")
+  row = table.choice(governing, here.variant, pattern.choice)
+  form = row.form(here.variant)
+  pieces =
+    form.template.pieces(row.has_remainder(here.number)) else panic("a refusal matches nothing")
 
   above.push(here)
   spec path = above
@@ -47,8 +49,8 @@ pub fn derive(
         table,
         pieces[at],
         row,
-        variant,
-        number,
+        here.variant,
+        here.number,
         path,
         meaning.is_due(wants_capital, parts, at),
       )
@@ -58,13 +60,16 @@ pub fn derive(
     part: Part = match piece {
       :literal(words) => :literal(if is_capital_due { capitals.capitalized(words) } else { words })
       :handoff(to) => {
-        handed = row.operand(to.operand, number)
+        handed = Request {
+          set: to.set,
+          variant: to.variant_from(here.variant),
+          number: row.operand(to.operand, here.number),
+        }
+
         matched = pattern.conditions[handoffs].set
         handoffs += 1
         inner = derive(
           table,
-          to.set,
-          to.variant_from(variant),
           handed,
           is_capital_due or to.is_marked,
           matched,
@@ -84,9 +89,9 @@ pub fn derive(
   _ = above.pop()
   Derivation {
     text,
-    number,
-    set,
-    variant,
+    number: here.number,
+    set: here.set,
+    variant: here.variant,
     heading: row.heading,
     divisor: row.divisor,
     line: form.line,

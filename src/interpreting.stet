@@ -33,9 +33,9 @@ fn by_exact_spelling(
   variant: Str,
   text: Str,
   edit budget: Budget,
-) -> Interpretation? fails Problem | TooDeep {
+) -> Interpretation? fails Problem {
   // A broken row needn't keep another number from fitting. If none does, it will be met again.
-  numbers = reading.search(table, set, variant, text, 2, edit budget) catch Problem(failure) {
+  numbers = reading.search(table, set, variant, text, 2, edit budget) catch failure {
     if is_obstacle(failure) { return none }
     fail failure
   }
@@ -71,9 +71,7 @@ fn by_accepted_texts(
   var above = List<Request>()
   derivation = accepting.derive(
     table,
-    set,
-    variant,
-    number,
+    Request { set, variant, number },
     wants_capital: false,
     fit.among,
     edit search.matcher.sets,
@@ -105,7 +103,7 @@ type Search {
 data Fit { number: Int, spelling: Derivation, among: Id }
 
 fn Search.new(table: Table, set: Str, variant: Str, typed: Typed, edit budget: Budget) -> Search
-    fails Problem | TooDeep {
+    fails Problem {
   var matcher = Matcher.new(table, :alike(typed)), candidates = Map<(Size, Bool), Id>()
   for range in [reading.upward, reading.downward] {
     for found in matcher.match_beginnings(set, variant, range, edit budget) {

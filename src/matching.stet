@@ -6,7 +6,7 @@ import ./number_sets { Condition, Id, NumberSets, Pattern, Range }
 import ./problem { Budget, Link, Loop, Problem }
 import ./returns { Returns }
 import ./rule_set { Divisor, Form, Row, Table }
-import ./template { Piece }
+import ./template { Handoff, Piece }
 
 // What a number's text has to be. Offsets are into the text, or are those that Typed gives. Also
 // lines count only toward a text that's alike.
@@ -25,6 +25,28 @@ pub data Match { end: Position, numbers: Id }
 
 // The first few pieces of a row's wording match up to `end`, given these conditions.
 data Partial { end: Position, conditions: List<Condition> }
+
+// A goal that's being matched. Its rows from `low` on haven't been begun. `attempts` has what's
+// left to try of the row before those, with the next one last.
+data Task {
+  table: read Table,
+  goal: Goal,
+  low: i128,
+  attempts: List<Attempt> = [],
+  by_end: Map<Position, List<Pattern>> = Map(),
+}
+
+// A wording that's being matched. `pieces` are those that come after `partials`. The first piece
+// has been tried after `tried` of them, which gave `extended`.
+data Attempt {
+  row: read Row,
+  line: Int,
+  pattern: Pattern,
+  pieces: [Piece],
+  partials: List<Partial>,
+  tried: Size = 0,
+  extended: List<Partial> = [],
+}
 
 // A row that's waiting for one of its handoffs to be matched. `keeps_numbers` says that the handoff
 // passes on each of the row's numbers unchanged.
@@ -55,26 +77,78 @@ pub fn Matcher.match_beginnings(
   variant: Str,
   range: Range,
   edit budget: Budget,
-) -> List<Match> fails Problem | TooDeep {
+) -> List<Match> fails Problem {
   require range.low >= 0 or range.high < 0
 
-  @match_goal(Goal { set, variant, range, start: Position { offset: 0 } }, edit budget)
+  goal = Goal { set, variant, range, start: Position { offset: 0 } }
+  if @enter(goal, edit budget) is some(found) { return found }
+
+  // Each task waits for the next. A recursion this deep wouldn't fit in JavaScript's or Wasm's
+  // stack.
+  var tasks: List<Task> = [@begin(goal, edit budget)]
+  loop {
+    decreases 2 * budget.left() + tasks.size
+
+    if @advance(edit tasks[tasks.size - 1], edit budget) is some(inner) {
+      tasks.push(@begin(inner, edit budget))
+    } else {
+      found = @finish(tasks.remove(tasks.size - 1), edit budget)
+      edit task = tasks.last() else return found
+      task.attempts[task.attempts.size - 1].add_handoff(found, edit budget)
+    }
+  }
 }
 
-// Each level of nesting takes four calls: this, `match_rows`, `match_row` and `extend`. With a
-// fifth, the prover could no longer show that `max_nesting` levels fit in the stack.
-fn Matcher.match_goal(edit self, goal: Goal, edit budget: Budget) -> List<Match>
-    fails Problem | TooDeep {
+// Returns a goal's matches, unless its rows have to be tried.
+fn Matcher.enter(edit self, goal: Goal, edit budget: Budget) -> List<Match>? fails Problem {
   if @wanted is :alike(_) {
     @returns.enter(goal, is_kept: @waiting.last()?.keeps_numbers == true)
   }
 
   found = @recall(goal, edit budget) else {
-    fresh: List<Match> = if @meets_obstacle(goal) { [] } else { @match_rows(goal, edit budget) }
-    @remember(goal, fresh, edit budget)
-    fresh
+    if not @meets_obstacle(goal) { return none }
+    @remember(goal, [], edit budget)
+    List<Match>()
   }
 
+  if @wanted is :alike(_) { @returns.leave(edit budget) }
+  found
+}
+
+// Starts a goal's task, and its entry in `waiting`, whose line is set at each handoff.
+fn Matcher.begin(edit self, take goal: Goal, edit budget: Budget) -> Task fails Problem {
+  if @waiting.size >= problem.max_nesting { fail :too_deep }
+  @waiting.push(Waiting { link: Link { set: goal.set, variant: goal.variant, line: 0 } })
+  var task = Task { table: @table, low: goal.range.low, goal }
+  @next_row(edit task, edit budget)
+  task
+}
+
+// Works on a task until it's done, or returns a goal whose rows have to be tried first.
+fn Matcher.advance(edit self, edit task: Task, edit budget: Budget) -> Goal? fails Problem {
+  claim if succeeds { budget.left() <= (old budget).left() }
+
+  loop {
+    decreases budget.left()
+
+    while edit task.attempts.last() is some(attempt) {
+      if @extend(edit attempt, task.goal, edit budget) is some(inner) { return inner }
+      Attempt { pattern, partials, .. } = task.attempts.remove(task.attempts.size - 1)
+      for Partial { end, conditions } in take partials {
+        task.by_end.get_or_insert(end, []).push(Pattern { ..pattern, conditions })
+      }
+    }
+
+    if task.low > task.goal.range.high { return none }
+    @next_row(edit task, edit budget)
+  }
+}
+
+fn Matcher.finish(edit self, take task: Task, edit budget: Budget) -> List<Match> fails Problem {
+  _ = @waiting.pop()
+  var found = List<Match>()
+  for end, patterns in take task.by_end { found.push(Match { end, numbers: @sets.add(patterns) }) }
+  @remember(task.goal, found, edit budget)
   if @wanted is :alike(_) { @returns.leave(edit budget) }
   found
 }
@@ -94,43 +168,44 @@ fn Matcher.remember(edit self, goal: Goal, found: [Match], edit budget: Budget) 
   }
 }
 
-fn Matcher.match_rows(edit self, goal: Goal, edit budget: Budget) -> List<Match>
-    fails Problem | TooDeep {
-  max_depth problem.max_nesting
+// Goes on to the next row that has a wording worth trying, if any does, and lists its attempts.
+fn Matcher.next_row(self, edit task: Task, edit budget: Budget) fails Problem {
+  claim if succeeds { budget.left() < (old budget).left() }
 
-  table = @table
-  set = table.sets[goal.set]
-  var by_end = Map<Position, List<Pattern>>(), low = goal.range.low
-  while low <= goal.range.high {
+  table = task.table
+  set = table.sets[task.goal.set]
+  loop {
+    decreases budget.left()
+
     budget.spend()
-    high = min(set.last_with_same_row(low), goal.range.high)
+    low = task.low
+    high = min(set.last_with_same_row(low), task.goal.range.high)
     if set.row_for(low) is some(row) {
       magnitudes = if low >= 0 { Range { low, high } } else { Range { low: -high, high: -low } }
       if @wanted is :alike(_) {
-        for choice in 0..=table.also_for(row.form(goal.variant)).size {
+        for choice in 0..=table.also_for(row.form(task.goal.variant)).size {
           if choice > 0 { budget.spend() }
-          chosen = table.choice(row, goal.variant, choice)
-          if not chosen.form(goal.variant).divides {
-            @match_row(goal, chosen, choice, magnitudes, edit by_end, edit budget)
+          chosen = table.choice(row, task.goal.variant, choice)
+          if not chosen.form(task.goal.variant).divides {
+            @add_attempts(edit task, chosen, choice, magnitudes, edit budget)
             continue
           }
 
           for part in split_by_kept(magnitudes, chosen.divisor) {
             if part.low > part.high { continue }
-            @match_row(goal, chosen, choice, part, edit by_end, edit budget)
+            @add_attempts(edit task, chosen, choice, part, edit budget)
           }
         }
       } else {
-        @match_row(goal, row, 0, magnitudes, edit by_end, edit budget)
+        @add_attempts(edit task, row, 0, magnitudes, edit budget)
       }
     }
 
-    low = high + 1
+    task.low = high + 1
+    if not task.attempts.is_empty() or task.low > task.goal.range.high { break }
   }
 
-  var found = List<Match>()
-  for end, patterns in take by_end { found.push(Match { end, numbers: @sets.add(patterns) }) }
-  found
+  task.attempts.reverse()
 }
 
 // If numbers come back to a set and variant by handoffs that all kept them, then each of them is on
@@ -156,79 +231,96 @@ fn Matcher.meets_obstacle(edit self, goal: Goal) -> Bool {
   false
 }
 
-// Adds a pattern to `by_end` for each way in which the row's wording matches.
-fn Matcher.match_row(
-  edit self,
-  goal: Goal,
+// Adds an attempt for each of the row's wordings, unless it plainly doesn't match.
+fn Matcher.add_attempts(
+  self,
+  edit task: Task,
   row: Row,
   choice: Size,
   range: Range,
-  edit by_end: Map<Position, List<Pattern>>,
   edit budget: Budget,
 ) {
-  form = row.form(goal.variant)
+  from row
+  claim if succeeds { budget.left() <= (old budget).left() }
+
+  form = row.form(task.goal.variant)
+  start = task.goal.start
+
+  // Most rows are one word, and are passed over before their remainders are worked out.
+  if not form.depends_on_remainder {
+    if not @may_match(form.template.pieces(true) else return, start, edit budget) { return }
+  }
+
   for remainders in remainder_cases(range, row.divisor, form) {
     pieces = form.template.pieces(remainders.low > 0) else return
-    if pieces is [:literal(words), ..] and @after(words, goal.start, edit budget) is none {
-      continue
-    }
-
-    pattern = Pattern { range, divisor: row.divisor, remainders, conditions: [], choice }
-    link = Link { set: goal.set, variant: goal.variant, line: form.line }
-    @waiting.push(Waiting { link })
-    var partials: List<Partial> = [Partial { end: goal.start, conditions: [] }]
-    for piece in pieces {
-      // A handoff that keeps a number keeps the smaller ones too, down to zero.
-      @waiting[@waiting.size - 1].keeps_numbers = goal.range.low >= 0
-        and piece is :handoff(to)
-        and row.operand(to.operand, range.high) == range.high
-      partials = @extend(partials, piece, goal.variant, pattern, edit budget)
-      if partials.is_empty() { break }
-    }
-
-    _ = @waiting.pop()
-
-    for Partial { end, conditions } in take partials {
-      by_end.get_or_insert(end, []).push(Pattern { ..pattern, conditions })
-    }
+    if form.depends_on_remainder and not @may_match(pieces, start, edit budget) { continue }
+    task.attempts.push(Attempt {
+      row,
+      line: form.line,
+      pattern: Pattern { range, divisor: row.divisor, remainders, conditions: [], choice },
+      pieces,
+      partials: [Partial { end: start, conditions: [] }],
+    })
   }
 }
 
-// Returns each way in which one more piece can match.
-fn Matcher.extend(
-  edit self,
-  take partials: List<Partial>,
-  piece: Piece,
-  variant: Str,
-  pattern: Pattern,
-  edit budget: Budget,
-) -> List<Partial> {
-  var extended = List<Partial>()
-  for partial in take partials {
+inline fn Matcher.may_match(self, pieces: [Piece], start: Position, edit budget: Budget) -> Bool {
+  [:literal(words), ..] = pieces else return true
+  @after(words, start, edit budget) is not none
+}
+
+// Matches the pieces that are left, or returns a goal whose rows have to be tried first.
+fn Matcher.extend(edit self, edit attempt: Attempt, goal: Goal, edit budget: Budget) -> Goal? {
+  claim if succeeds { budget.left() <= (old budget).left() }
+
+  while attempt.pieces is [piece, ..] and not attempt.partials.is_empty() {
     match piece {
-      :literal(words) => if @after(words, partial.end, edit budget) is some(end) {
-        extended.push(Partial { ..partial, end })
+      :literal(words) => for partial in replace(edit attempt.partials, []) {
+        end = @after(words, partial.end, edit budget) else continue
+        attempt.extended.push(Partial { ..partial, end })
       }
       :handoff(to) => {
-        range = pattern.range_of(to.operand)
+        // A handoff that keeps a number keeps the smaller ones too, down to zero.
+        high = attempt.pattern.range.high
+        edit waiting = @waiting[@waiting.size - 1]
+        waiting.keeps_numbers =
+          goal.range.low >= 0 and attempt.row.operand(to.operand, high) == high
+        waiting.link.line = attempt.line
 
-        // Where any spelling will do, a capital would only split the matches for nothing.
-        var start = partial.end
-        if to.is_marked and @wanted is not :any_spelling { start.is_capital_due = true }
-        goal = Goal { set: to.set, variant: to.variant_from(variant), range, start }
-        for found in @match_goal(goal, edit budget) {
-          conditions = partial.conditions + [Condition { operand: to.operand, set: found.numbers }]
-          budget.spend(conditions.size)
-
-          // If the text was empty, the handoff's own capital doesn't move on.
-          is_capital_due = partial.end.is_capital_due and found.end.is_capital_due
-          extended.push(Partial { end: Position { ..found.end, is_capital_due }, conditions })
+        range = attempt.pattern.range_of(to.operand)
+        while attempt.tried < attempt.partials.size {
+          // Where any spelling will do, a capital would only split the matches for nothing.
+          var start = attempt.partials[attempt.tried].end
+          if to.is_marked and @wanted is not :any_spelling { start.is_capital_due = true }
+          inner = Goal { set: to.set, variant: to.variant_from(goal.variant), range, start }
+          found = @enter(inner, edit budget) else return inner
+          attempt.add_handoff(found, edit budget)
         }
       }
     }
+
+    attempt.pieces = attempt.pieces[1..]
+    attempt.partials = replace(edit attempt.extended, [])
+    attempt.tried = 0
   }
 
-  extended
+  none
+}
+
+// Extends the next partial by each of the matches of the handoff that follows it.
+fn Attempt.add_handoff(edit self, matches: [Match], edit budget: Budget) fails Problem {
+  [:handoff(Handoff { operand, .. }), ..] = @pieces else panic("only a handoff has matches")
+  partial = @partials[@tried]
+  for found in matches {
+    conditions = partial.conditions + [Condition { operand, set: found.numbers }]
+    budget.spend(conditions.size)
+
+    // If the text was empty, the handoff's own capital doesn't move on.
+    is_capital_due = partial.end.is_capital_due and found.end.is_capital_due
+    @extended.push(Partial { end: Position { ..found.end, is_capital_due }, conditions })
+  }
+
+  @tried += 1
 }
 
 // Returns the position after a literal, if it matches at this one. No literal is empty.

@@ -23,7 +23,7 @@ pub data Link { set: Text, variant: Text, line: Int }
 // The set has no row for the number, or the row says <none>.
 pub data Unspelled { set: Text, variant: Text, number: Number }
 
-// This keeps recursion within the stack. The largest number in binary needs 64 levels.
+// This keeps recursion within the stack, even Wasm's. The largest number in binary needs 64 levels.
 pub const max_nesting = 1000
 
 Problem is Shown {
@@ -84,6 +84,9 @@ pub const bytes_per_step = 100
 pub type Budget { pub readonly limit: Int, pub readonly used: Int }
 
 pub fn Budget.new(max_steps: Int) -> Budget { Budget { limit: max_steps, used: 0 } }
+
+// The searches are proved to end because this falls.
+pub spec fn Budget.left(self) -> Int { max(@limit - @used, 0) }
 
 pub fn Budget.spend(edit self, steps: Size = 1) fails Problem {
   if i128(@used) + steps > @limit { fail :too_many_steps(@limit) }

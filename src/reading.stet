@@ -31,10 +31,7 @@ pub fn read_all(
   }
 
   var budget = Budget.new(max_steps)
-  numbers = search(table, set, variant, text, max_count, edit budget) catch TooDeep(_) {
-    fail Problem.too_deep
-  }
-
+  numbers = search(table, set, variant, text, max_count, edit budget)
   for number in numbers {
     if spelling.spell(table, set, variant, number, max_steps).text != text {
       panic("a number that matches a text spells to it")
