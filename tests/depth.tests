@@ -24,3 +24,9 @@ test "a longer chain is too deep" {
 test "a short chain that each binary digit goes through is read" {
   expect chain(8, "0: 0\n1: 1\n2/2: <q s1><r s1>").read("s1", "101") == 5
 }
+
+test "a derivation of a million rows, nested nearly a thousand deep, is explained" {
+  set_time_limit(120s)
+  found = chain(970, "0:\n2/2: <q><q>").spell("s1", 262_144)
+  expect found.explain().starts_with("262144 by s1, row 0 (line 2)")
+}
