@@ -29,6 +29,9 @@ pub fn Part.text(self) -> Str {
 
 // Describes the derivation, with one indented line for each row that was used.
 pub fn Derivation.explain(self) -> Text {
+  // This is the longest string that node and Chrome can hold.
+  claim result.size <= (1 << 29) - 24
+
   var lines = List<Text>()
   @add_lines(edit lines, "", 0)
   lines.join("\n")
