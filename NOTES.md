@@ -1,7 +1,9 @@
 # Notes
 
 ## Open questions about the spec
-None.
+- **May `explain` leave anything out?** Only past 500 MB, in every build, and it then says so. A hostile table can ask for more than a JavaScript string holds, and rule 3 forbids the crash. The derivation itself is whole.
+- **Does rule 3 cover running out of memory?** Not if a table is itself too large for the host, or if the caller raises `max_steps` past what the host can hold.
+- **Should other slips with comments be refused too?** They aren't. Commenting out a `set` line hands its rows to the set above, and `1: one #the unit` and `1: one ## the unit` keep those words in the spelling.
 
 ## Rules that must always hold
 1. A number uses its exact exception if it has one, and otherwise the row with the greatest starting value that doesn't exceed it, at every handoff.

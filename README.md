@@ -79,7 +79,7 @@ The English table's `sentence` set spells as `cardinal` does, with a capital: "T
 |-|-|
 | `parse(source)` | Returns the `Rules`, or fails with a `SyntaxError` that has a line and a message. |
 | `rules.check()` | Lists each missing set or variant, and the loops, including those of `also` lines. Where loops cross, it may show only one until that's mended. It doesn't look for numbers that have no row. If it runs out of steps, the list ends with `:too_many_steps`, and may lack some loops. Its `max_steps` is ten million by default, which hundreds of sets that hand numbers round in hundreds of variants can pass. |
-| `rules.spell(set, number, variant)` | Returns a `Derivation`, which has the `text`, the row's `heading` and `line`, and `parts` that are literals or further derivations. `explain()` prints it. |
+| `rules.spell(set, number, variant)` | Returns a `Derivation`, which has the `text`, the row's `heading` and `line`, and `parts` that are literals or further derivations. `explain()` prints it. A JavaScript string can't be much over 500 MB, so in every build an explanation stops there, with a last line that says so. |
 | `rules.read(set, text, variant)` | Returns the one number that spells to exactly that text, with the same case and spaces. |
 | `rules.read_all(set, text, max_count, variant)` | Lists the numbers that do, from 0 upward and then from -1 downward. |
 | `rules.interpret(set, text, variant)` | Returns an `Interpretation` of a text as people write it, which has the `number`, its proper `spelling`, and the `derivation` of the text that was accepted. See below. |
@@ -125,6 +125,7 @@ The English table accepts "and" after "hundred", "thousand" and the larger names
 - When `spell` reports a missing set or variant, or a number with no spelling, that's true, and your number leads to it. A missing name comes with the line that uses it.
 - `spell` only reports `:too_deep` after 1,000 nested handoffs that haven't come back round. So a loop that takes more than that to close is reported as `:too_deep`, and isn't named.
 - `read_all` returns at most `max_count` numbers, from 0 upward and then from -1 downward, with no repeats. `read` returns a number exactly when `read_all`, asked for two, finds just that one. Finding every number is only tested, so it isn't proved that `read` notices each ambiguous text.
+- An explanation is never too long for a string in node or Chrome.
 - Putting a set's rows in order loses none and adds none.
 - When `interpret` returns, the `spelling` is that of its number. If that spelling is alike with your text, the derivation is the spelling's own. Otherwise the derivation is true in the same way as `spell`'s, except that a row may use one of its wording's `also` lines. That no other number fits is only tested.
 - `parse`, `check`, `spell`, `read`, `read_all` and `interpret` never run forever. How soon they end, and that they don't panic, are only tested.

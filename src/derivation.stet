@@ -27,17 +27,25 @@ pub fn Part.text(self) -> Str {
   }
 }
 
-// Describes the derivation, with one indented line for each row that was used.
+// A hostile table's explanation could be too long for a JavaScript string, which would be a crash.
+const max_explanation_size = 500_000_000
+
+// Describes the derivation, with one indented line for each row that was used. If those would pass
+// 500 MB, the last line says that the rest is left out.
 pub fn Derivation.explain(self) -> Text {
   // This is the longest string that node and Chrome can hold.
   claim result.size <= (1 << 29) - 24
 
-  var lines = List<Text>()
-  @add_lines(edit lines, "", 0)
-  lines.join("\n")
+  var text = "", room: Size = max_explanation_size
+  if not @add_lines(edit text, edit room, "", 0) { text.add("\n(the rest is too long to show)") }
+  text
 }
 
-fn Derivation.add_lines(self, edit lines: List<Text>, label: Str, depth: Int) {
+// Returns false if a line didn't fit. `room` is kept because measuring a growing text is slow in
+// JavaScript.
+fn Derivation.add_lines(self, edit text: Text, edit room: Size, label: Str, depth: Int) -> Bool {
+  claim text.size + room == old text.size + old room
+
   heading = match @heading {
     :starts_at(start) => "row {start}"
     :exactly(number) => "exception {number}"
@@ -45,11 +53,14 @@ fn Derivation.add_lines(self, edit lines: List<Text>, label: Str, depth: Int) {
   }
 
   source = rule_set.label(@set, @variant)
-  indent = "  ".repeat(depth)
-  lines.push("{indent}{label}{@number} by {source}, {heading} (line {@line}): \"{@text}\"")
+  indent = if depth == 0 { "" } else { "\n" + "  ".repeat(depth) }
+  line = "{indent}{label}{@number} by {source}, {heading} (line {@line}): \"{@text}\""
+  room = Size.of(room - line.size) else return false
+  text.add(line)
   for part in @parts {
-    if part is :handoff(operand, inner) {
-      inner.add_lines(edit lines, "{operand.name} ", depth + 1)
-    }
+    :handoff(operand, inner) = part else continue
+    if not inner.add_lines(edit text, edit room, "{operand.name} ", depth + 1) { return false }
   }
+
+  true
 }

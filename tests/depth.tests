@@ -28,5 +28,7 @@ test "a short chain that each binary digit goes through is read" {
 test "a derivation of a million rows, nested nearly a thousand deep, is explained" {
   set_time_limit(120s)
   found = chain(970, "0:\n2/2: <q><q>").spell("s1", 262_144)
-  expect found.explain().starts_with("262144 by s1, row 0 (line 2)")
+  explanation = found.explain()
+  expect explanation.starts_with("262144 by s1, row 0 (line 2)") and explanation.size > 499_000_000
+  expect explanation.ends_with("\"\n(the rest is too long to show)")
 }
