@@ -52,7 +52,7 @@ Reading and interpreting
 - In the English table, no cardinal or ordinal text fits two numbers.
 
 Steps
-- The default `max_steps` suits large honest tables. A hostile one, nested nearly 1,000 deep, can make `spell` take about 10 s and 700 MB, or `explain` take 2 GB. A lower `max_steps` cuts those in proportion.
+- The default `max_steps` suits large honest tables. A hostile one, nested nearly 1,000 deep, can make `spell` take about 10 s and 700 MB, or `explain` take 600 MB. A lower `max_steps` cuts those in proportion.
 - `check` has a `max_steps` of its own, since even the list of loops can grow with the cube of a table's size, against rule 3. A check that's cut short says so, and never passes. A ring of 200 sets in 200 variants needs more than the default.
 - In spelling, each row that's used is a step, and so is each 100 bytes of each of its parts.
 - In reading, each 100 bytes of a wording that's compared with the text is a step too. In interpreting, so is each `also` line that's tried, and a long chain of sets that hand a number on unchanged costs a step for each ten of them, at each link.
