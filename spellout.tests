@@ -37,6 +37,11 @@ test "a derivation shows each row that was used" {
     """
 }
 
+test "a start, an exception and a divisor can have underscores between their digits" {
+  rules = parse("set s\n=-1_000: x\n1_0/1_0: y")
+  expect rules.spell("s", -1000).text == "x" and rules.spell("s", 10).text == "y"
+}
+
 test "the smallest Int can be spelled" {
   rules = parse("set a\nnegative: -<n>\n0: small\n10: <q>.\n=9: nine")
   expect rules.spell("a", Int.min_value()).text == "-nine" + ".".repeat(18)

@@ -131,6 +131,20 @@ test "a mistake is reported with its line" {
   expect parse(source) fails SyntaxError { line, message }
 }
 
+test "an underscore has to be between digits" {
+  (rows, line, number) = each(
+    ("1_: x", 2, "1_"),
+    ("_1: x", 2, "_1"),
+    ("1__0: x", 2, "1__0"),
+    ("=-_1: x", 2, "-_1"),
+    ("10/2_: x", 2, "2_"),
+    ("10: x\nalso/1__0: y", 3, "1__0"),
+  )
+
+  message = "\"{number}\" can have _ only between digits"
+  expect parse("set s\n{rows}") fails SyntaxError { line, message }
+}
+
 test "a name can have up to 255 bytes" {
   (source, line) = each(
     ("set NAME", 1),
