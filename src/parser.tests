@@ -145,6 +145,29 @@ test "an underscore has to be between digits" {
   expect parse("set s\n{rows}") fails SyntaxError { line, message }
 }
 
+// Returns every text of up to this many of the characters that a number can have.
+fn all_numerals(max_size: Int) -> List<Text> {
+  if max_size == 0 { return [""] }
+  [Text("")]
+    + all_numerals(max_size - 1).flat_map(text => ["2", "_", "-", "+"].map(last => text + last))
+}
+
+test "wherever a table has a number, it's a sign and groups of digits, with one _ between groups" {
+  (place, may_be_negative) =
+    each(("N: x", false), ("=N: x", true), ("0/N: x", false), ("0: x\nalso/N: y", false))
+
+  for numeral in all_numerals(6) {
+    signed = if may_be_negative { numeral.strip_prefix("-") } else { none }
+    groups = (signed else numeral.trim_prefix("+")).split('_').list()
+    source = "set s\n{place.replace("N", numeral)}"
+    if groups.all(group => group.parse_digits(10) is not none) {
+      expect parse(source) == parse(source.replace("_", ""))
+    } else {
+      expect parse(source) fails SyntaxError { .. }
+    }
+  }
+}
+
 test "a name can have up to 255 bytes" {
   (source, line) = each(
     ("set NAME", 1),
