@@ -212,8 +212,15 @@ fn parse_heading(text: Str) -> Heading fails Malformed {
 }
 
 fn parse_number(text: Str) -> Int fails Malformed {
-  text.replace("_", "").to_int()
+  number = text.replace("_", "").to_int()
     else fail Malformed { message: "\"{text}\" isn't a whole number that fits in 64 bits" }
+
+  // Only the first group can have a sign, so a group has digits if it ends in one.
+  if not text.split('_').all(group => group.bytes.last() is some('0'..='9')) {
+    fail Malformed { message: "\"{text}\" can have _ only between digits" }
+  }
+
+  number
 }
 
 // Returns the greatest power of ten that doesn't exceed the row's number, but at least 10.
