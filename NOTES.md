@@ -1,21 +1,15 @@
 # Notes
 
-## Open questions about the spec
-- **May `explain` leave anything out?** Only past 500 MB, in every build, and it then says so. A hostile table can ask for more than a JavaScript string holds, and rule 3 forbids the crash. The derivation itself is whole.
-- **Does rule 3 cover running out of memory?** Not if a table is itself too large for the host, or if the caller raises `max_steps` past what the host can hold.
-- **Should other slips with comments be refused too?** They aren't. Commenting out a `set` line hands its rows to the set above, and `1: one #the unit` and `1: one ## the unit` keep those words in the spelling.
-
 ## Rules that must always hold
 1. A number uses its exact exception if it has one, and otherwise the row with the greatest starting value that doesn't exceed it, at every handoff.
-2. The derivation is the truth: it shows the rows that were used and the numbers that were handed on, and its parts add up to the text.
-3. Circular rules give an error that names the loop. No table or text makes a call hang or crash, in native, JavaScript or Wasm builds.
+2. The derivation is the truth: it shows the rows that were used and the numbers that were handed on, and its parts add up to the text. `explain` leaves something out only past 500 MB, in every build, and it then says so.
+3. Circular rules give an error that names the loop. No table or text makes a call hang or crash, in native, JavaScript or Wasm builds. That doesn't cover running out of memory because the table is itself too large for the host, or because the caller raised `max_steps` past what the host can hold.
 4. Any number returned by reading back spells to exactly the text given.
 5. Reading never misses a number: it doesn't call a text unreadable if some number spells to it, or pick one number if two do.
 6. A table that passes the check never runs into a missing name or a loop, in spelling, reading or interpreting, and every loop that the check reports is real.
 7. `interpret` never guesses or misses: a number that it gives fits the text, and no other does, unless the text is exactly that number's spelling. It never calls a text not understood if some number fits, and never takes one kind of gap for another.
 8. No `also` line changes what spelling or reading answers, apart from line numbers.
 9. A `^` changes only the first character of its handoff's text, and never which rows are used.
-10. A table that still parses spells and reads the same numbers and texts as it did before a change to the package.
 
 ## Other rules
 Tables
@@ -27,6 +21,7 @@ Tables
 - A line ends at LF or CR LF, and not at a CR alone. Only ASCII spaces are trimmed.
 - A comment is judged by itself, so `# 1: old` is a commented-out row even if the set has another row 1, and so is `# 2024: revised`. `# @plain: x` isn't one, since no table can have that line.
 - The space after a line's colon counts as one before a `#`, so `0: # nothing` and `1: #` are syntax errors.
+- The slips with comments that README.md lists as not refused stay so. No other use of `#` is an error than those that it gives.
 - A divisor is at least 2, and a row can't start below 0.
 - A negative exception's usual divisor is 10, so `=-100: <q>` hands on 10, where `=100: <q>` hands on 1.
 - An `also` line's own divisor decides its brackets too, and is the `divisor` in a derivation that uses the line.

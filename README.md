@@ -68,6 +68,8 @@ A table is a text of lines. Indentation doesn't matter, and nor does the order o
 
 **To comment out a row or a variant line,** comment out the lines that belong to it too. A variant or `also` line is a syntax error if it would belong to a commented-out line, were that restored. A comment counts as such a line if, after its leading `#` marks and spaces, it's a valid row or variant line up to its first colon.
 
+**Two slips with comments aren't refused.** Commenting out a `set` line hands its rows to the set above. And `1: one #the unit` and `1: one ## the unit` keep those words in the spelling.
+
 A wording can hand on the same value twice, which is how a word agrees with a number: `<n digits><n suffix>` gives "22nd".
 
 **A `^`'s capital** is Unicode's simple title case, which takes one character to one, in the same way for every language. So é becomes É, and ǆ becomes ǅ. But ß, the ligature ﬁ and Georgian letters stay as they are, Dutch "ij" becomes "Ij", and Turkish i becomes I and not İ. Write such a word out in a row of its own. If the first character has no capital, as in "2nd" or "(a)", or the text is empty, nothing changes, and the capital never moves on to a later character. A derivation shows the capital in each part that has that character, and `read` needs it in the text.
