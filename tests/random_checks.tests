@@ -4,9 +4,9 @@
 import graph
 import random
 import spellout { Loop, Missing, Problem }
-import ./drawing
-import ./model { Request, Table }
-import ./writing
+import ./helpers/drawing
+import ./helpers/spelling_model { Request, Table }
+import ./helpers/writing
 
 type Scale = small | large | tangled | small_with_also | large_with_also
 
@@ -30,7 +30,7 @@ fn missing_names(table: Table) -> Set<Problem> {
   others = forms.flat_map(form => form.also.map(also => (also.wording, also.line)))
   for (wording, line) in own + others {
     words = wording.before + wording.if_remainder + wording.otherwise + wording.after
-    for to in model.targets(words) {
+    for to in spelling_model.targets(words) {
       if to.set == "absent" { found.add(:missing_set(Missing { name: "absent", line })) }
       if to.variant == "unknown" {
         found.add(:missing_variant(Missing { name: "unknown", line }))
@@ -114,7 +114,7 @@ fn expect_real(table: Table, handoffs: Handoffs, found: Loop) {
   }
 
   expect Set.of(requests).size == requests.size
-  expect found == model.named_loop(found.number, found.links)
+  expect found == spelling_model.named_loop(found.number, found.links)
 }
 
 fn expect_loops_listed(table: Table) {

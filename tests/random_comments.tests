@@ -2,9 +2,9 @@
 
 import random { Rng }
 import spellout { SyntaxError }
-import ./drawing
-import ./model { Row, Table }
-import ./writing
+import ./helpers/drawing
+import ./helpers/spelling_model { Row, Table }
+import ./helpers/writing
 
 fn drawn_table(edit rng: Rng) -> Table {
   writing.write(drawing.with_also_lines(drawing.small_rows(edit rng), edit rng), edit rng)

@@ -2,10 +2,10 @@
 
 import random { Rng }
 import spellout { Interpretation, Operand, Problem, Rules }
-import ./accepting { GaveUp }
-import ./drawing
-import ./model { Also, Form, Request, Row, Table, Target, Word, Wording }
-import ./writing
+import ./helpers/drawing
+import ./helpers/interpreting_model { GaveUp }
+import ./helpers/spelling_model { Also, Form, Request, Row, Table, Target, Word, Wording }
+import ./helpers/writing
 
 const gaps: List<Text> = [" ", " ", "\u{a0}", "-", "-", "- ", " -", "--", ",", ", "]
 
@@ -49,7 +49,7 @@ fn any_text(table: Table, request: Request, edit rng: Rng, edit rows_left: Int) 
       :text(letters) => letters
       :handoff(to) => {
         inner = try any_text(table, row.handed(request, to), edit rng, edit rows_left)
-        if to.is_marked { model.capitalized(inner) } else { inner }
+        if to.is_marked { spelling_model.capitalized(inner) } else { inner }
       }
     })
   }
@@ -84,9 +84,12 @@ fn expect_fits(table: Table, variant: Str, text: Str, found: Interpretation) {
   if outcome is :failed(:too_many_steps(_)) { return }
   :spelled(spelling) = outcome else panic("{found.number} has no spelling")
   expect found.spelling == spelling.text
-  expect accepting.key(found.derivation.text) == accepting.key(text)
-  if accepting.key(spelling.text) == accepting.key(text) { expect found.derivation == spelling }
-  accepting.expect_accepted(
+  expect interpreting_model.key(found.derivation.text) == interpreting_model.key(text)
+  if interpreting_model.key(spelling.text) == interpreting_model.key(text) {
+    expect found.derivation == spelling
+  }
+
+  interpreting_model.expect_accepted(
     table,
     found.derivation,
     Request { set: "a", variant, number: found.number },
@@ -119,13 +122,13 @@ type Kind = exact | by_spelling | by_also | ambiguous | whole | part | blamed | 
 // `spellings` has each number that has one, in reading's order.
 fn compare(table: Table, rules: Rules, variant: Str, spellings: Map<Int, Text>, text: Str) -> Kind {
   keys = Map.of_pairs(spellings.keys().map(number => {
-    (number, accepting.accepted_keys(table, Request { set: "a", variant, number }, text))
+    (number, interpreting_model.accepted_keys(table, Request { set: "a", variant, number }, text))
   })) catch GaveUp(_) {
     return :not_compared
   }
 
   exact = spellings.keys().filter(number => spellings[number] == text)
-  fitting = keys.keys().filter(number => keys[number].has(accepting.key(text)))
+  fitting = keys.keys().filter(number => keys[number].has(interpreting_model.key(text)))
   answer = interpret(rules, variant, text)
   if answer is :failed(:too_many_steps(_)) { return :not_compared }
   match if exact.is_empty() { fitting } else { exact } {
@@ -151,11 +154,11 @@ fn compare(table: Table, rules: Rules, variant: Str, spellings: Map<Int, Text>, 
         return :blamed
       }
 
-      longest = accepting.divisions(text).first_where(((beginning, _)) => {
-        keys.any((_, accepted) => accepted.has(accepting.key(beginning)))
+      longest = interpreting_model.divisions(text).first_where(((beginning, _)) => {
+        keys.any((_, accepted) => accepted.has(interpreting_model.key(beginning)))
       })
 
-      part = longest.map(((_, rest)) => rest) else accepting.without_ends(text)
+      part = longest.map(((_, rest)) => rest) else interpreting_model.without_ends(text)
       expect answer == :failed(:not_understood(part))
       if longest is none { :whole } else { :part }
     }
@@ -260,8 +263,8 @@ fn interpret_large_numbers(seed: u64, has_marks: Bool) -> (Int, Int) {
     if table.spell("a", request.variant, number) is :failed(_) { continue }
     var rows_left = 8
     text = (any_text(table, request, edit rng, edit rows_left) else continue).replace("x", "X")
-    keys = accepting.accepted_keys(table, request, text) catch GaveUp(_) { continue }
-    if not keys.has(accepting.key(text)) { continue }
+    keys = interpreting_model.accepted_keys(table, request, text) catch GaveUp(_) { continue }
+    if not keys.has(interpreting_model.key(text)) { continue }
 
     made += 1
     match interpret(rules, request.variant, text) {

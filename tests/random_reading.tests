@@ -2,9 +2,9 @@
 
 import random { Rng }
 import spellout { Derivation, Rules }
-import ./drawing
-import ./model { Form, Row, Table, Target, Wording }
-import ./writing
+import ./helpers/drawing
+import ./helpers/spelling_model { Form, Row, Table, Target, Wording }
+import ./helpers/writing
 
 // From 0 upward, and then from -1 downward.
 fn place(number: Int) -> (Bool, i128) { (number < 0, i128(number).abs()) }

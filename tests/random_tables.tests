@@ -1,10 +1,10 @@
-// Compares the package with the plain speller in model.tests.
+// Compares the package with the plain speller in helpers/spelling_model.tests.
 
 import random
 import spellout { Rules }
-import ./drawing
-import ./model { Form, Outcome, Row, Table, Wording }
-import ./writing
+import ./helpers/drawing
+import ./helpers/spelling_model { Form, Outcome, Row, Table, Wording }
+import ./helpers/writing
 
 fn small_table(seed: u64) -> Table {
   var rng = random.new(seed)
@@ -18,7 +18,7 @@ fn each_small_table(seed: u64) -> Table {
 }
 
 fn by_package(rules: Rules, set: Str, variant: Str, number: Int) -> Outcome {
-  Outcome.spelled(rules.spell(set, number, variant, model.max_steps)) catch problem {
+  Outcome.spelled(rules.spell(set, number, variant, spelling_model.max_steps)) catch problem {
     :failed(problem)
   }
 }
@@ -142,7 +142,9 @@ test "reading finds exactly the numbers that the model spells so" (seed: u64) {
     numbers_of = spellings(table, "a", variant, 60)
     for spelled, _ in numbers_of {
       near: List<Text> = [spelled + "x", "y" + spelled, spelled.replace_first("x", "")]
-      for text in Set.of([spelled, spelled.lower_ascii(), model.capitalized(spelled)] + near) {
+      for text in Set.of(
+        [spelled, spelled.lower_ascii(), spelling_model.capitalized(spelled)] + near
+      ) {
         expected = numbers_of.get(text).map(all => all.filter(number => number >= 0)) else []
         found = rules.read_all("bounded", text, 100, variant) catch problem {
           expect problem is :circular(_) | :missing_set(_) | :missing_variant(_)

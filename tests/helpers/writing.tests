@@ -2,7 +2,7 @@
 
 import random { Rng }
 import ./drawing
-import ./model { Also, Row, Table, Target, Word, Wording }
+import ./spelling_model { Also, Row, Table, Target, Word, Wording }
 
 // Each of the sets that are drawn is written, even if it has no rows.
 pub fn write(take rows: List<Row>, edit rng: Rng) -> Table {
@@ -53,7 +53,10 @@ fn heading_source(row: Row, edit rng: Rng) -> Text {
     :negative => "negative"
   }
 
-  if row.divisor == model.usual_divisor(row.heading) and rng.below(4) > 0 { return heading }
+  if row.divisor == spelling_model.usual_divisor(row.heading) and rng.below(4) > 0 {
+    return heading
+  }
+
   "{heading}{gap(edit rng)}/{gap(edit rng)}{number_source(row.divisor, edit rng)}"
 }
 

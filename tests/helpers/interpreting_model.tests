@@ -1,7 +1,7 @@
 // A slow, plain model of interpreting, which follows the words of README.md and tries every number.
 
 import spellout { Derivation, Part }
-import ./model { Request, Table }
+import ./spelling_model { Request, Table }
 
 fn is_gap(letter: Char) -> Bool { letter is ' ' | '\u{a0}' | '-' | ',' }
 
@@ -68,7 +68,7 @@ fn continued(
             handed = row.handed(request, to)
             for whole in continued(table, text, handed, above + [request], wanted, edit work) {
               own = whole[text.size..]
-              longer.add(if to.is_marked { text + model.capitalized(own) } else { whole })
+              longer.add(if to.is_marked { text + spelling_model.capitalized(own) } else { whole })
             }
           }
         }
@@ -139,5 +139,5 @@ pub fn expect_accepted(
   }
 
   expect next == inner.size
-  expect found.text == if has_capital { model.capitalized(text) } else { text }
+  expect found.text == if has_capital { spelling_model.capitalized(text) } else { text }
 }

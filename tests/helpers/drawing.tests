@@ -2,7 +2,7 @@
 
 import random { Rng }
 import spellout { Heading }
-import ./model { Also, Form, Row, Target, Word, Wording }
+import ./spelling_model { Also, Form, Row, Target, Word, Wording }
 
 pub const sets: List<Text> = ["a", "b", "c"]
 pub const variants: List<Text> = ["plain", "f", "g-é_2"]
@@ -28,7 +28,7 @@ pub fn small_rows(edit rng: Rng) -> List<Row> {
       is_leaf = heading is :starts_at(0..=2) and rng.below(12) > 0
       start = number_in(heading)
       divisor = if rng.below(4) == 0 {
-        model.usual_divisor(heading)
+        spelling_model.usual_divisor(heading)
       } else {
         2 + rng.below(max(start, 3))
       }
@@ -70,7 +70,7 @@ pub fn large_rows(edit rng: Rng) -> List<Row> {
     for heading in headings {
       half = (number_in(heading) / 2).abs()
       divisor = if rng.below(2) == 0 {
-        model.usual_divisor(heading)
+        spelling_model.usual_divisor(heading)
       } else {
         half + rng.below(half)
       }
@@ -150,7 +150,7 @@ fn mark_words(edit words: List<Word>, edit rng: Rng) {
 fn number_near(bits: Int, edit rng: Rng) -> Int {
   number = (1 << bits) + rng.below(1 << bits)
   if rng.below(2) == 0 { return number }
-  model.usual_divisor(:starts_at(number)) + rng.between(-1, 1)
+  spelling_model.usual_divisor(:starts_at(number)) + rng.between(-1, 1)
 }
 
 fn number_in(heading: Heading) -> Int {
