@@ -75,7 +75,7 @@ test "a loop may be in one variant, or pass through several" {
     == ["circular rules for 0: a (line 2) -> a @f (line 3) -> a"]
 }
 
-test "a gap or a refusal doesn't hide a loop" {
+test "a missing row or a refusal doesn't hide a loop" {
   expect report("set a\n0: <none>\n@f: <n>") == ["circular rules for 0: a @f (line 3) -> a @f"]
   expect report("set a\n0: <n b>\nset b\n7: <n a>")
     == ["circular rules for 7: a (line 2) -> b (line 4) -> a"]

@@ -109,7 +109,7 @@ test "a damaged table is refused at one of its lines, or still keeps the rules" 
   _ = try_damaged_table(seed)
 }
 
-test "that damage is often light enough to get past the parser" {
+test "damage to a table is often light enough to get past the parser" {
   set_time_limit(120s)
   fates = List.filled_by(300, seed => try_damaged_table(u64(seed)))
   for fate in Fate.all { expect fates.count(each => each == fate) >= 10 }

@@ -15,7 +15,7 @@ test "a chain of up to a thousand sets is read and interpreted" {
   expect rules.interpret("s1", "One").number == 1
 }
 
-test "a longer chain is too deep" {
+test "a chain of more than a thousand sets is too deep to read or interpret" {
   rules = chain(1001, "1: one\n2: <none>")
   expect rules.read("s1", "one") fails :too_deep
   expect rules.interpret("s1", "One") fails :too_deep

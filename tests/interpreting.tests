@@ -21,7 +21,7 @@ test "capitals and how a join is typed don't matter, except to reading" {
   expect rules.read("cardinal", "Twenty-One") fails :unreadable
 }
 
-test "a range or a list isn't taken for a number" {
+test "an English range or list isn't taken for a number" {
   (text, part) = each(
     ("fifty - one hundred", "one hundred"),
     ("fifty--one hundred", "one hundred"),
@@ -252,7 +252,7 @@ test "English accepts \"and\", and counting in hundreds" {
   expect rules.spell("cardinal", 1205).text == "one thousand two hundred five"
 }
 
-test "English accepts no more than that" {
+test "English accepts no other \"and\", and no other count of hundreds" {
   (text, part) = each(
     ("ten hundred", "hundred"),
     ("one hundred one hundred", "hundred"),
@@ -270,7 +270,7 @@ fn expect_only(rules: Rules, set: Str, text: Str, number: Int) {
   expect rules.interpret(set, text.upper_ascii()).number == number
 }
 
-test "each count of hundreds fits one number, with or without a remainder" {
+test "each English count of hundreds fits one number, with or without a remainder" {
   rules = spellout.parse(english)
   (set, ending) = each(("cardinal", ""), ("ordinal", "th"))
   for count in 11..100 {

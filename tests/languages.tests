@@ -17,7 +17,7 @@ fn expect_spellings(rules: Rules, set: Str, variant: Str, cases: [(Int, Str)]) {
 
 expect spellout.parse(each(english, roman, spanish, russian, chinese)).check().is_empty()
 
-test "English" {
+test "English cardinals and ordinals are spelled and read back" {
   rules = spellout.parse(english)
   expect_spellings(rules, "cardinal", "plain", [
     (0, "zero"),
@@ -46,7 +46,7 @@ test "English" {
   ])
 }
 
-test "English sentences" {
+test "an English sentence is spelled, read back and interpreted with its capital" {
   rules = spellout.parse(english)
   expect_spellings(rules, "sentence", "plain", [
     (0, "Zero"),
@@ -70,7 +70,7 @@ test "an English sentence is the cardinal with a capital" (number: Int) {
   }
 }
 
-test "Spanish" {
+test "Spanish is spelled and read back, in both genders" {
   rules = spellout.parse(spanish)
   expect_spellings(rules, "cardinal", "plain", [
     (24, "veinticuatro"),
@@ -87,7 +87,7 @@ test "Spanish" {
   ])
 }
 
-test "Russian" {
+test "Russian is spelled and read back, with nouns that agree with their counts" {
   rules = spellout.parse(russian)
   expect_spellings(rules, "cardinal", "plain", [
     (2_002, "две тысячи два"),
@@ -102,7 +102,7 @@ test "Russian" {
   ])
 }
 
-test "Chinese" {
+test "Chinese is spelled and read back, with a 零 for skipped places" {
   expect_spellings(spellout.parse(chinese), "cardinal", "plain", [
     (15, "十五"),
     (105, "一百零五"),
@@ -124,7 +124,7 @@ fn roman_by_subtraction(number: Int) -> Text {
   text
 }
 
-test "every Roman numeral" {
+test "every Roman numeral is spelled as subtraction gives it, and read back" {
   rules = spellout.parse(roman)
   for number in 1..4000 {
     expect_spellings(rules, "roman", "plain", [(number, roman_by_subtraction(number))])
@@ -133,7 +133,7 @@ test "every Roman numeral" {
   expect rules.spell("roman", each(-1, 0, 4000)) fails :no_spelling(_)
 }
 
-test "every number reads back as itself" (number: Int, digits: u8) {
+test "every number reads back as itself by the sample tables" (number: Int, digits: u8) {
   // Generated numbers lean toward the small and the extreme, so this also makes dense ones.
   dense = Int((u64.wrap(number) *% 0x9e37_79b9_7f4a_7c15) >> (1 + digits % 63))
   (source, set, variant, low, high) = each(
@@ -155,7 +155,7 @@ test "every number reads back as itself" (number: Int, digits: u8) {
   }
 }
 
-test "what's nearly a spelling isn't read" {
+test "what's nearly a spelling in a sample table isn't read" {
   (source, set, text) = each(
     (english, "cardinal", "twelve hundred"),
     (english, "cardinal", "one thousand zero"),

@@ -1,5 +1,5 @@
-// Compares the problems that checking and reading report with the model, on tables that have gaps,
-// refusals and missing names.
+// Compares the problems that checking and reading report with the model, on tables that have
+// missing rows, refusals and missing names.
 
 import graph
 import random
@@ -136,21 +136,24 @@ fn expect_loops_listed(table: Table) {
   }
 }
 
-test "each loop that's reported is real, and each knot of loops has one" (seed: u64, scale: Scale) {
+test "each loop that the check lists is real, and each knot of loops has one" (
+  seed: u64,
+  scale: Scale,
+) {
   set_time_limit(120s)
   expect_loops_listed(draw(seed, scale))
 }
 
-test "a knot that comes apart at a divisor has a loop for each part" {
+test "the check lists a loop for each part of a knot that comes apart at a divisor" {
   expect_loops_listed(draw(562943717201907883, :small))
 }
 
-test "each knot has a loop where also lines lead to a hundred thousand requests" {
+test "the check lists a loop for each knot, where also lines lead to a hundred thousand requests" {
   set_time_limit(120s)
   expect_loops_listed(draw(1123875841236506589, :small_with_also))
 }
 
-test "each knot has a loop in a hundred tangled tables" {
+test "the check lists a loop for each knot in a hundred tangled tables" {
   set_time_limit(120s)
   for seed in 0..100 { expect_loops_listed(draw(u64(seed), :tangled)) }
 }

@@ -197,7 +197,7 @@ test "interpreting gives the model's number, or its problem" (seed: u64) {
 }
 
 // The test above would pass if every search gave up, or if every table got the blame.
-test "those texts have every kind of answer, and nearly all are compared" {
+test "interpreting drawn texts gives every kind of answer, and nearly all are compared" {
   set_time_limit(120s)
   has_marks = each(false, true)
   kinds =
@@ -282,12 +282,13 @@ fn interpret_large_numbers(seed: u64, has_marks: Bool) -> (Int, Int) {
   (made, finished)
 }
 
-test "a number of any size isn't missed, or passed over for another" (seed: u64) {
+test "interpreting doesn't miss a number of any size, or pass it over for another" (seed: u64) {
   set_time_limit(120s)
   _ = interpret_large_numbers(seed, has_marks: each(false, true))
 }
 
-test "most of those searches finish" {
+// The test above would pass if every search gave up.
+test "interpreting finishes on at least nine in ten texts from large tables" {
   set_time_limit(120s)
   has_marks = each(false, true)
   counts = List.filled_by(60, seed => interpret_large_numbers(u64(seed), has_marks))

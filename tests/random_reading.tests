@@ -67,7 +67,7 @@ test "reading finds exactly the large numbers that the model spells so" (seed: u
   read_through_window(seed, has_marks: each(false, true))
 }
 
-test "it does so where a row's few numbers lie on both sides of a multiple of its divisor" {
+test "reading finds a row's few numbers on both sides of a multiple of its divisor" {
   read_through_window(14617707910210151834)
 }
 
@@ -131,7 +131,7 @@ test "reading from a set with no bounds misses no number, of either sign" (seed:
 }
 
 // The test above would pass if every search gave up, or if drawn tables spelled nothing.
-test "most of those searches finish, and they reach each kind of row" {
+test "reading from a set with no bounds nearly always finishes, and reaches each kind of row" {
   set_time_limit(120s)
   var tally = Tally {}
   has_marks = each(false, true)

@@ -64,9 +64,9 @@ test "a mark changes what it does in the model, and nothing else" (seed: u64, is
   }
 }
 
-// Spelling stops at its first failure, which could hide a loop. This fills every gap, and adds the
-// missing names, so that a loop is the only way to fail.
-fn without_gaps(take rows: List<Row>) -> List<Row> {
+// Spelling stops at its first failure, which could hide a loop. This gives each set a row at 0,
+// replaces each <none> and adds the missing names, so that a loop is the only way to fail.
+fn failing_only_by_loops(take rows: List<Row>) -> List<Row> {
   filler = Wording { before: [:text("z")] }
   for edit row in rows {
     for edit form in row.forms {
@@ -89,7 +89,9 @@ fn without_gaps(take rows: List<Row>) -> List<Row> {
 
 test "the check reports a loop exactly when some number runs into one" (seed: u64) {
   var rng = random.new(seed)
-  rules = spellout.parse(writing.write(without_gaps(drawing.small_rows(edit rng)), edit rng).source)
+  rules = spellout.parse(
+    writing.write(failing_only_by_loops(drawing.small_rows(edit rng)), edit rng).source
+  )
   problems = rules.check()
   var has_loop = false
   for set in drawing.sets {
@@ -158,7 +160,7 @@ test "reading finds exactly the numbers that the model spells so" (seed: u64) {
   }
 }
 
-test "reading finds exactly the negative numbers too" (seed: u64) {
+test "reading finds exactly the negative numbers that the model spells so" (seed: u64) {
   table = each_small_table(seed)
 
   // Here it's the negative numbers that are bounded, by giving each an exception.

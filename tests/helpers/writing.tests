@@ -9,7 +9,7 @@ pub fn write(take rows: List<Row>, edit rng: Rng) -> Table {
   sets = Set.of(rows.map(row => row.set) + drawing.sets).keys()
   var lines = List<Text>(), variants = Set.of([Text("plain")])
   for set in sets {
-    add_line(edit lines, "set {gap(edit rng)}{set}", edit rng)
+    add_line(edit lines, "set {padding(edit rng)}{set}", edit rng)
     for edit row in rows {
       if row.set != set { continue }
       heading = heading_source(row, edit rng)
@@ -17,7 +17,7 @@ pub fn write(take rows: List<Row>, edit rng: Rng) -> Table {
         names = form.variants.map(name => "@{name}").join(" ")
         label = if names.is_empty() { heading } else { names }
         wording = wording_source(form.wording, set, edit rng)
-        add_line(edit lines, "{label}{gap(edit rng)}:{gap(edit rng)}{wording}", edit rng)
+        add_line(edit lines, "{label}{padding(edit rng)}:{padding(edit rng)}{wording}", edit rng)
         form.line = lines.size
         variants.extend(form.variants)
         for edit also in form.also {
@@ -41,15 +41,16 @@ fn add_line(edit lines: List<Text>, line: Str, edit rng: Rng) {
     )
   }
 
-  lines.push("{gap(edit rng)}{line}{gap(edit rng)}")
+  lines.push("{padding(edit rng)}{line}{padding(edit rng)}")
 }
 
-fn gap(edit rng: Rng) -> Text { ["", "", " ", " \t"][rng.below(4)] }
+// Returns some white space that a table ignores, or none.
+fn padding(edit rng: Rng) -> Text { ["", "", " ", " \t"][rng.below(4)] }
 
 fn heading_source(row: Row, edit rng: Rng) -> Text {
   heading = match row.heading {
     :starts_at(start) => number_source(start, edit rng)
-    :exactly(number) => "={gap(edit rng)}{number_source(number, edit rng)}"
+    :exactly(number) => "={padding(edit rng)}{number_source(number, edit rng)}"
     :negative => "negative"
   }
 
@@ -57,13 +58,16 @@ fn heading_source(row: Row, edit rng: Rng) -> Text {
     return heading
   }
 
-  "{heading}{gap(edit rng)}/{gap(edit rng)}{number_source(row.divisor, edit rng)}"
+  "{heading}{padding(edit rng)}/{padding(edit rng)}{number_source(row.divisor, edit rng)}"
 }
 
 fn also_source(also: Also, own_set: Str, edit rng: Rng) -> Text {
-  var label = "also{gap(edit rng)}"
-  if also.divisor is some(own) { label.add("/{gap(edit rng)}{number_source(own, edit rng)}") }
-  "{label}:{gap(edit rng)}{wording_source(also.wording, own_set, edit rng)}"
+  var label = "also{padding(edit rng)}"
+  if also.divisor is some(own) {
+    label.add("/{padding(edit rng)}{number_source(own, edit rng)}")
+  }
+
+  "{label}:{padding(edit rng)}{wording_source(also.wording, own_set, edit rng)}"
 }
 
 fn number_source(number: Int, edit rng: Rng) -> Text {
@@ -109,6 +113,6 @@ fn handoff_source(to: Target, own_set: Str, edit rng: Rng) -> Text {
 
   set = if to.set == own_set and rng.below(4) > 0 { "" } else { " {to.set}" }
   variant = to.variant.map(name => " @{name}") else ""
-  mark = if to.is_marked { " {gap(edit rng)}^" } else { "" }
-  "<{gap(edit rng)}{letter}{set}{variant}{mark}{gap(edit rng)}>"
+  mark = if to.is_marked { " {padding(edit rng)}^" } else { "" }
+  "<{padding(edit rng)}{letter}{set}{variant}{mark}{padding(edit rng)}>"
 }
