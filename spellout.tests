@@ -1,4 +1,6 @@
-const small = """
+import ./tests/helpers/tables { chain }
+
+const in_words = """
   set words
     negative: minus <n>
     1: one
@@ -14,7 +16,7 @@ const small = """
   """
 
 test "quotients and remainders are spelled in turn" {
-  rules = parse(small)
+  rules = parse(in_words)
   expect rules.sets() == ["words", "loud"]
   expect rules.spell("words", 221).text == "two hundred and twenty-one"
   expect rules.spell("words", 200).text == "two hundred"
@@ -23,13 +25,13 @@ test "quotients and remainders are spelled in turn" {
 }
 
 test "an exception applies to its own number, wherever that comes up" {
-  rules = parse(small)
+  rules = parse(in_words)
   expect rules.spell("words", 122).text == "one hundred and two little ducks"
   expect rules.spell("words", 23).text == "twenty-many"
 }
 
 test "a derivation shows each row that was used" {
-  expect parse(small).spell("words", -122).explain() == """
+  expect parse(in_words).spell("words", -122).explain() == """
     -122 by words, row negative (line 2): "minus one hundred and two little ducks"
       whole 122 by words, row 100 (line 7): "one hundred and two little ducks"
         quotient 1 by words, row 1 (line 3): "one"
@@ -49,7 +51,7 @@ test "the smallest Int can be spelled" {
 
 test "a number with no row, or whose row refuses it, has no spelling" {
   number = each(0, 1000)
-  expect parse(small).spell("loud", number) fails :no_spelling(Unspelled {
+  expect parse(in_words).spell("loud", number) fails :no_spelling(Unspelled {
     set: "words",
     variant: plain,
     number,
@@ -92,18 +94,14 @@ test "a long text counts toward the steps" {
 }
 
 test "handoffs can be nested a thousand deep" {
-  var source = "set s1000\n0: x\n"
-  for n in 0..1000 { source.add("set s{n}\n0: <n s{n + 1}>\n") }
-  rules = parse(source)
+  rules = parse(chain(1001, "0: x"))
   expect rules.spell("s1", 0).explain().lines().size == 1000
   expect rules.read_all("s1", "x", 2) == [0, 1]
   expect rules.spell("s0", 0) fails :too_deep
   expect rules.read("s0", "x") fails :too_deep
 }
 
-fn ring(links: Size) -> Rules {
-  parse(List.filled_by(links, n => "set s{n}\n0: <n s{(n + 1) % links}>\n").join(""))
-}
+fn ring(links: Size) -> Rules { parse(chain(links, "0: <n s0>")) }
 
 test "a loop of a thousand links is named, and a longer one only by the check" {
   longest = ring(1000)
@@ -119,8 +117,7 @@ test "a loop of a thousand links is named, and a longer one only by the check" {
 }
 
 test "reading names a long loop whose rows start at different numbers" {
-  middle = List.filled_by(499, n => "set s{n + 1}\n0: <n s{n + 2}>\n").join("")
-  rules = parse("set s0\n=0: zero\n1: <n s1>\n{middle}set s500\n5: <n s0>")
+  rules = parse(chain(501, "5: <n s0>").replace_first("0: <n s1>", "=0: zero\n1: <n s1>"))
   expect rules.read("s0", "zero") == 0
   expect rules.spell("s0", 5) fails :circular(found)
     and rules.read("s0", "x") fails :circular(found)
@@ -194,7 +191,7 @@ test "a loop that passes its first line twice has one name, wherever it's entere
 }
 
 test "only the exact spelling is read back" {
-  rules = parse(small)
+  rules = parse(in_words)
   expect rules.read("words", "minus two hundred and twenty-one") == -221
 
   // The rows alone would give the first two, but 22 is an exception and 200 has no remainder.

@@ -1,46 +1,40 @@
 // Uses handoffs that end with ^, as a user of the package would.
 
-import spellout { Rules, SyntaxError }
-
-const russian: Str = embed "../tables/russian.rules"
-
-// Parses a table that has " / " for each line break.
-fn small(source: Str) -> Rules { spellout.parse(source.replace(" / ", "\n")) }
-
-fn expect_spellings(rules: Rules, set: Str, variant: Str, cases: [(Int, Str)]) {
-  for (number, text) in cases {
-    spelled = rules.spell(set, number, variant)
-    expect spelled.text == text
-    expect rules.read(set, text, variant) == number
-    expect rules.interpret(set, text + " ", variant).derivation == spelled
-  }
-}
+import spellout { SyntaxError }
+import ./helpers/round_trips { expect_round_trips }
+import ./helpers/tables { russian, small }
 
 const chapters = "set s / 0: Chapter <n t ^> / set t / 1: one / 2: two / 3: <none>"
   + " / 20: twenty[-<r ^>] / 23: <none>"
 
 test "a marked handoff's text begins with a capital" {
   rules = small(chapters)
-  expect_spellings(rules, "s", "plain", [
+  expect_round_trips(rules, "s", "plain", [
     (1, "Chapter One"),
     (20, "Chapter Twenty"),
     (22, "Chapter Twenty-Two"),
   ])
 
-  expect_spellings(rules, "t", "plain", [(22, "twenty-Two")])
+  expect_round_trips(rules, "t", "plain", [(22, "twenty-Two")])
   expect rules.spell("s", 3) fails :no_spelling(found) and found.set == "t" and found.number == 3
 }
 
 test "a marked handoff passes its variant on, or names one" {
   rules = small(russian + "set title / 0: <n cardinal ^> / set hers / 0: <n cardinal @feminine ^>")
-  expect_spellings(rules, "title", "plain", [(21, "Двадцать один")])
-  expect_spellings(rules, "title", "feminine", [(21, "Двадцать одна")])
-  expect_spellings(rules, "hers", "plain", [(2, "Две")])
+  expect_round_trips(rules, "title", "plain", [(21, "Двадцать один")])
+  expect_round_trips(rules, "title", "feminine", [(21, "Двадцать одна")])
+  expect_round_trips(rules, "hers", "plain", [(2, "Две")])
 }
 
 test "a first character that has no capital stays, and so does the next" {
   rules = small("set s / 0: <n t ^> / set t / =1: élan / =2: 2nd / =3: 三 / =4: ßa / =5: (a)")
-  expect_spellings(rules, "s", "plain", [(1, "Élan"), (2, "2nd"), (3, "三"), (4, "ßa"), (5, "(a)")])
+  expect_round_trips(rules, "s", "plain", [
+    (1, "Élan"),
+    (2, "2nd"),
+    (3, "三"),
+    (4, "ßa"),
+    (5, "(a)"),
+  ])
 }
 
 expect small("set s / 0: a^b").spell("s", 0).text == "a^b"
@@ -63,12 +57,12 @@ test "a capital passes over empty parts of its handoff, but never leaves it" {
       + " / set late / 0: <n empty><n empty ^><n a>a / set twice / 0: <n a ^><n a ^>"
   )
 
-  expect_spellings(rules, "s", "plain", [(1, text)])
+  expect_round_trips(rules, "s", "plain", [(1, text)])
 }
 
 test "a capital may have more bytes or fewer" {
   rules = small("set s / 0: <n t ^><n t> / set t / =1: ɐ / =2: ſ / =3: ı")
-  expect_spellings(rules, "s", "plain", [(1, "Ɐɐ"), (2, "Sſ"), (3, "Iı")])
+  expect_round_trips(rules, "s", "plain", [(1, "Ɐɐ"), (2, "Sſ"), (3, "Iı")])
 }
 
 test "the derivation has the capital in each part that has the character" {

@@ -2,6 +2,7 @@
 
 import random { Rng }
 import spellout { Rules }
+import ./helpers/drawing { one_of }
 
 const samples = embed "../tables/"
 
@@ -22,12 +23,10 @@ const headings: List<Text> = [
   "=9223372036854775807", "=-9223372036854775808", "25/9223372036854775807", "also", "also/2",
 ]
 
-fn one_of(texts: [Text], edit rng: Rng) -> Text { texts[rng.below(texts.size)] }
-
 fn any_sample(edit rng: Rng) -> Text { samples[rng.below(samples.size)].1.utf8_lossy() }
 
-fn any_number(edit rng: Rng) -> Int {
-  if rng.below(2) == 0 { rng.between(-20, 300) } else { Int.wrap(rng.next()) >> rng.below(64) }
+fn often_small_number(edit rng: Rng) -> Int {
+  if rng.below(2) == 0 { rng.between(-20, 300) } else { drawing.any_number(edit rng) }
 }
 
 // Replaces up to three bytes, which may be part of a character, with a scrap.
@@ -67,7 +66,8 @@ fn expect_interpreted(rules: Rules, set: Str, variant: Str, text: Str, number: I
 
 fn expect_rules_hold(rules: Rules, set: Str, edit rng: Rng) {
   problems = rules.check()
-  for number in [Int.min_value(), Int.max_value()] + List.filled_by(4, _ => any_number(edit rng)) {
+  for number in [Int.min_value(), Int.max_value()]
+      + List.filled_by(4, _ => often_small_number(edit rng)) {
     variant = one_of(rules.variants(), edit rng)
     found = rules.spell(set, number, variant, max_steps) catch problem {
       expect match problem {
@@ -120,7 +120,7 @@ test "a damaged text is unreadable, or is another number's spelling" (seed: u64)
   rules = spellout.parse(any_sample(edit rng))
   set = rules.sets()[0]
   variant = one_of(rules.variants(), edit rng)
-  whole = rules.spell(set, any_number(edit rng), variant).text catch :no_spelling(_) { "" }
+  whole = rules.spell(set, often_small_number(edit rng), variant).text catch :no_spelling(_) { "" }
   text = mistyped(whole, edit rng)
   number = rules.read(set, text, variant) catch problem {
     expect problem == :unreadable

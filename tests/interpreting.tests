@@ -2,13 +2,7 @@
 
 import random { Rng }
 import spellout { Missing, Rules }
-
-const english: Str = embed "../tables/english.rules"
-const roman: Str = embed "../tables/roman.rules"
-const russian: Str = embed "../tables/russian.rules"
-
-// Parses a table that has " / " for each line break.
-fn small(source: Str) -> Rules { spellout.parse(source.replace(" / ", "\n")) }
+import ./helpers/tables { english, roman, russian, small }
 
 test "capitals and how a join is typed don't matter, except to reading" {
   rules = spellout.parse(english)

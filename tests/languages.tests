@@ -1,25 +1,14 @@
 // Tries the sample tables as a user of the package would.
 
-import spellout { Rules }
-
-const english: Str = embed "../tables/english.rules"
-const roman: Str = embed "../tables/roman.rules"
-const spanish: Str = embed "../tables/spanish.rules"
-const russian: Str = embed "../tables/russian.rules"
-const chinese: Str = embed "../tables/chinese.rules"
-
-fn expect_spellings(rules: Rules, set: Str, variant: Str, cases: [(Int, Str)]) {
-  for (number, text) in cases {
-    expect rules.spell(set, number, variant).text == text
-    expect rules.read(set, text, variant) == number
-  }
-}
+import spellout
+import ./helpers/round_trips { expect_round_trips }
+import ./helpers/tables { chinese, english, roman, russian, spanish }
 
 expect spellout.parse(each(english, roman, spanish, russian, chinese)).check().is_empty()
 
 test "English cardinals and ordinals are spelled and read back" {
   rules = spellout.parse(english)
-  expect_spellings(rules, "cardinal", "plain", [
+  expect_round_trips(rules, "cardinal", "plain", [
     (0, "zero"),
     (-42, "minus forty-two"),
     (1_000_001, "one million one"),
@@ -30,7 +19,7 @@ test "English cardinals and ordinals are spelled and read back" {
     ),
   ])
 
-  expect_spellings(rules, "ordinal", "plain", [
+  expect_round_trips(rules, "ordinal", "plain", [
     (12, "twelfth"),
     (19, "nineteenth"),
     (40, "fortieth"),
@@ -38,7 +27,7 @@ test "English cardinals and ordinals are spelled and read back" {
     (21_000, "twenty-one thousandth"),
   ])
 
-  expect_spellings(rules, "short-ordinal", "plain", [
+  expect_round_trips(rules, "short-ordinal", "plain", [
     (1, "1st"),
     (22, "22nd"),
     (113, "113th"),
@@ -48,14 +37,14 @@ test "English cardinals and ordinals are spelled and read back" {
 
 test "an English sentence is spelled, read back and interpreted with its capital" {
   rules = spellout.parse(english)
-  expect_spellings(rules, "sentence", "plain", [
+  expect_round_trips(rules, "sentence", "plain", [
     (0, "Zero"),
     (21, "Twenty-one"),
     (1250, "One thousand two hundred fifty"),
     (-5, "Minus five"),
   ])
 
-  expect_spellings(rules, "cardinal", "plain", [(21, "twenty-one")])
+  expect_round_trips(rules, "cardinal", "plain", [(21, "twenty-one")])
   expect rules.interpret("sentence", "twelve hundred and five").spelling
     == "One thousand two hundred five"
 }
@@ -64,7 +53,7 @@ test "an English sentence is the cardinal with a capital" (number: Int) {
   rules = spellout.parse(english)
   for tried in [number, Int.min_value(), Int.max_value()] {
     cardinal = rules.spell("cardinal", tried).text
-    expect_spellings(rules, "sentence", "plain", [
+    expect_round_trips(rules, "sentence", "plain", [
       (tried, cardinal[..1].upper_ascii() + cardinal[1..]),
     ])
   }
@@ -72,7 +61,7 @@ test "an English sentence is the cardinal with a capital" (number: Int) {
 
 test "Spanish is spelled and read back, in both genders" {
   rules = spellout.parse(spanish)
-  expect_spellings(rules, "cardinal", "plain", [
+  expect_round_trips(rules, "cardinal", "plain", [
     (24, "veinticuatro"),
     (100, "cien"),
     (101, "ciento uno"),
@@ -81,7 +70,7 @@ test "Spanish is spelled and read back, in both genders" {
     (1_000_000_000, "mil millones"),
   ])
 
-  expect_spellings(rules, "cardinal", "feminine", [
+  expect_round_trips(rules, "cardinal", "feminine", [
     (731, "setecientas treinta y una"),
     (200_200_021, "doscientos millones doscientas mil veintiuna"),
   ])
@@ -89,7 +78,7 @@ test "Spanish is spelled and read back, in both genders" {
 
 test "Russian is spelled and read back, with nouns that agree with their counts" {
   rules = spellout.parse(russian)
-  expect_spellings(rules, "cardinal", "plain", [
+  expect_round_trips(rules, "cardinal", "plain", [
     (2_002, "две тысячи два"),
     (11_000, "одиннадцать тысяч"),
     (321_000, "триста двадцать одна тысяча"),
@@ -97,13 +86,13 @@ test "Russian is spelled and read back, with nouns that agree with their counts"
     (112_000_000, "сто двенадцать миллионов"),
   ])
 
-  expect_spellings(rules, "cardinal", "neuter", [
+  expect_round_trips(rules, "cardinal", "neuter", [
     (1_001_061, "один миллион одна тысяча шестьдесят одно"),
   ])
 }
 
 test "Chinese is spelled and read back, with a 零 for skipped places" {
-  expect_spellings(spellout.parse(chinese), "cardinal", "plain", [
+  expect_round_trips(spellout.parse(chinese), "cardinal", "plain", [
     (15, "十五"),
     (105, "一百零五"),
     (115, "一百一十五"),
@@ -127,7 +116,7 @@ fn roman_by_subtraction(number: Int) -> Text {
 test "every Roman numeral is spelled as subtraction gives it, and read back" {
   rules = spellout.parse(roman)
   for number in 1..4000 {
-    expect_spellings(rules, "roman", "plain", [(number, roman_by_subtraction(number))])
+    expect_round_trips(rules, "roman", "plain", [(number, roman_by_subtraction(number))])
   }
 
   expect rules.spell("roman", each(-1, 0, 4000)) fails :no_spelling(_)

@@ -2,15 +2,12 @@
 
 import spellout
 import tasks
+import ./helpers/tables { chain, lines }
 
 const modest = tasks.Limits { cpu: :total(20s), memory: 256 << 20 }
 
 fn report(source: Str) -> List<Text> {
   tasks.isolated(limits: modest, () => spellout.parse(source).check().map(found => Text("{found}")))
-}
-
-fn lines(count: Size, line: fn(Int) -> Text) -> Text {
-  List.filled_by(count, line).join("\n") + "\n"
 }
 
 test "sets that can't loop aren't tried in every variant" {
@@ -30,26 +27,25 @@ fn each_shape() -> Shape {
 }
 
 // A chain of sets, whose last has this wording. The table's size is the sum of the shape's numbers.
-fn chain(shape: Shape, last_wording: Str) -> Text {
+fn shaped(shape: Shape, last_wording: Str) -> Text {
   names = List.filled_by(shape.variants, n => "@v{n}").join(" ")
   "set first\nnegative: x\n{names}: {"<n s0>".repeat(shape.handoffs)}\n"
     + lines(shape.rows, n => "{n}: <n s0>")
-    + lines(shape.sets, n => "set s{n}\nnegative: -<n>\n0: <n s{n + 1}>")
-    + "set s{shape.sets}\n0: {last_wording}\n"
+    + chain(shape.sets + 1, "0: {last_wording}", link: "negative: -<n>\n0: <n NEXT>")
     + lines(shape.variants, n => "@v{n}: {last_wording}")
 }
 
 test "a table whose sets never hand back is cheap to check, whatever its shape" {
-  expect report(chain(each_shape(), "x")).is_empty()
+  expect report(shaped(each_shape(), "x")).is_empty()
 }
 
 test "a small table with a huge number of long loops doesn't fill the memory" {
-  problems = report(chain(Shape { sets: 300, rows: 300, variants: 300, handoffs: 1 }, "<n first>"))
+  problems = report(shaped(Shape { sets: 300, rows: 300, variants: 300, handoffs: 1 }, "<n first>"))
   expect problems[0].starts_with("circular rules for 0: first")
 }
 
 test "checking a ring ends soon and finds fault with it, whatever its shape" {
-  expect not report(chain(each_shape(), "<n first>")).is_empty()
+  expect not report(shaped(each_shape(), "<n first>")).is_empty()
 }
 
 test "a large table that hands on to itself is checked in full by default" {
@@ -99,8 +95,8 @@ test "no part of a table makes reading's steps slow by being large" {
       "no number is spelled that way",
     )
     :long_loop => {
-      ring = lines(900, n => "set s{n}\n0: <n s{n + 1}>")
-        + "set s900\n0: <q run><q run><n s0>\nset run\n"
+      ring = chain(901, "0: <q run><q run><n s0>")
+        + "set run\n"
         + lines(700, n => "{n}: {"x".repeat(n)}")
       ("set first\n0: <n s0>\n{ring}", "x".repeat(700), "circular rules for 0: s0")
     }
@@ -117,8 +113,7 @@ fn interpret_modestly(source: Str, text: Str) -> Text {
 }
 
 fn chain_with_also(sets: Size) -> Text {
-  lines(sets - 1, n => "set s{n}\n0: <n s{n + 1}>" + "\nalso: <n s{n + 1}>".repeat(3))
-    + "set s{sets - 1}\n=5: x\nalso: y"
+  chain(sets, "=5: x\nalso: y", link: "0: <n NEXT>" + "\nalso: <n NEXT>".repeat(3))
 }
 
 test "an accepted text can be nested a thousand deep" {

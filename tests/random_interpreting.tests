@@ -2,14 +2,12 @@
 
 import random { Rng }
 import spellout { Interpretation, Operand, Problem, Rules }
-import ./helpers/drawing
+import ./helpers/drawing { one_of }
 import ./helpers/interpreting_model { GaveUp }
 import ./helpers/spelling_model { Also, Form, Request, Row, Table, Target, Word, Wording }
 import ./helpers/writing
 
 const gaps: List<Text> = [" ", " ", "\u{a0}", "-", "-", "- ", " -", "--", ",", ", "]
-
-fn one_of(texts: [Text], edit rng: Rng) -> Text { texts[rng.below(texts.size)] }
 
 // The letters that are usually drawn are never capitals, and seldom gaps.
 fn reworded(words: [Word], edit rng: Rng) -> List<Word> {
@@ -169,7 +167,7 @@ fn compare_drawn_table(seed: u64, has_marks: Bool) -> List<Kind> {
   var rng = random.new(seed)
   table = write(bounded(drawing.small_rows(edit rng)), has_marks, edit rng)
   rules = spellout.parse(table.source)
-  variant = one_of(drawing.variants, edit rng)
+  variant = drawing.any_variant(edit rng)
   numbers = List.filled_by(highest + 1, n => n) + [-1, -2, -3, -4, -5]
   var spellings = Map<Int, Text>()
   for number in numbers {
@@ -259,7 +257,7 @@ fn interpret_large_numbers(seed: u64, has_marks: Bool) -> (Int, Int) {
   rules = spellout.parse(table.source)
   edges = drawing.edges(table.rows.filter(row => row.set == "a"))
   for number in rng.sample(edges, 8) + List.filled_by(4, _ => drawing.any_number(edit rng)) {
-    request = Request { set: "a", variant: one_of(drawing.variants, edit rng), number }
+    request = Request { set: "a", variant: drawing.any_variant(edit rng), number }
     if table.spell("a", request.variant, number) is :failed(_) { continue }
     var rows_left = 8
     text = (any_text(table, request, edit rng, edit rows_left) else continue).replace("x", "X")

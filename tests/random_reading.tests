@@ -21,8 +21,6 @@ fn spellings(table: Table, set: Str, variant: Str, numbers: [Int]) -> Map<Text, 
   by_text
 }
 
-fn any_variant(edit rng: Rng) -> Text { drawing.variants[rng.below(drawing.variants.size)] }
-
 const window_size = 12
 
 // This set passes a few numbers to set a and refuses the rest, so that the model can try them all.
@@ -51,7 +49,7 @@ fn read_through_window(seed: u64, has_marks: Bool = false) {
   low = min(center - window_size / 2, Int.max_value() - window_size + 1)
   table = writing.write(rows + window(low), edit rng)
   rules = spellout.parse(table.source)
-  variant = any_variant(edit rng)
+  variant = drawing.any_variant(edit rng)
 
   for text, all in spellings(
     table,
@@ -82,7 +80,7 @@ const max_steps = 20_000
 // Reads from a set that has no bounds. The model can't try every number, but none that it does try
 // may be missed, unless the list was full before that one's turn.
 fn read_unbounded(table: Table, rules: Rules, set: Str, edit rng: Rng, edit tally: Tally) {
-  variant = any_variant(edit rng)
+  variant = drawing.any_variant(edit rng)
   numbers = drawing.edges(table.rows.filter(row => row.set == set))
     + List.filled_by(10, _ => drawing.any_number(edit rng))
     + List.filled_by(12, at => -at)

@@ -42,7 +42,7 @@ test "spelling agrees with the model on large numbers" (seed: u64) {
   expect rules.sets() == table.sets and rules.variants() == table.variants
   edges = drawing.edges(table.rows.filter(row => row.set == "a"))
   for number in edges + List.filled_by(20, _ => drawing.any_number(edit rng)) {
-    variant = drawing.variants[rng.below(drawing.variants.size)]
+    variant = drawing.any_variant(edit rng)
     expect by_package(rules, "a", variant, number) == table.spell("a", variant, number)
   }
 }
@@ -54,7 +54,7 @@ test "a mark changes what it does in the model, and nothing else" (seed: u64, is
   table = writing.write(drawing.with_marks(rows, edit rng), edit rng)
   rules = spellout.parse(table.source)
   for number in drawing.edges(table.rows) {
-    variant = drawing.variants[rng.below(drawing.variants.size)]
+    variant = drawing.any_variant(edit rng)
 
     // The model counts a capital's bytes later than the package, so their limits can't be compared.
     expected = table.spell("a", variant, number)

@@ -169,6 +169,10 @@ pub fn edges(rows: [Row]) -> List<Int> {
   found.keys()
 }
 
+pub fn one_of(texts: [Text], edit rng: Rng) -> Text { texts[rng.below(texts.size)] }
+
+pub fn any_variant(edit rng: Rng) -> Text { one_of(variants, edit rng) }
+
 // Returns a number of any size and either sign.
 pub fn any_number(edit rng: Rng) -> Int { Int.wrap(rng.next()) >> rng.below(64) }
 
