@@ -4,23 +4,20 @@
 import graph
 import random
 import spellout { Loop, Missing, Problem }
-import ./helpers/drawing
+import ./helpers/drawing { Recipe }
 import ./helpers/spelling_model { Request, Table }
-import ./helpers/writing
 
-type Scale = small | large | tangled | small_with_also | large_with_also
+table Scale       | recipe: Recipe {
+  small           | Recipe { base: :small }
+  large           | Recipe { base: :large }
+  tangled         | Recipe { base: :tangled }
+  small_with_also | Recipe { base: :small, has_also_lines: true }
+  large_with_also | Recipe { base: :large, has_also_lines: true }
+}
 
 fn draw(seed: u64, scale: Scale) -> Table {
   var rng = random.new(seed)
-  rows = match scale {
-    :small => drawing.small_rows(edit rng)
-    :large => drawing.large_rows(edit rng)
-    :tangled => drawing.tangled_rows(edit rng)
-    :small_with_also => drawing.with_also_lines(drawing.small_rows(edit rng), edit rng)
-    :large_with_also => drawing.with_also_lines(drawing.large_rows(edit rng), edit rng)
-  }
-
-  writing.write(rows, edit rng)
+  scale.recipe.table(edit rng)
 }
 
 fn missing_names(table: Table) -> Set<Problem> {

@@ -1,14 +1,11 @@
 // Comments out lines of random tables, and adds comments to them, as someone who edits one would.
 
-import random { Rng }
+import random
 import spellout { SyntaxError }
-import ./helpers/drawing
+import ./helpers/drawing { Recipe }
 import ./helpers/spelling_model { Row, Table }
-import ./helpers/writing
 
-fn drawn_table(edit rng: Rng) -> Table {
-  writing.write(drawing.with_also_lines(drawing.small_rows(edit rng), edit rng), edit rng)
-}
+const with_also_lines = Recipe { base: :small, has_also_lines: true }
 
 fn Table.with_changed(self, numbers: [Int], change: fn(Str) -> Text) -> Text {
   var lines = @source.lines().map(line => Text(line))
@@ -29,7 +26,7 @@ test "commenting lines out removes just those, or is refused at the first that's
   seed: u64,
 ) {
   var rng = random.new(seed)
-  table = drawn_table(edit rng)
+  table = with_also_lines.table(edit rng)
   for row in rng.sample(table.rows, 5) {
     lines = owners(row)
     removed = rng.sample(lines, rng.between(1, lines.size)).map(((line, _)) => line)
@@ -46,7 +43,7 @@ test "commenting lines out removes just those, or is refused at the first that's
 
 test "a comment at the end of any row's line is refused there" (seed: u64) {
   var rng = random.new(seed)
-  table = drawn_table(edit rng)
+  table = with_also_lines.table(edit rng)
   for (line, _) in rng.sample(table.rows.flat_map(row => owners(row)), 5) {
     comment = [" #", " # a note", "\t#\t<q>", "  # "][rng.below(4)]
     expect spellout.parse(table.with_changed([line], text => text + comment)) fails error

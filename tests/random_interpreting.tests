@@ -1,40 +1,10 @@
 // Compares interpreting with the model, on random tables that have also lines, gaps and loops.
 
 import random { Rng }
-import spellout { Interpretation, Operand, Problem, Rules }
-import ./helpers/drawing { one_of }
+import spellout { Interpretation, Problem, Rules }
+import ./helpers/drawing { Recipe, gaps, highest_bounded, one_of }
 import ./helpers/interpreting_model { GaveUp }
-import ./helpers/spelling_model { Also, Form, Request, Row, Table, Target, Word, Wording }
-import ./helpers/writing
-
-const gaps: List<Text> = [" ", " ", "\u{a0}", "-", "-", "- ", " -", "--", ",", ", "]
-
-// The letters that are usually drawn are never capitals, and seldom gaps.
-fn reworded(words: [Word], edit rng: Rng) -> List<Word> {
-  words.map(word => {
-    if word is :handoff(_) or rng.below(2) == 0 { return word }
-    Word.text(one_of(gaps + ["X", "É", "Y", "x y", " x", "y-"], edit rng))
-  })
-}
-
-fn reword(edit wording: Wording, edit rng: Rng) {
-  wording.before = reworded(wording.before, edit rng)
-  wording.if_remainder = reworded(wording.if_remainder, edit rng)
-  wording.after = reworded(wording.after, edit rng)
-}
-
-fn write(take plain_rows: List<Row>, has_marks: Bool, edit rng: Rng) -> Table {
-  var rows = drawing.with_also_lines(plain_rows, edit rng)
-  for edit row in rows {
-    for edit form in row.forms {
-      if edit form.wording is some(wording) { reword(edit wording, edit rng) }
-      for edit also in form.also { reword(edit also.wording, edit rng) }
-    }
-  }
-
-  if has_marks { rows = drawing.with_marks(rows, edit rng) }
-  writing.write(rows, edit rng)
-}
+import ./helpers/spelling_model { Request, Table }
 
 // Chooses a wording at each use of a row. It may go round a loop, which makes a near miss.
 fn any_text(table: Table, request: Request, edit rng: Rng, edit rows_left: Int) -> Text? {
@@ -95,19 +65,6 @@ fn expect_fits(table: Table, variant: Str, text: Str, found: Interpretation) {
   )
 }
 
-// Only the numbers from -5 to this have rows in set a, so that the model can try them all.
-const highest = 20
-
-fn bounded(rows: [Row]) -> List<Row> {
-  end = Row { set: "a", heading: :starts_at(highest + 1), forms: [Form { wording: none }] }
-  [end] + rows.filter(
-    row => row.set != "a" or match row.heading {
-      :starts_at(number) | :exactly(number) => number <= highest
-      :negative => false
-    }
-  )
-}
-
 // The message has to name the numbers, and can only speak of spelling if the text is theirs.
 fn expect_true_message(problem: Problem, numbers: [Int], spelled_so: [Int]) {
   message = "{problem}"
@@ -165,10 +122,10 @@ fn compare(table: Table, rules: Rules, variant: Str, spellings: Map<Int, Text>, 
 
 fn compare_drawn_table(seed: u64, has_marks: Bool) -> List<Kind> {
   var rng = random.new(seed)
-  table = write(bounded(drawing.small_rows(edit rng)), has_marks, edit rng)
+  table = Recipe { base: :bounded, has_also_lines: true, has_gaps: true, has_marks }.table(edit rng)
   rules = spellout.parse(table.source)
   variant = drawing.any_variant(edit rng)
-  numbers = List.filled_by(highest + 1, n => n) + [-1, -2, -3, -4, -5]
+  numbers = List.filled_by(highest_bounded + 1, n => n) + [-1, -2, -3, -4, -5]
   var spellings = Map<Int, Text>()
   for number in numbers {
     match table.spell("a", variant, number) {
@@ -206,35 +163,9 @@ test "interpreting drawn texts gives every kind of answer, and nearly all are co
   }
 }
 
-// Every number has a spelling of its own, and loops of also lines that it may enter anywhere.
-fn knotted_table(has_marks: Bool, edit rng: Rng) -> Table {
-  var rows = List<Row>()
-  for set in drawing.sets {
-    for number in 0..3 {
-      also = List.filled_by(3, _ => {
-        operand = [Operand.whole, Operand.whole, Operand.remainder, Operand.quotient][rng.below(4)]
-        before: List<Word> = [
-          :text(one_of(["", "", "x"], edit rng)),
-          :handoff(Target { operand, set: one_of(drawing.sets, edit rng) }),
-        ]
-        Also {
-          wording: Wording { before, after: [:text(one_of(["", "y", "é"], edit rng))] },
-          divisor: 2,
-        }
-      })
-
-      own = Form { wording: Wording { before: [:text("{set}{number}")] }, also }
-      rows.push(Row { set, heading: :exactly(number), forms: [own] })
-    }
-  }
-
-  if has_marks { rows = drawing.with_marks(rows, edit rng) }
-  writing.write(rows, edit rng)
-}
-
 test "interpreting agrees with the model where loops of also lines cross" (seed: u64) {
   var rng = random.new(seed)
-  table = knotted_table(has_marks: each(false, true), edit rng)
+  table = Recipe { base: :knotted, has_marks: each(false, true) }.table(edit rng)
   rules = spellout.parse(table.source)
   spellings = Map.of([0, 1, 2], number => {
     :spelled(found) = table.spell("a", "plain", number) else panic("{number} has an exception")
@@ -253,7 +184,7 @@ test "interpreting agrees with the model where loops of also lines cross" (seed:
 // Returns how many texts were made, and how many of their searches finished.
 fn interpret_large_numbers(seed: u64, has_marks: Bool) -> (Int, Int) {
   var rng = random.new(seed), made = 0, finished = 0
-  table = write(drawing.large_rows(edit rng), has_marks, edit rng)
+  table = Recipe { base: :large, has_also_lines: true, has_gaps: true, has_marks }.table(edit rng)
   rules = spellout.parse(table.source)
   edges = drawing.edges(table.rows.filter(row => row.set == "a"))
   for number in rng.sample(edges, 8) + List.filled_by(4, _ => drawing.any_number(edit rng)) {

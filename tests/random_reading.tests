@@ -2,7 +2,7 @@
 
 import random { Rng }
 import spellout { Derivation, Rules }
-import ./helpers/drawing
+import ./helpers/drawing { Recipe }
 import ./helpers/spelling_model { Form, Row, Table, Target, Wording }
 import ./helpers/writing
 
@@ -36,14 +36,9 @@ fn window(low: Int) -> List<Row> {
   rows
 }
 
-fn large_rows(has_marks: Bool, edit rng: Rng) -> List<Row> {
-  rows = drawing.large_rows(edit rng)
-  if has_marks { drawing.with_marks(rows, edit rng) } else { rows }
-}
-
 fn read_through_window(seed: u64, has_marks: Bool = false) {
   var rng = random.new(seed)
-  rows = large_rows(has_marks, edit rng)
+  rows = Recipe { base: :large, has_marks }.rows(edit rng)
   centers = drawing.edges(rows) + List.filled_by(20, _ => drawing.any_number(edit rng))
   center = rng.choice(centers.filter(number => number > window_size)) else panic("no large edge")
   low = min(center - window_size / 2, Int.max_value() - window_size + 1)
@@ -109,7 +104,7 @@ fn read_unbounded(table: Table, rules: Rules, set: Str, edit rng: Rng, edit tall
 
 fn read_drawn_table(seed: u64, has_marks: Bool, edit tally: Tally) {
   var rng = random.new(seed)
-  rows = large_rows(has_marks, edit rng)
+  rows = Recipe { base: :large, has_marks }.rows(edit rng)
 
   // In set a, positive numbers with the same text may fill the list before any negative one.
   below_zero = rows

@@ -2,19 +2,13 @@
 
 import random
 import spellout { Rules }
-import ./helpers/drawing
+import ./helpers/drawing { Recipe }
 import ./helpers/spelling_model { Form, Outcome, Row, Table, Wording }
 import ./helpers/writing
 
-fn small_table(seed: u64) -> Table {
+fn small_table(seed: u64, has_marks: Bool = false) -> Table {
   var rng = random.new(seed)
-  writing.write(drawing.small_rows(edit rng), edit rng)
-}
-
-fn each_small_table(seed: u64) -> Table {
-  if each(true, false) { return small_table(seed) }
-  var rng = random.new(seed)
-  writing.write(drawing.with_marks(drawing.small_rows(edit rng), edit rng), edit rng)
+  Recipe { base: :small, has_marks }.table(edit rng)
 }
 
 fn by_package(rules: Rules, set: Str, variant: Str, number: Int) -> Outcome {
@@ -37,7 +31,7 @@ test "spelling gives the model's derivation, or its problem" (seed: u64) {
 
 test "spelling agrees with the model on large numbers" (seed: u64) {
   var rng = random.new(seed)
-  table = writing.write(drawing.large_rows(edit rng), edit rng)
+  table = Recipe { base: :large }.table(edit rng)
   rules = spellout.parse(table.source)
   expect rules.sets() == table.sets and rules.variants() == table.variants
   edges = drawing.edges(table.rows.filter(row => row.set == "a"))
@@ -50,8 +44,7 @@ test "spelling agrees with the model on large numbers" (seed: u64) {
 // The model spells a handoff as if it had no mark, and only then changes its first character.
 test "a mark changes what it does in the model, and nothing else" (seed: u64, is_large: Bool) {
   var rng = random.new(seed)
-  rows = if is_large { drawing.large_rows(edit rng) } else { drawing.small_rows(edit rng) }
-  table = writing.write(drawing.with_marks(rows, edit rng), edit rng)
+  table = Recipe { base: if is_large { :large } else { :small }, has_marks: true }.table(edit rng)
   rules = spellout.parse(table.source)
   for number in drawing.edges(table.rows) {
     variant = drawing.any_variant(edit rng)
@@ -89,9 +82,8 @@ fn failing_only_by_loops(take rows: List<Row>) -> List<Row> {
 
 test "the check reports a loop exactly when some number runs into one" (seed: u64) {
   var rng = random.new(seed)
-  rules = spellout.parse(
-    writing.write(failing_only_by_loops(drawing.small_rows(edit rng)), edit rng).source
-  )
+  rows = failing_only_by_loops(Recipe { base: :small }.rows(edit rng))
+  rules = spellout.parse(writing.write(rows, edit rng).source)
   problems = rules.check()
   var has_loop = false
   for set in drawing.sets {
@@ -138,7 +130,7 @@ const bounded_set = "\nset bounded\n0: <n a>\n61: <none>"
 
 test "reading finds exactly the numbers that the model spells so" (seed: u64) {
   set_time_limit(120s)
-  table = each_small_table(seed)
+  table = small_table(seed, has_marks: each(false, true))
   rules = spellout.parse(table.source + bounded_set)
   for variant in drawing.variants {
     numbers_of = spellings(table, "a", variant, 60)
@@ -161,7 +153,7 @@ test "reading finds exactly the numbers that the model spells so" (seed: u64) {
 }
 
 test "reading finds exactly the negative numbers that the model spells so" (seed: u64) {
-  table = each_small_table(seed)
+  table = small_table(seed, has_marks: each(false, true))
 
   // Here it's the negative numbers that are bounded, by giving each an exception.
   var source = table.source + "\nset mirror"
@@ -179,7 +171,7 @@ fn reading_outcome(rules: Rules, set: Str, variant: Str, text: Str, max_steps: I
 
 test "no also line changes what spelling or reading answers, even at a low limit" (seed: u64) {
   var rng = random.new(seed)
-  table = writing.write(drawing.with_also_lines(drawing.small_rows(edit rng), edit rng), edit rng)
+  table = Recipe { base: :small, has_also_lines: true }.table(edit rng)
   rules = spellout.parse(table.source)
 
   // Comments keep the other lines' numbers.

@@ -1,8 +1,9 @@
-// Draws random rows for the model.
+// Draws random tables for the models.
 
 import random { Rng }
-import spellout { Heading }
-import ./spelling_model { Also, Form, Row, Target, Word, Wording }
+import spellout { Heading, Operand }
+import ./spelling_model { Also, Form, Row, Table, Target, Word, Wording }
+import ./writing
 
 pub const sets: List<Text> = ["a", "b", "c"]
 pub const variants: List<Text> = ["plain", "f", "g-é_2"]
@@ -10,9 +11,39 @@ pub const variants: List<Text> = ["plain", "f", "g-é_2"]
 // No row starts above this, and no divisor is much larger.
 pub const highest_start = 30
 
+// The rows that a table starts from. Each has a function below that describes it.
+pub type Base = small | bounded | large | tangled | knotted
+
+// What kind of table to draw. Some tests keep a seed that once found a bug, and it only gives the
+// same table while the draws stay in the same order.
+pub data Recipe {
+  base: Base,
+  has_also_lines: Bool = false,
+  has_gaps: Bool = false,
+  has_marks: Bool = false,
+}
+
+pub fn Recipe.table(self, edit rng: Rng) -> Table { writing.write(@rows(edit rng), edit rng) }
+
+// This is for a test that changes the rows before it writes them.
+pub fn Recipe.rows(self, edit rng: Rng) -> List<Row> {
+  var rows = match @base {
+    :small => small_rows(edit rng)
+    :bounded => bounded_rows(edit rng)
+    :large => large_rows(edit rng)
+    :tangled => tangled_rows(edit rng)
+    :knotted => knotted_rows(edit rng)
+  }
+
+  if @has_also_lines { rows = with_also_lines(rows, edit rng) }
+  if @has_gaps { rows = with_gaps(rows, edit rng) }
+  if @has_marks { rows = with_marks(rows, edit rng) }
+  rows
+}
+
 // Most tables that were uniformly random would loop on every number, so each set usually begins
 // with a few rows of plain text. There are few letters, so that texts are often ambiguous.
-pub fn small_rows(edit rng: Rng) -> List<Row> {
+fn small_rows(edit rng: Rng) -> List<Row> {
   var rows = List<Row>()
   for set in sets {
     var headings = Set<Heading>()
@@ -51,9 +82,22 @@ fn unused_row() -> Row {
   }
 }
 
+// Only the numbers from -5 to this have rows in set a, so that the model can try them all.
+pub const highest_bounded = 20
+
+fn bounded_rows(edit rng: Rng) -> List<Row> {
+  end = Row { set: "a", heading: :starts_at(highest_bounded + 1), forms: [Form { wording: none }] }
+  [end] + small_rows(edit rng).filter(
+    row => row.set != "a" or match row.heading {
+      :starts_at(number) | :exactly(number) => number <= highest_bounded
+      :negative => false
+    }
+  )
+}
+
 // Returns small rows, and more that go on up to the largest Int. Each divisor is near its row's
 // start, or a large number would take too many steps.
-pub fn large_rows(edit rng: Rng) -> List<Row> {
+fn large_rows(edit rng: Rng) -> List<Row> {
   var rows = small_rows(edit rng)
   for set in sets {
     var headings = Set<Heading>()
@@ -84,7 +128,7 @@ pub fn large_rows(edit rng: Rng) -> List<Row> {
 }
 
 // Returns a few rows that all hand numbers on, so that loops cross and come apart again.
-pub fn tangled_rows(edit rng: Rng) -> List<Row> {
+fn tangled_rows(edit rng: Rng) -> List<Row> {
   var rows: List<Row> = [unused_row()]
   for set in sets {
     for start in [0, rng.between(1, highest_start)] {
@@ -100,8 +144,33 @@ pub fn tangled_rows(edit rng: Rng) -> List<Row> {
   rows
 }
 
+// Every number has a spelling of its own, and loops of also lines that it may enter anywhere.
+fn knotted_rows(edit rng: Rng) -> List<Row> {
+  var rows = List<Row>()
+  for set in sets {
+    for number in 0..3 {
+      also = List.filled_by(3, _ => {
+        operand = [Operand.whole, Operand.whole, Operand.remainder, Operand.quotient][rng.below(4)]
+        before: List<Word> = [
+          :text(one_of(["", "", "x"], edit rng)),
+          :handoff(Target { operand, set: one_of(sets, edit rng) }),
+        ]
+        Also {
+          wording: Wording { before, after: [:text(one_of(["", "y", "é"], edit rng))] },
+          divisor: 2,
+        }
+      })
+
+      own = Form { wording: Wording { before: [:text("{set}{number}")] }, also }
+      rows.push(Row { set, heading: :exactly(number), forms: [own] })
+    }
+  }
+
+  rows
+}
+
 // Adds also lines under about half of the wordings. A small row's divisors stay small.
-pub fn with_also_lines(take rows: List<Row>, edit rng: Rng) -> List<Row> {
+fn with_also_lines(take rows: List<Row>, edit rng: Rng) -> List<Row> {
   for edit row in rows {
     for edit form in row.forms {
       while form.wording is not none and form.also.size < 3 and rng.below(2) == 0 {
@@ -115,9 +184,36 @@ pub fn with_also_lines(take rows: List<Row>, edit rng: Rng) -> List<Row> {
   rows
 }
 
+pub const gaps: List<Text> = [" ", " ", "\u{a0}", "-", "-", "- ", " -", "--", ",", ", "]
+
+// The letters that are usually drawn are seldom gaps, and never capitals. This puts in both.
+fn with_gaps(take rows: List<Row>, edit rng: Rng) -> List<Row> {
+  for edit row in rows {
+    for edit form in row.forms {
+      if edit form.wording is some(own) { reword(edit own, edit rng) }
+      for edit also in form.also { reword(edit also.wording, edit rng) }
+    }
+  }
+
+  rows
+}
+
+fn reworded(words: [Word], edit rng: Rng) -> List<Word> {
+  words.map(word => {
+    if word is :handoff(_) or rng.below(2) == 0 { return word }
+    Word.text(one_of(gaps + ["X", "É", "Y", "x y", " x", "y-"], edit rng))
+  })
+}
+
+fn reword(edit wording: Wording, edit rng: Rng) {
+  wording.before = reworded(wording.before, edit rng)
+  wording.if_remainder = reworded(wording.if_remainder, edit rng)
+  wording.after = reworded(wording.after, edit rng)
+}
+
 // Ends about half of the handoffs with ^, and changes some letters to those that make capitals
 // hard.
-pub fn with_marks(take rows: List<Row>, edit rng: Rng) -> List<Row> {
+fn with_marks(take rows: List<Row>, edit rng: Rng) -> List<Row> {
   for edit row in rows {
     for edit form in row.forms {
       if edit form.wording is some(own) { mark_wording(edit own, edit rng) }
