@@ -1,11 +1,13 @@
-// Compares the problems that checking and reading report with the model, on tables that have
-// missing rows, refusals and missing names.
+// Compares the problems that the check lists with the model, on random tables that have missing
+// rows, refusals and missing names. Those that reading blames are held to the same test.
 
 import graph
 import random
 import spellout { Loop, Missing, Problem }
 import ./helpers/drawing { Recipe }
-import ./helpers/spelling_model { Request, Table }
+import ./helpers/outcomes { by_package }
+import ./helpers/spelling_model { Form, Request, Row, Table, Wording }
+import ./helpers/writing
 
 table Scale       | recipe: Recipe {
   small           | Recipe { base: :small }
@@ -153,6 +155,61 @@ test "the check lists a loop for each knot, where also lines lead to a hundred t
 test "the check lists a loop for each knot in a hundred tangled tables" {
   set_time_limit(120s)
   for seed in 0..100 { expect_loops_listed(draw(u64(seed), :tangled)) }
+}
+
+// Spelling stops at its first failure, which could hide a loop. This gives each set a row at 0,
+// replaces each <none> and adds the missing names, so that a loop is the only way to fail.
+fn failing_only_by_loops(take rows: List<Row>) -> List<Row> {
+  filler = Wording { before: [:text("z")] }
+  for edit row in rows {
+    for edit form in row.forms {
+      if form.wording is none { form.wording = filler }
+    }
+  }
+
+  for set in drawing.sets + ["absent"] {
+    if not rows.any(row => row.set == set and row.heading == :starts_at(0)) {
+      rows.push(Row {
+        set,
+        heading: :starts_at(0),
+        forms: [Form { wording: filler }, Form { variants: ["unknown"], wording: filler }],
+      })
+    }
+  }
+
+  rows
+}
+
+test "the check reports a loop exactly when some number runs into one" (seed: u64) {
+  var rng = random.new(seed)
+  rows = failing_only_by_loops(Recipe { base: :small }.rows(edit rng))
+  rules = spellout.parse(writing.write(rows, edit rng).source)
+  problems = rules.check()
+  var has_loop = false
+  for set in drawing.sets {
+    for variant in drawing.variants {
+      for number in 0..=drawing.highest_start + 5 {
+        if by_package(rules, set, variant, number) is :failed(:circular(_)) { has_loop = true }
+      }
+    }
+  }
+
+  expect problems.is_empty() == not has_loop
+  for problem in problems {
+    :circular(found) = problem else panic("unexpected: {problem}")
+    for link in found.links {
+      expect rules.spell(link.set, Int(found.number), link.variant) fails :circular(_)
+    }
+  }
+}
+
+test "the check reports a missing set exactly when one is named" (seed: u64) {
+  source = draw(seed, :small).source
+  lines = spellout.parse(source).check().filter_map(problem => {
+    if problem is :missing_set(missing) { missing.line } else { none }
+  })
+
+  for at, line in source.lines() { expect lines.has(at + 1) == line.contains("absent") }
 }
 
 test "a loop or a missing name that reading blames is real" (seed: u64, scale: Scale) {

@@ -1,4 +1,4 @@
-// Reads large and negative numbers back from random tables, and compares them with the model.
+// Compares reading with the model, on random tables and on numbers of any size and either sign.
 
 import random { Rng }
 import spellout { Derivation, Rules }
@@ -19,6 +19,53 @@ fn spellings(table: Table, set: Str, variant: Str, numbers: [Int]) -> Map<Text, 
   }
 
   by_text
+}
+
+fn numbers_of(all: [Derivation]) -> List<Int> { all.map(found => Int(found.number)) }
+
+fn around_zero(highest: Int) -> List<Int> { List.filled_by(2 * highest + 1, at => at - highest) }
+
+// This set passes the numbers from 0 to 60 to set a and refuses the rest, so that the model can try
+// them all.
+const bounded_set = "\nset bounded\n0: <n a>\n61: <none>"
+
+test "reading finds exactly the numbers that the model spells so" (seed: u64) {
+  set_time_limit(120s)
+  var rng = random.new(seed)
+  table = Recipe { base: :small, has_marks: each(false, true) }.table(edit rng)
+  rules = spellout.parse(table.source + bounded_set)
+  for variant in drawing.variants {
+    by_text = spellings(table, "a", variant, around_zero(60))
+    for spelled, _ in by_text {
+      near: List<Text> = [spelled + "x", "y" + spelled, spelled.replace_first("x", "")]
+      for text in Set.of(
+        [spelled, spelled.lower_ascii(), spelling_model.capitalized(spelled)] + near
+      ) {
+        expected = numbers_of(by_text.get(text) else []).filter(number => number >= 0)
+        found = rules.read_all("bounded", text, 100, variant) catch problem {
+          expect problem is :circular(_) | :missing_set(_) | :missing_variant(_)
+            and not rules.check().is_empty()
+          []
+        }
+
+        expect found == expected
+      }
+    }
+  }
+}
+
+test "reading finds exactly the negative numbers that the model spells so" (seed: u64) {
+  var rng = random.new(seed)
+  table = Recipe { base: :small, has_marks: each(false, true) }.table(edit rng)
+
+  // Here it's the negative numbers that are bounded, by giving each an exception.
+  var source = table.source + "\nset mirror"
+  for magnitude in 1..=20 { source.add("\n=-{magnitude}: <n a>") }
+  rules = spellout.parse(source)
+  for text, all in spellings(table, "a", "plain", around_zero(20)) {
+    expected = numbers_of(all).filter(number => number > 0).map(number => -number)
+    if not expected.is_empty() { expect rules.read_all("mirror", text, 100) == expected }
+  }
 }
 
 const window_size = 12
@@ -52,7 +99,7 @@ fn read_through_window(seed: u64, has_marks: Bool = false) {
     variant,
     List.filled_by(window_size, at => low + at),
   ) {
-    expect rules.read_all("window", text, 100, variant) == all.map(found => Int(found.number))
+    expect rules.read_all("window", text, 100, variant) == numbers_of(all)
   }
 }
 
