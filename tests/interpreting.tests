@@ -1,7 +1,6 @@
 // Interprets texts as a user of the package would.
 
-import random { Rng }
-import spellout { Missing, Rules }
+import spellout { Missing }
 import ./helpers/tables { english, roman, russian, small }
 
 test "capitals and how a join is typed don't matter, except to reading" {
@@ -13,34 +12,6 @@ test "capitals and how a join is typed don't matter, except to reading" {
   expect rules.interpret("cardinal", "One Thousand, Two Hundred Fifty").number == 1250
   expect rules.interpret("cardinal", "One thousand two hundred").number == 1200
   expect rules.read("cardinal", "Twenty-One") fails :unreadable
-}
-
-test "an English range or list isn't taken for a number" {
-  (text, part) = each(
-    ("fifty - one hundred", "one hundred"),
-    ("fifty--one hundred", "one hundred"),
-    ("twenty, five hundred", "five hundred"),
-    ("TWENTY - ONE", "ONE"),
-    ("one hundred, two", "two"),
-    ("one thousand - five", "five"),
-  )
-
-  expect spellout.parse(english).interpret("cardinal", text) fails :not_understood(part)
-}
-
-test "English accepts any join, and a pause after a thousand or more" {
-  (set, text, number) = each(
-    ("cardinal", "Twenty one", 21),
-    ("cardinal", "twenty- one", 21),
-    ("cardinal", "fifty-one hundred", 5100),
-    ("cardinal", "One Thousand, Two Hundred Fifty", 1250),
-    ("cardinal", "one thousand ,five", 1005),
-    ("cardinal", "two million, and one", 2_000_001),
-    ("ordinal", "one thousand, first", 1001),
-  )
-
-  rules = spellout.parse(english)
-  expect rules.interpret(set, text).number == number and rules.check().is_empty()
 }
 
 test "a comma or a dash isn't a minus sign" {
@@ -227,119 +198,4 @@ test "the numbers that have no spelling aren't tried one by one" {
   expect unspelled.interpret("s", "x", max_steps: 200) fails :not_understood("x")
   looping = small("set s / {heading}: a<n t> / also: x / set t / 0: <n>")
   expect looping.interpret("s", "x", max_steps: 200) fails :circular(_)
-}
-
-test "English accepts \"and\", and counting in hundreds" {
-  (set, text, number) = each(
-    ("cardinal", "one hundred and five", 105),
-    ("cardinal", "two thousand and five", 2005),
-    ("cardinal", "minus one hundred and five thousand", -105_000),
-    ("cardinal", "twelve hundred and five", 1205),
-    ("cardinal", "one million and twelve hundred", 1_001_200),
-    ("ordinal", "One hundred and first", 101),
-    ("ordinal", "nineteen hundredth", 1900),
-  )
-
-  rules = spellout.parse(english)
-  found = rules.interpret(set, text)
-  expect found.number == number and found.spelling == rules.spell(set, number).text
-  expect rules.spell("cardinal", 1205).text == "one thousand two hundred five"
-}
-
-test "English accepts no other \"and\", and no other count of hundreds" {
-  (text, part) = each(
-    ("ten hundred", "hundred"),
-    ("one hundred one hundred", "hundred"),
-    ("twelve hundred thousand", "thousand"),
-    ("one thousand twelve hundred", "hundred"),
-    ("one hundred and zero", "and zero"),
-    ("twenty and one", "and one"),
-  )
-
-  expect spellout.parse(english).interpret("cardinal", text) fails :not_understood(part)
-}
-
-// A text in capitals is never an exact spelling, so it would be ambiguous if another number fitted.
-fn expect_only(rules: Rules, set: Str, text: Str, number: Int) {
-  expect rules.interpret(set, text.upper_ascii()).number == number
-}
-
-test "each English count of hundreds fits one number, with or without a remainder" {
-  rules = spellout.parse(english)
-  (set, ending) = each(("cardinal", ""), ("ordinal", "th"))
-  for count in 11..100 {
-    hundreds = "{rules.spell("cardinal", count).text} hundred"
-    expect_only(rules, set, hundreds + ending, 100 * count)
-    for (remainder, joint) in [(1, " "), (99, " and "), (count, " "), (count - 10, " and ")] {
-      expect_only(
-        rules,
-        set,
-        hundreds + joint + rules.spell(set, remainder).text,
-        100 * count + remainder,
-      )
-    }
-  }
-}
-
-const scales: List<Text> = [
-  "thousand", "million", "billion", "trillion", "quadrillion", "quintillion",
-]
-
-// Says a positive number in any of the ways that English has to accept.
-fn said(rules: Rules, set: Str, number: Int, edit rng: Rng) -> Text {
-  if number < 100 { return rules.spell(set, number).text }
-  in_hundreds = number < 1000 or (1100 <= number < 10_000 and rng.below(2) == 0)
-  groups = ("{number}".size - 1) / 3
-  (unit, name) = if in_hundreds {
-    (100, "hundred")
-  } else {
-    (Int(1000).pow(groups), scales[groups - 1][..])
-  }
-
-  head = "{said(rules, "cardinal", number / unit, edit rng)} {name}"
-  if number % unit == 0 {
-    return if set == "ordinal" { head + "th" } else { head }
-  }
-
-  pause = if not in_hundreds and rng.below(2) == 0 { "," } else { "" }
-  head + pause + [" ", " and "][rng.below(2)] + said(rules, set, number % unit, edit rng)
-}
-
-// Runs of zeros are what bring the names next to each other.
-fn number_with_zeros(edit rng: Rng) -> Int {
-  var number = 1 + rng.below(8)
-  for _ in 0..rng.below(19) { number = number * 10 + rng.below(2) * rng.below(10) }
-  number
-}
-
-test "no English text fits two numbers" (seed: u64) {
-  var rng = random.new(seed)
-  number = number_with_zeros(edit rng)
-  rules = spellout.parse(english)
-  for set in ["cardinal", "ordinal"] {
-    expect_only(rules, set, said(rules, set, number, edit rng), number)
-  }
-
-  expect_only(rules, "cardinal", "minus " + said(rules, "cardinal", number, edit rng), -number)
-}
-
-test "English has no dash, and a pause only after a thousand or more" (seed: u64) {
-  var rng = random.new(seed)
-  number = number_with_zeros(edit rng)
-  rules = spellout.parse(english)
-  set = ["cardinal", "ordinal"][rng.below(2)]
-  text = said(rules, set, number, edit rng).replace(",", "").replace("-", " ")
-  words = text.words().list()
-  for at in rng.sample(List.filled_by(words.size - 1, n => n + 1), min(words.size - 1, 4)) {
-    (before, after) = (words[..at].join(" "), words[at..].join(" "))
-    dash = [" - ", "--", " -", "- -"][rng.below(4)]
-    expect rules.interpret(set, before + dash + after) fails :not_understood(_)
-
-    paused = before + [", ", ",", " , ", "-,"][rng.below(4)] + after
-    if scales.has(words[at - 1]) {
-      expect rules.interpret(set, paused).number == number
-    } else {
-      expect rules.interpret(set, paused) fails :not_understood(_)
-    }
-  }
 }

@@ -1,63 +1,11 @@
-// Tries the sample tables as a user of the package would.
+// Tries the sample tables as a user of the package would. The tests of the English table alone are
+// in english.tests.
 
 import spellout
 import ./helpers/round_trips { expect_round_trips }
 import ./helpers/tables { chinese, english, roman, russian, spanish }
 
 expect spellout.parse(each(english, roman, spanish, russian, chinese)).check().is_empty()
-
-test "English cardinals and ordinals are spelled and read back" {
-  rules = spellout.parse(english)
-  expect_round_trips(rules, "cardinal", "plain", [
-    (0, "zero"),
-    (-42, "minus forty-two"),
-    (1_000_001, "one million one"),
-    (987_654, "nine hundred eighty-seven thousand six hundred fifty-four"),
-    (
-      Int.min_value(),
-      "minus nine quintillion two hundred twenty-three quadrillion three hundred seventy-two trillion thirty-six billion eight hundred fifty-four million seven hundred seventy-five thousand eight hundred eight",
-    ),
-  ])
-
-  expect_round_trips(rules, "ordinal", "plain", [
-    (12, "twelfth"),
-    (19, "nineteenth"),
-    (40, "fortieth"),
-    (101, "one hundred first"),
-    (21_000, "twenty-one thousandth"),
-  ])
-
-  expect_round_trips(rules, "short-ordinal", "plain", [
-    (1, "1st"),
-    (22, "22nd"),
-    (113, "113th"),
-    (1003, "1003rd"),
-  ])
-}
-
-test "an English sentence is spelled, read back and interpreted with its capital" {
-  rules = spellout.parse(english)
-  expect_round_trips(rules, "sentence", "plain", [
-    (0, "Zero"),
-    (21, "Twenty-one"),
-    (1250, "One thousand two hundred fifty"),
-    (-5, "Minus five"),
-  ])
-
-  expect_round_trips(rules, "cardinal", "plain", [(21, "twenty-one")])
-  expect rules.interpret("sentence", "twelve hundred and five").spelling
-    == "One thousand two hundred five"
-}
-
-test "an English sentence is the cardinal with a capital" (number: Int) {
-  rules = spellout.parse(english)
-  for tried in [number, Int.min_value(), Int.max_value()] {
-    cardinal = rules.spell("cardinal", tried).text
-    expect_round_trips(rules, "sentence", "plain", [
-      (tried, cardinal[..1].upper_ascii() + cardinal[1..]),
-    ])
-  }
-}
 
 test "Spanish is spelled and read back, in both genders" {
   rules = spellout.parse(spanish)
