@@ -1,5 +1,3 @@
-import ./tests/helpers/tables { chain }
-
 const in_words = """
   set words
     negative: minus <n>
@@ -91,51 +89,6 @@ test "a long text counts toward the steps" {
   rules = parse("set a\n0: {"x".repeat(1000)}\n2/2: <q><q>")
   expect rules.spell("a", 1, max_steps: 11).text.size == 1000
   expect rules.spell("a", 8, max_steps: 100) fails :too_many_steps(100)
-}
-
-test "handoffs can be nested a thousand deep" {
-  rules = parse(chain(1001, "0: x"))
-  expect rules.spell("s1", 0).explain().lines().size == 1000
-  expect rules.read_all("s1", "x", 2) == [0, 1]
-  expect rules.spell("s0", 0) fails :too_deep
-  expect rules.read("s0", "x") fails :too_deep
-}
-
-fn ring(links: Size) -> Rules { parse(chain(links, "0: <n s0>")) }
-
-test "a loop of a thousand links is named, and a longer one only by the check" {
-  longest = ring(1000)
-  expect longest.check() is [:circular(found)]
-    and found.links.map(link => link.line) == List.filled_by(1000, n => 2 * n + 2)
-    and longest.spell("s7", 0) fails :circular(found)
-    and longest.read("s7", "x") fails :circular(found)
-
-  longer = ring(1001)
-  expect longer.check() is [:circular(found)] and found.links.size == 1001
-  expect longer.spell("s7", 0) fails :too_deep
-  expect longer.read("s7", "x") fails :too_deep
-}
-
-test "reading names a long loop whose rows start at different numbers" {
-  rules = parse(chain(501, "5: <n s0>").replace_first("0: <n s1>", "=0: zero\n1: <n s1>"))
-  expect rules.read("s0", "zero") == 0
-  expect rules.spell("s0", 5) fails :circular(found)
-    and rules.read("s0", "x") fails :circular(found)
-}
-
-type Place = Int where 0 <= it < 1000
-
-test "reading names any loop that spelling does" (narrow: Place, start: u8, by_remainder: Bool) {
-  links = each(1, 2, 500, 501, 999, 1000)
-  sets = List.filled_by(links, n => {
-    handoff = "<{if by_remainder and n % 2 == 0 { "r" } else { "n" }} s{(n + 1) % links}>"
-    heading = if n == links - 1 - narrow % links { Int(start) + 1 } else { 0 }
-    "set s{n}\n{heading}/1000: {handoff}\n{1000 - n % 7}: <none>\n"
-  })
-
-  rules = parse(sets.join(""))
-  expect rules.spell("s0", Int(start) + 1) fails :circular(found)
-    and rules.read("s0", "x") fails :circular(found)
 }
 
 const gendered = """

@@ -2,9 +2,8 @@
 
 import spellout
 import tasks
+import ./helpers/modest_limits { interpret_modestly, modest }
 import ./helpers/tables { chain, lines }
-
-const modest = tasks.Limits { cpu: :total(20s), memory: 256 << 20 }
 
 fn report(source: Str) -> List<Text> {
   tasks.isolated(limits: modest, () => spellout.parse(source).check().map(found => Text("{found}")))
@@ -103,28 +102,6 @@ test "no part of a table makes reading's steps slow by being large" {
   }
 
   expect read_modestly(source, text).starts_with(answer)
-}
-
-fn interpret_modestly(source: Str, text: Str) -> Text {
-  tasks.isolated(limits: modest, () => {
-    rules = spellout.parse(source)
-    Text("{rules.interpret("s0", text).number}") catch problem { "{problem}" }
-  })
-}
-
-fn chain_with_also(sets: Size) -> Text {
-  chain(sets, "=5: x\nalso: y", link: "0: <n NEXT>" + "\nalso: <n NEXT>".repeat(3))
-}
-
-test "an accepted text can be nested a thousand deep" {
-  expect interpret_modestly(chain_with_also(1000), "Y") == "5"
-  expect interpret_modestly(chain_with_also(1001), "Y") == "handoffs are nested more than 1000 deep"
-}
-
-test "a capital reaches through a thousand marked handoffs" {
-  rules = spellout.parse(chain_with_also(1000).replace(">", " ^>"))
-  expect rules.spell("s0", 5).text == "X" and rules.read("s0", "X") == 5
-  expect rules.interpret("s0", "y").derivation.text == "Y"
 }
 
 test "marks don't multiply the ways to search for the numbers that have a spelling" {

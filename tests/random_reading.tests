@@ -186,3 +186,22 @@ test "reading from a set with no bounds nearly always finishes, and reaches each
     expect found.count(each => each.number == end) >= 10
   }
 }
+
+type LinkIndex = Int where 0 <= it < 1000
+
+test "reading names any loop that spelling does" (
+  narrow: LinkIndex,
+  start: u8,
+  by_remainder: Bool,
+) {
+  links = each(1, 2, 500, 501, 999, 1000)
+  sets = List.filled_by(links, n => {
+    handoff = "<{if by_remainder and n % 2 == 0 { "r" } else { "n" }} s{(n + 1) % links}>"
+    heading = if n == links - 1 - narrow % links { Int(start) + 1 } else { 0 }
+    "set s{n}\n{heading}/1000: {handoff}\n{1000 - n % 7}: <none>\n"
+  })
+
+  rules = spellout.parse(sets.join(""))
+  expect rules.spell("s0", Int(start) + 1) fails :circular(found)
+    and rules.read("s0", "x") fails :circular(found)
+}
