@@ -91,6 +91,23 @@ test "a long text counts toward the steps" {
   expect rules.spell("a", 8, max_steps: 100) fails :too_many_steps(100)
 }
 
+test "with no steps to spend, each call names its limit, but a check that needs none passes" {
+  rules = parse("set s\n=1: a")
+  max_steps = each(0, -1)
+  expect rules.spell("s", 1, plain, max_steps) fails :too_many_steps(max_steps)
+  expect rules.read("s", "a", plain, max_steps) fails :too_many_steps(max_steps)
+  expect rules.interpret("s", "A", plain, max_steps) fails :too_many_steps(max_steps)
+  expect rules.check(max_steps).is_empty()
+}
+
+test "a table that passes the check may leave a number unspelled, or spell two alike" {
+  rules = parse("set s\n0: x\n100: <q t> hundred\nset t\n5: five")
+  expect rules.check().is_empty()
+  expect failure_text(rules, "s", 100) == "t has no spelling for 1"
+  expect rules.spell("s", 500).text == "five hundred"
+  expect rules.read("s", "five hundred") fails problem and "{problem}" == "that could be 500 or 501"
+}
+
 const gendered = """
   set words
     1: uno

@@ -86,6 +86,20 @@ test "English accepts any join, and a pause after a thousand or more" {
   expect rules.interpret(set, text).number == number and rules.check().is_empty()
 }
 
+test "English pauses go with a sign, a capital, \"and\" and counting in hundreds" {
+  rules = spellout.parse(english)
+  found = rules.interpret("sentence", "minus one million, two thousand, and three")
+  expect found.number == -1_002_003 and found.spelling == "Minus one million two thousand three"
+  expect rules.interpret("ordinal", "two million, twelve hundredth").number == 2_001_200
+}
+
+test "an English pause can't follow \"hundred\" or \"and\", and is never read" {
+  rules = spellout.parse(english)
+  expect rules.interpret("cardinal", "twelve hundred, five") fails :not_understood("five")
+  expect rules.interpret("cardinal", "one thousand and, five") fails :not_understood("and, five")
+  expect rules.read("cardinal", "one thousand, five") fails :unreadable
+}
+
 test "English accepts \"and\", and counting in hundreds" {
   (set, text, number) = each(
     ("cardinal", "one hundred and five", 105),

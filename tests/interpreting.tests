@@ -134,6 +134,13 @@ test "an also line counts only where its wording would be used" {
   expect rules.interpret("s", "veinte un", "f") fails :not_understood("un")
 }
 
+test "an also line's own divisor decides its brackets" {
+  rules = small("set s / =1: one / 20: twenty[-<r>] / also/7: weeks[ and <r>] / 22: <none>")
+  found = rules.interpret("s", "weeks")
+  expect found.number == 21 and found.spelling == "twenty-one"
+  expect rules.interpret("s", "weeks and one") fails :not_understood("and one")
+}
+
 test "the spelling's own derivation is given if it's alike" {
   rules = small(`set s / =1: "<n t> " / also: a / set t / 0: b / also: A / =1: a / also: A`)
   expect rules.interpret("s", "A").derivation == rules.spell("s", 1)
