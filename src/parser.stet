@@ -10,126 +10,184 @@ SyntaxError is Shown {
   fn text(self) -> Text { "line {@line}: {@message}" }
 }
 
-// `commented_owner` is the commented-out line that this one would belong to, were that restored.
-data Line { number: Int, text: Str, commented_owner: Int? = none }
+// `set` holds the set's name, which hasn't been checked.
+type Kind = blank | comment | set(Str) | row | variant | also
 
-// A line that starts a set or a row, and the variant lines and also lines that follow it.
-data Entry { line: Line, lines_below: List<Line> }
+// A line cut at its first colon. In "80/20: quatre-vingt", the `head` is "80/20", and a slash
+// divides that into the `label` and the `divisor`.
+data Line { number: Int, kind: Kind, head: Str, label: Str, divisor: Str?, wording: Str? }
 
-fn Line.error(self, message: Str) -> SyntaxError { SyntaxError { line: @number, message } }
+// This is the one place that decides what kind of line a text is.
+fn Line.new(number: Int, untrimmed: Str) -> Line {
+  text = untrimmed.trim()
+  (head, wording) = text.cut(':')
+  (before_slash, divisor) = head.cut('/')
+  label = before_slash.trim()
+  kind: Kind = match text.bytes {
+    [] => :blank
+    ['#', ..] => :comment
+    ['@', ..] => :variant
+    _ if label == "also" => :also
+    else => if text.words().list() is ["set", name] { :set(name) } else { :row }
+  }
 
-fn Line.is_also(self) -> Bool {
-  @text.starts_with("also") and @text.cut(':').0.cut('/').0.trim() == "also"
+  Line { number, kind, head, label, divisor, wording }
 }
 
-fn Line.misplaced(self) -> SyntaxError {
-  @error("{if @is_also() { "an also line" } else { "a variant" }} has to follow a row")
+// `expected` describes the line, for the message if it has no colon.
+fn Line.after_colon(self, expected: Str) -> Str fails Malformed {
+  from self
+
+  @wording else fail Malformed { message: "expected {expected}" }
+}
+
+fn Line.divisor_or(self, usual: Divisor) -> Divisor fails Malformed {
+  written = @divisor else return usual
+  Divisor.of(parse_number(written.trim()))
+    else fail Malformed { message: "a divisor has to be at least 2" }
 }
 
 pub fn parse(source: Str) -> Table fails SyntaxError {
-  var rows_of = Map<Text, List<Row>>(), variants = Set.of([Text(rule_set.plain)])
-  var also = Map<Int, List<Row>>(), open_set: Text? = none
-  for entry in entries(source) {
-    line = entry.line
-    if line.text.words().list() is ["set", word] {
-      name = template.parse_name(word) catch error { fail line.error(error.message) }
-      if rows_of.has(name) { fail line.error("there's already a set named {name}") }
-      if entry.lines_below is [first, ..] { fail first.misplaced() }
-      rows_of[name] = []
-      open_set = name
-    } else {
-      name = open_set else fail line.error("expected \"set NAME\"")
-      row = parse_entry(entry, name, edit also)
-      variants.extend(row.variants.keys())
-      rows_of[name].push(row)
+  var parser = Parser {}
+
+  // Some editors begin a file with a byte order mark.
+  for index, text in source.trim_prefix("\u{feff}").lines() {
+    line = Line.new(index + 1, text)
+    parser.add(line) catch error {
+      fail SyntaxError { line: line.number, message: error.message }
     }
   }
 
   var sets = Map<Text, RuleSet>()
-  for name, rows in take rows_of {
+  for WrittenSet { name, rows } in take parser.sets {
     sets[name] = RuleSet.of(rows) catch duplicate { fail duplicate_error(duplicate) }
   }
 
-  Table { sets, variants, also }
+  Table { sets, variants: take parser.variants, also: take parser.also }
 }
 
-fn entries(source: Str) -> List<Entry> fails SyntaxError {
-  var found = List<Entry>()
+// The rows are in the order of their lines, and may have duplicates.
+data WrittenSet { name: Text, rows: List<Row> = [] }
 
-  // The commented-out lines that a variant line and an also line would now belong to.
-  var commented_row: Int? = none, commented_wording: Int? = none
+// What the lines so far have given. The next line can only add to the last set, or its last row.
+type Parser {
+  sets: List<WrittenSet> = [],
+  set_names: Set<Text> = Set(),
+  variants: Set<Text> = Set.of([Text(rule_set.plain)]),
+  also: Map<Int, List<Row>> = Map(),
 
-  // Some editors begin a file with a byte order mark.
-  for index, untrimmed in source.trim_prefix("\u{feff}").lines() {
-    line = Line { number: index + 1, text: untrimmed.trim() }
-    if line.text.starts_with("#") {
-      kind = commented_out(line.text) else continue
-      commented_wording = line.number
-      if kind is :row { commented_row = line.number }
-    } else if line.text.starts_with("@") or line.is_also() {
-      edit above = found.last() else fail line.misplaced()
-      commented_owner = if line.is_also() { commented_wording } else { commented_row }
-      above.lines_below.push(Line { ..line, commented_owner })
-      commented_wording = none
-    } else if not line.text.is_empty() {
-      found.push(Entry { line, lines_below: [] })
-      commented_row = none
-      commented_wording = none
-    }
+  // The wording that an also line would belong to. It's none until the set has a row.
+  last_wording: Form? = none,
+  commented: CommentedOwners = CommentedOwners {},
+}
+
+fn Parser.add(edit self, line: Line) fails Malformed {
+  match line.kind {
+    :blank => {}
+    :comment => @commented.note(line)
+    :set(name) => @add_set(name)
+    :row => @add_row(line)
+    :variant => @add_variants(line)
+    :also => @add_also(line)
+  }
+}
+
+fn Parser.add_set(edit self, word: Str) fails Malformed {
+  name = template.parse_name(word)
+  if not @set_names.add(name) {
+    fail Malformed { message: "there's already a set named {name}" }
   }
 
-  found
+  @sets.push(WrittenSet { name })
+  @last_wording = none
+  @commented = CommentedOwners {}
 }
 
-type CommentedOut = row | variant
+// Adds a line such as "80/20: quatre-vingt[-<r>|s]" or "=100: cien".
+fn Parser.add_row(edit self, line: Line) fails Malformed {
+  edit set = @sets.last() else fail Malformed { message: `expected "set NAME"` }
+  wording = line.after_colon(`"set NAME" or "START: WORDING"`)
+  (heading, divisor) = line.heading_and_divisor()
+  form = Form.new(template.parse(wording, set.name), line.number)
+  set.rows.push(Row { heading, divisor, plain: form })
+  @last_wording = form
+  @commented = CommentedOwners {}
+}
+
+fn Line.heading_and_divisor(self) -> (Heading, Divisor) fails Malformed {
+  heading = parse_heading(@label)
+  (heading, @divisor_or(default_divisor(heading)))
+}
+
+// Adds a line such as "@feminine @neuter: una" to the row above it.
+fn Parser.add_variants(edit self, line: Line) fails Malformed {
+  if @last_wording is none { fail Malformed { message: "a variant has to follow a row" } }
+  refuse_commented_owner(@commented.of_variant)
+  edit set = @sets[@sets.size - 1]
+  edit row = set.rows[set.rows.size - 1]
+  form = Form.new(template.parse(line.after_colon(`"@VARIANT: WORDING"`), set.name), line.number)
+  for word in line.head.words() {
+    name = template.parse_variant(word)
+    if name == rule_set.plain or row.variants.has(name) {
+      fail Malformed { message: "line {row.form(name).line} already has the {name} wording" }
+    }
+
+    @variants.add(name)
+    row.variants[name] = form
+  }
+
+  @last_wording = form
+  @commented = CommentedOwners {}
+}
+
+// Adds a line such as "also/100: <q> hundred" to the wording above it.
+fn Parser.add_also(edit self, line: Line) fails Malformed {
+  above = @last_wording else fail Malformed { message: "an also line has to follow a row" }
+  refuse_commented_owner(@commented.of_also)
+  wording = line.after_colon(`"also: WORDING"`)
+  if above.template is :refusal {
+    fail Malformed { message: "an also line can't be under a <none>" }
+  }
+
+  set = @sets[@sets.size - 1]
+  row = set.rows[set.rows.size - 1]
+  divisor = line.divisor_or(row.divisor)
+  form = Form.new(template.parse(wording, set.name), line.number)
+  if form.template is :refusal { fail Malformed { message: "an also line can't be <none>" } }
+  @also.get_or_insert(above.line, []).push(Row { heading: row.heading, divisor, plain: form })
+}
+
+// The commented-out lines that a variant line and an also line would now belong to, were those
+// restored.
+data CommentedOwners { of_variant: Int? = none, of_also: Int? = none }
 
 const comment_marks = ascii_set("# \t")
 
-// Returns the kind of line that a comment would be without its marks, if that's valid up to its
-// first colon.
-fn commented_out(comment: Str) -> CommentedOut? {
-  start = comment.bytes.skip(0, comment_marks)
-  head = comment[start..=try comment.find(':')].trim()
-  {
-    if head.starts_with("@") {
-      var any_row = parse_row("0:", "", 0)
-      _ = add_variants(edit any_row, head, "", 0)
-      CommentedOut.variant
-    } else {
-      _ = parse_row(head, "", 0)
-      CommentedOut.row
+// A comment counts as a commented-out line if, without its marks, it's valid up to its first colon.
+fn CommentedOwners.note(edit self, comment: Line) {
+  if comment.wording is none { return }
+  line = Line.new(comment.number, comment.head[comment.head.bytes.skip(0, comment_marks)..])
+  match line.kind {
+    :row => {
+      _ = line.heading_and_divisor() catch _ { return }
+      self = CommentedOwners { of_variant: line.number, of_also: line.number }
     }
-  } catch Malformed(_) {
-    return none
+    :variant => if line.names_variants() { @of_also = line.number }
+    else => {}
   }
 }
 
-fn parse_entry(entry: Entry, own_set: Str, edit also: Map<Int, List<Row>>) -> Row
-    fails SyntaxError {
-  var row = parse_row(entry.line.text, own_set, entry.line.number) catch error {
-    fail entry.line.error(error.message)
+// Returns whether a row that had no variants yet could take all those that this line names.
+fn Line.names_variants(self) -> Bool {
+  var names = Set.of([Text(rule_set.plain)])
+  @head.words().all(word => names.add(template.parse_variant(word))) catch _ { false }
+}
+
+// Otherwise the line would silently go to the row or the wording above its own.
+fn refuse_commented_owner(owner: Int?) fails Malformed {
+  if owner is some(line) {
+    fail Malformed { message: "this would belong to line {line}, which is commented out" }
   }
-
-  var above = row.plain
-  for line in entry.lines_below {
-    if line.commented_owner is some(owner) {
-      fail line.error("this would belong to line {owner}, which is commented out")
-    }
-
-    if line.is_also() {
-      other = parse_also(row, above, line.text, own_set, line.number) catch error {
-        fail line.error(error.message)
-      }
-
-      also.get_or_insert(above.line, []).push(other)
-    } else {
-      above = add_variants(edit row, line.text, own_set, line.number) catch error {
-        fail line.error(error.message)
-      }
-    }
-  }
-
-  row
 }
 
 fn duplicate_error(duplicate: Duplicate) -> SyntaxError {
@@ -141,63 +199,6 @@ fn duplicate_error(duplicate: Duplicate) -> SyntaxError {
 
   message = "line {duplicate.first_line} already has {kind}"
   SyntaxError { line: duplicate.second_line, message }
-}
-
-// Parses a line such as "80/20: quatre-vingt[-<r>|s]" or "=100: cien".
-fn parse_row(text: Str, own_set: Str, line: Int) -> Row fails Malformed {
-  (before_colon, after_colon) = text.cut(':')
-  wording = after_colon
-    else fail Malformed { message: "expected \"set NAME\" or \"START: WORDING\"" }
-  (heading_text, divisor_text) = before_colon.cut('/')
-  heading = parse_heading(heading_text.trim())
-  divisor = if divisor_text is some(written) {
-    parse_divisor(written)
-  } else {
-    default_divisor(heading)
-  }
-
-  Row { heading, divisor, plain: Form.new(template.parse(wording, own_set), line) }
-}
-
-// Parses a line such as "@feminine @neuter: una" into the row above it, and returns its wording.
-fn add_variants(edit row: Row, text: Str, own_set: Str, line: Int) -> Form fails Malformed {
-  (names, after_colon) = text.cut(':')
-  wording = after_colon else fail Malformed { message: "expected \"@VARIANT: WORDING\"" }
-  form = Form.new(template.parse(wording, own_set), line)
-  for word in names.words() {
-    name = template.parse_variant(word)
-    if name == rule_set.plain or row.variants.has(name) {
-      fail Malformed { message: "line {row.form(name).line} already has the {name} wording" }
-    }
-
-    row.variants[name] = form
-  }
-
-  form
-}
-
-// Parses a line such as "also/100: <q> hundred", which is under one of a row's wordings.
-fn parse_also(row: Row, above: Form, text: Str, own_set: Str, line: Int) -> Row fails Malformed {
-  (before_colon, after_colon) = text.cut(':')
-  wording = after_colon else fail Malformed { message: "expected \"also: WORDING\"" }
-  if above.template is :refusal {
-    fail Malformed { message: "an also line can't be under a <none>" }
-  }
-
-  divisor = if before_colon.cut('/').1 is some(written) {
-    parse_divisor(written)
-  } else {
-    row.divisor
-  }
-
-  form = Form.new(template.parse(wording, own_set), line)
-  if form.template is :refusal { fail Malformed { message: "an also line can't be <none>" } }
-  Row { heading: row.heading, divisor, plain: form }
-}
-
-fn parse_divisor(text: Str) -> Divisor fails Malformed {
-  Divisor.of(parse_number(text.trim()))
-    else fail Malformed { message: "a divisor has to be at least 2" }
 }
 
 fn parse_heading(text: Str) -> Heading fails Malformed {
