@@ -93,10 +93,13 @@ pub fn Row.has_remainder(self, number: Number) -> Bool { @operand(:remainder, nu
 
 // Returns what the row hands on for a number. The sign is left for the row's own words to express.
 pub fn Row.operand(self, operand: Operand, number: Number) -> Number {
-  magnitude = number.abs()
+  operand_of(number.abs(), operand, @divisor)
+}
+
+pub fn operand_of(magnitude: i128, operand: Operand, divisor: Divisor) -> i128 {
   match operand {
-    :quotient => magnitude / @divisor
-    :remainder => magnitude % @divisor
+    :quotient => magnitude / divisor
+    :remainder => magnitude % divisor
     :whole => magnitude
   }
 }
