@@ -5,12 +5,13 @@ pub module
 import ./src/alike
 import ./src/checking
 import ./src/derivation
-import ./src/failing { Request }
+import ./src/failing
 import ./src/interpreting
 import ./src/meaning
 import ./src/parser
 import ./src/problem
 import ./src/reading
+import ./src/request { Request }
 import ./src/rule_set
 import ./src/spelling
 import ./src/template
@@ -70,30 +71,28 @@ pub fn Rules.spell(
   variant: Str = plain,
   max_steps: Int = default_max_steps,
 ) -> Derivation fails Problem {
+  spec asked = Request { set, variant, number }
   claim terminates
-  claim if succeeds { meaning.spells(result, @table, set, variant, number) }
+  claim if succeeds { meaning.spells(result, @table, asked) }
   claim if fails failure {
-    failure == :too_many_steps(max_steps)
-      or failing.runs_into(@table, Request { set, variant, number }, failure)
+    failure == :too_many_steps(max_steps) or failing.runs_into(@table, asked, failure)
   }
 
   claim if succeeds { meaning.steps(result) <= max_steps }
   claim if fails :too_many_steps(_) {
     every found: Derivation {
-      if meaning.spells(found, @table, set, variant, number) { meaning.steps(found) > max_steps }
+      if meaning.spells(found, @table, asked) { meaning.steps(found) > max_steps }
     }
   }
 
   // Only a limit keeps a caller from a spelling that the table has.
-  claim if failing.has_spelling(@table, Request { set, variant, number }) {
+  claim if failing.has_spelling(@table, asked) {
     succeeds or fails :too_deep | :too_many_steps(_)
   } by {
-    if fails failure {
-      failing.only_depth_stops_a_spelling(@table, Request { set, variant, number }, failure)
-    }
+    if fails failure { failing.only_depth_stops_a_spelling(@table, asked, failure) }
   }
 
-  spelling.spell(@table, set, variant, number, max_steps)
+  spelling.spell(@table, Request { set, variant, number }, max_steps)
 }
 
 // Returns the one number that spells to exactly this text. It fails if none does, or several do.
@@ -163,13 +162,13 @@ pub fn Rules.interpret(
 ) -> Interpretation fails Problem {
   claim terminates
   claim if succeeds {
-    meaning.is_spelling(result.spelling, @table, set, variant, result.number)
+    meaning.is_spelling(result.spelling, @table, Request { set, variant, number: result.number })
   }
 
   claim if succeeds { alike.are_alike(result.derivation.text, text) }
   claim if succeeds {
     if alike.are_alike(result.spelling, text) {
-      meaning.spells(result.derivation, @table, set, variant, result.number)
+      meaning.spells(result.derivation, @table, Request { set, variant, number: result.number })
     } else {
       meaning.accepts(
         result.derivation,

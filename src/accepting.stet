@@ -2,11 +2,11 @@
 
 import ./capitals
 import ./derivation { Derivation, Part }
-import ./failing { Request }
 import ./meaning
 import ./number_sets { Id, NumberSets }
 import ./problem { Budget, Problem }
-import ./rule_set { Number, Table }
+import ./request { Request }
+import ./rule_set { Table }
 
 // `among` is the set that the number matched in. Its patterns say which wording was chosen, and
 // what each handoff matched in. `above` has the requests that are waiting for this one.
@@ -21,6 +21,7 @@ pub fn derive(
   edit above: List<Request>,
   edit budget: Budget,
 ) -> Derivation fails Problem | TooDeep {
+  from table, here
   max_depth problem.max_nesting
   claim if succeeds { above == old above }
   claim if succeeds {
@@ -49,8 +50,7 @@ pub fn derive(
         table,
         pieces[at],
         row,
-        here.variant,
-        here.number,
+        here,
         path,
         meaning.is_due(wants_capital, parts, at),
       )
@@ -60,12 +60,7 @@ pub fn derive(
     part: Part = match piece {
       :literal(words) => :literal(if is_capital_due { capitals.capitalized(words) } else { words })
       :handoff(to) => {
-        handed = Request {
-          set: to.set,
-          variant: to.variant_from(here.variant),
-          number: row.operand(to.operand, here.number),
-        }
-
+        handed = here.handed_on(row, to)
         matched = pattern.conditions[handoffs].set
         handoffs += 1
         inner = derive(

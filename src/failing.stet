@@ -5,10 +5,9 @@ part proofs/failing
 import ./derivation { Derivation }
 import ./meaning
 import ./problem { Link, Loop, Problem }
+import ./request { Request }
 import ./rule_set { Number, Table }
-import ./spelling { Waiting }
-
-pub data Request { set: Text, variant: Text, number: Number }
+import ./spelling { Asker }
 
 pub spec fn request_of(link: Link, number: Number) -> Request {
   Request { set: link.set, variant: link.variant, number }
@@ -16,15 +15,7 @@ pub spec fn request_of(link: Link, number: Number) -> Request {
 
 // With a capital or without.
 pub spec fn answers(found: Derivation, table: Table, request: Request) -> Bool {
-  meaning.spells(found, table, request.set, request.variant, request.number)
-    or meaning.derives(
-      found,
-      table,
-      request.set,
-      request.variant,
-      request.number,
-      has_capital: true,
-    )
+  meaning.spells(found, table, request) or meaning.derives(found, table, request, has_capital: true)
 }
 
 pub spec fn has_spelling(table: Table, request: Request) -> Bool {
@@ -33,7 +24,7 @@ pub spec fn has_spelling(table: Table, request: Request) -> Bool {
 
 // Handoffs lead from what was asked for to a place that has this problem.
 pub spec fn runs_into(table: Table, asked: Request, failure: Problem) -> Bool {
-  any path: List<Waiting> {
+  any path: List<Asker> {
     any here: Request {
       leads(table, asked, path, here) and stops(table, path, here, failure)
     }
@@ -41,8 +32,8 @@ pub spec fn runs_into(table: Table, asked: Request, failure: Problem) -> Bool {
 }
 
 // The problem is true of `here`, which the path led to.
-pub spec fn stops(table: Table, path: [Waiting], here: Request, failure: Problem) -> Bool {
-  line = path.last()?.link.line
+pub spec fn stops(table: Table, path: [Asker], here: Request, failure: Problem) -> Bool {
+  line = path.last()?.line
   match failure {
     :missing_set(missing) =>
       not table.sets.has(here.set) and missing.name == here.set and missing.line == line
@@ -62,25 +53,29 @@ pub spec fn stops(table: Table, path: [Waiting], here: Request, failure: Problem
 }
 
 // The path starts at `asked`, each of its rows hands on to the next, and the last one to `here`.
-pub spec fn leads(table: Table, asked: Request, path: [Waiting], here: Request) -> Bool {
+pub spec fn leads(table: Table, asked: Request, path: [Asker], here: Request) -> Bool {
   last = path.last() else return here == asked
-  hands_on(table, last.link, last.number, here)
-    and leads(table, asked, path[..path.size - 1], request_of(last.link, last.number))
+  hands_on(table, last.request, last.line, here)
+    and leads(table, asked, path[..path.size - 1], last.request)
 }
 
-// The number's wording in the link's set and variant is on the link's line, and has this handoff.
-pub spec fn hands_on(table: Table, link: Link, number: Number, next: Request) -> Bool {
-  rule_set = table.sets.get(link.set) else return false
-  row = rule_set.row_for(number) else return false
-  form = row.variants.get(link.variant) else row.plain
+// The request's wording is on this line, and has a handoff that asks for `next`.
+pub spec fn hands_on(table: Table, request: Request, line: Int, next: Request) -> Bool {
+  rule_set = table.sets.get(request.set) else return false
+  row = rule_set.row_for(request.number) else return false
+  form = row.variants.get(request.variant) else row.plain
   :wording(with_remainder, without) = form.template else return false
-  pieces = if meaning.handed(row, :remainder, number) != 0 { with_remainder } else { without }
+  pieces = if meaning.handed(row, :remainder, request.number) != 0 {
+    with_remainder
+  } else {
+    without
+  }
 
-  form.line == link.line and any piece in pieces {
+  form.line == line and any piece in pieces {
     piece is :handoff(to)
       and next.set == to.set
-      and next.variant == (to.variant else link.variant)
-      and next.number == meaning.handed(row, to.operand, number)
+      and next.variant == (to.variant else request.variant)
+      and next.number == meaning.handed(row, to.operand, request.number)
   }
 }
 
@@ -89,8 +84,8 @@ pub spec fn is_loop(table: Table, number: Number, links: [Link]) -> Bool {
   (every at, link in links {
     hands_on(
       table,
-      link,
-      number,
+      request_of(link, number),
+      link.line,
       request_of(links[if at + 1 < links.size { at + 1 } else { 0 }], number),
     )
   })
@@ -112,15 +107,12 @@ spec fn is_refused(table: Table, here: Request) -> Bool {
   (row.variants.get(here.variant) else row.plain).template is :refusal
 }
 
-pub spec fn has_no_repeats(path: [Waiting]) -> Bool {
+pub spec fn has_no_repeats(path: [Asker]) -> Bool {
   every later in 0..path.size {
-    every earlier in 0..later {
-      request_of(path[earlier].link, path[earlier].number)
-        != request_of(path[later].link, path[later].number)
-    }
+    every earlier in 0..later { path[earlier].request != path[later].request }
   }
 }
 
-pub spec fn is_new(path: [Waiting], here: Request) -> Bool {
-  every row in path { request_of(row.link, row.number) != here }
+pub spec fn is_new(path: [Asker], here: Request) -> Bool {
+  every asker in path { asker.request != here }
 }

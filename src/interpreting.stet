@@ -3,12 +3,12 @@
 import ./accepting
 import ./alike { Typed }
 import ./derivation { Derivation }
-import ./failing { Request }
 import ./matching { Matcher }
 import ./meaning
 import ./number_sets { Id, Range }
 import ./problem { Budget, Problem }
 import ./reading
+import ./request { Request }
 import ./rule_set { Table }
 import ./spelling
 
@@ -42,7 +42,7 @@ fn by_exact_spelling(
 
   if numbers is [first, second] { fail Problem.ambiguous(first, second) }
   number = try numbers.first()
-  spelled = spelling.spell_within(table, set, variant, number, edit budget)
+  spelled = spelling.spell_within(table, Request { set, variant, number }, edit budget)
   if spelled.text != text { panic("a number that matches a text spells to it") }
   Interpretation { number, spelling: spelled.text, derivation: spelled }
 }
@@ -127,7 +127,11 @@ fn Search.fits(edit self, extent: Size, max_count: Size, edit budget: Budget) ->
   claim identical(@table, old @table) and @set == old @set and @variant == old @variant
   claim if succeeds {
     every fit in result {
-      meaning.spells(fit.spelling, @table, @set, @variant, fit.number)
+      meaning.spells(fit.spelling, @table, Request {
+        set: @set,
+        variant: @variant,
+        number: fit.number,
+      })
     }
   }
 
@@ -154,7 +158,8 @@ fn Search.fits(edit self, extent: Size, max_count: Size, edit budget: Budget) ->
 
 // An also line can match a number whose own wording leads to no spelling.
 fn Search.spell(edit self, number: Int, edit budget: Budget) -> Derivation? fails Problem {
-  spelling.spell_within(@table, @set, @variant, number, edit budget) catch failure {
+  asked = Request { set: @set, variant: @variant, number }
+  spelling.spell_within(@table, asked, edit budget) catch failure {
     if failure is :too_many_steps(_) | :too_deep { fail failure }
     if is_obstacle(failure) and @obstacle is none { @obstacle = failure }
     return none

@@ -4,25 +4,19 @@ part proofs/marks, proofs/meaning
 
 import unicode
 import ./derivation { Derivation, Part }
-import ./failing { Request }
+import ./request { Request }
 import ./rule_set { Row, Table }
-import ./template { Operand, Piece }
+import ./template { Handoff, Operand, Piece }
 
-pub spec fn spells(found: Derivation, table: Table, set: Str, variant: Str, number: Int) -> Bool {
-  derives(found, table, set, variant, number, has_capital: false)
+pub spec fn spells(found: Derivation, table: Table, request: Request) -> Bool {
+  derives(found, table, request, has_capital: false)
 }
 
 // The derivation uses the row that governs the number, in the variant's wording, and so does each
 // derivation inside it. Its text is that of its parts. `has_capital` says that it begins the text
 // of a handoff with a ^.
-pub spec fn derives(
-  found: Derivation,
-  table: Table,
-  set: Str,
-  variant: Str,
-  number: Int,
-  has_capital: Bool,
-) -> Bool {
+pub spec fn derives(found: Derivation, table: Table, request: Request, has_capital: Bool) -> Bool {
+  Request { set, variant, number } = request
   rule_set = table.sets.get(set) else return false
   row = rule_set.row_for(found.number) else return false
   form = row.variants.get(variant) else row.plain
@@ -40,7 +34,7 @@ pub spec fn derives(
     and found.text.bytes == joined(found.parts)
     and found.parts.size == pieces.size
     and every at, part in found.parts {
-      fills(part, table, pieces[at], row, variant, number, is_due(has_capital, found.parts, at))
+      fills(part, table, pieces[at], row, request, is_due(has_capital, found.parts, at))
     }
 }
 
@@ -67,29 +61,19 @@ pub spec fn fills(
   table: Table,
   piece: Piece,
   row: Row,
-  variant: Str,
-  number: Int,
+  request: Request,
   has_capital: Bool,
 ) -> Bool {
   match part {
     :literal(text) => is_literal(text, piece, has_capital)
     :handoff(operand, inner) => piece is :handoff(to)
       and operand == to.operand
-      and derives(
-        inner,
-        table,
-        to.set,
-        to.variant else variant,
-        handed(row, operand, number),
-        has_capital or to.is_marked,
-      )
+      and derives(inner, table, asked_by(to, row, request), has_capital or to.is_marked)
   }
 }
 
-pub spec fn is_spelling(text: Str, table: Table, set: Str, variant: Str, number: Int) -> Bool {
-  any found: Derivation {
-    spells(found, table, set, variant, number) and found.text == text
-  }
+pub spec fn is_spelling(text: Str, table: Table, request: Request) -> Bool {
+  any found: Derivation { spells(found, table, request) and found.text == text }
 }
 
 // The derivation uses the row that governs the number, in the variant's wording or one of that
@@ -139,8 +123,7 @@ pub spec fn uses_wording(
         table,
         pieces[at],
         row,
-        found.variant,
-        found.number,
+        request_for(found),
         above,
         is_due(has_capital, found.parts, at),
       )
@@ -152,8 +135,7 @@ pub spec fn is_accepted_part(
   table: Table,
   piece: Piece,
   row: Row,
-  variant: Str,
-  number: Int,
+  request: Request,
   above: [Request],
   has_capital: Bool,
 ) -> Bool {
@@ -161,14 +143,20 @@ pub spec fn is_accepted_part(
     :literal(text) => is_literal(text, piece, has_capital)
     :handoff(operand, inner) => piece is :handoff(to)
       and operand == to.operand
-      and inner.number == handed(row, operand, number)
-      and accepts(
-        inner,
-        table,
-        Request { set: to.set, variant: to.variant else variant, number: inner.number },
-        above,
-        has_capital or to.is_marked,
-      )
+      and accepts(inner, table, asked_by(to, row, request), above, has_capital or to.is_marked)
+  }
+}
+
+spec fn request_for(found: Derivation) -> Request {
+  Request { set: found.set, variant: found.variant, number: found.number }
+}
+
+// What a handoff in the request's row asks for.
+spec fn asked_by(to: Handoff, row: Row, request: Request) -> Request {
+  Request {
+    set: to.set,
+    variant: to.variant else request.variant,
+    number: handed(row, to.operand, request.number),
   }
 }
 

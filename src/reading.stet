@@ -4,6 +4,7 @@ import ./matching { Matcher }
 import ./meaning
 import ./number_sets { Range }
 import ./problem { Budget, Problem }
+import ./request { Request }
 import ./rule_set { Table }
 import ./spelling
 
@@ -26,14 +27,14 @@ pub fn read_all(
 
   claim if succeeds {
     every number in result {
-      spelling.spell(table, set, variant, number, max_steps).text == text
+      spelling.spell(table, Request { set, variant, number }, max_steps).text == text
     }
   }
 
   var budget = Budget.new(max_steps)
   numbers = search(table, set, variant, text, max_count, edit budget)
   for number in numbers {
-    if spelling.spell(table, set, variant, number, max_steps).text != text {
+    if spelling.spell(table, Request { set, variant, number }, max_steps).text != text {
       panic("a number that matches a text spells to it")
     }
   }

@@ -2,67 +2,59 @@
 
 import ./capitals
 import ./derivation { Derivation, Part }
-import ./failing { Request }
+import ./failing
 import ./meaning
 import ./problem { Budget, Link, Loop, Problem, Unspelled }
-import ./rule_set { Number, Table }
+import ./request { Request }
+import ./rule_set { Table }
 
-// A row that's waiting for one of its handoffs to be spelled.
-pub data Waiting { number: Number, link: Link }
+// A request that's waiting for one of its handoffs to be spelled. Its wording is on `line`.
+pub data Asker { request: Request, line: Int }
 
-pub fn spell(table: Table, set: Str, variant: Str, number: Number, max_steps: Int) -> Derivation
-    fails Problem {
-  claim if succeeds { meaning.spells(result, table, set, variant, number) }
+pub fn Asker.link(self) -> Link {
+  Link { set: @request.set, variant: @request.variant, line: @line }
+}
+
+pub fn spell(table: Table, asked: Request, max_steps: Int) -> Derivation fails Problem {
+  claim if succeeds { meaning.spells(result, table, asked) }
   claim if fails failure {
-    failure == :too_many_steps(max_steps)
-      or failing.runs_into(table, Request { set, variant, number }, failure)
+    failure == :too_many_steps(max_steps) or failing.runs_into(table, asked, failure)
   }
 
   claim if succeeds { meaning.steps(result) <= max_steps }
   claim if fails :too_many_steps(_) {
     every found: Derivation {
-      if meaning.spells(found, table, set, variant, number) { meaning.steps(found) > max_steps }
+      if meaning.spells(found, table, asked) { meaning.steps(found) > max_steps }
     }
   }
 
-  var waiting = List<Waiting>(), budget = Budget.new(max_steps)
-  asked: ProofOnly<Request> = proof_only(Request { set, variant, number })
-  derive(table, set, variant, number, false, edit waiting, edit budget, asked)
+  var budget = Budget.new(max_steps)
+  spell_within(table, asked, edit budget)
 }
 
 // Spells a number as one part of a larger job, whose steps it adds to.
-pub fn spell_within(
-  table: Table,
-  set: Str,
-  variant: Str,
-  number: Number,
-  edit budget: Budget,
-) -> Derivation fails Problem {
-  claim if succeeds { meaning.spells(result, table, set, variant, number) }
+pub fn spell_within(table: Table, asked: Request, edit budget: Budget) -> Derivation fails Problem {
+  claim if succeeds { meaning.spells(result, table, asked) }
 
-  var waiting = List<Waiting>()
-  asked: ProofOnly<Request> = proof_only(Request { set, variant, number })
-  derive(table, set, variant, number, false, edit waiting, edit budget, asked)
+  var above = List<Asker>()
+  derive(table, asked, false, edit above, edit budget, proof_only(asked))
 }
 
-// `wants_capital` says that the text begins that of a handoff with a ^.
+// `wants_capital` says that the text begins that of a handoff with a ^. `above` has the requests
+// that are waiting for this one.
 fn derive(
   table: Table,
-  set: Str,
-  variant: Str,
-  number: Number,
+  here: Request,
   wants_capital: Bool,
-  edit waiting: List<Waiting>,
+  edit above: List<Asker>,
   edit budget: Budget,
   asked: ProofOnly<Request>,
 ) -> Derivation fails Problem {
-  spec here = Request { set, variant, number }
-  proved require failing.leads(table, asked, waiting, here) and failing.has_no_repeats(waiting)
-  decreases problem.max_nesting - waiting.size
-  claim if succeeds { waiting == old waiting }
-  claim if succeeds {
-    meaning.derives(result, table, set, variant, number, wants_capital)
-  }
+  from table, here
+  proved require failing.leads(table, asked, above, here) and failing.has_no_repeats(above)
+  decreases problem.max_nesting - above.size
+  claim if succeeds { above == old above }
+  claim if succeeds { meaning.derives(result, table, here, wants_capital) }
 
   claim budget.limit == old budget.limit
   claim if fails failure {
@@ -75,98 +67,73 @@ fn derive(
 
   claim if fails :too_many_steps(_) {
     every found: Derivation {
-      if meaning.derives(found, table, set, variant, number, wants_capital) {
+      if meaning.derives(found, table, here, wants_capital) {
         old budget.used + meaning.steps(found) > budget.limit
       }
     }
   }
 
-  if problem.missing_name(table, set, variant, waiting.last()?.link.line) is some(missing) {
-    prove failing.stops(table, waiting, here, missing)
+  if problem.missing_name(table, here.set, here.variant, above.last()?.line) is some(missing) {
+    prove failing.stops(table, above, here, missing)
     fail missing
   }
 
-  if find_loop(table, waiting, set, variant, number, asked) is some(found) { fail :circular(found) }
-  if waiting.size >= problem.max_nesting {
-    prove failing.stops(table, waiting, here, :too_deep)
+  if find_loop(table, above, here, asked) is some(found) { fail :circular(found) }
+  if above.size >= problem.max_nesting {
+    prove failing.stops(table, above, here, :too_deep)
     fail :too_deep
   }
 
   budget.spend()
 
-  row = table.sets[set].row_for(number) else {
-    prove failing.stops(table, waiting, here, :no_spelling(Unspelled { set, variant, number }))
-    fail Problem.no_spelling(Unspelled { set, variant, number })
+  row = table.sets[here.set].row_for(here.number) else {
+    prove failing.stops(table, above, here, no_spelling(here))
+    fail no_spelling(here)
   }
 
-  form = row.form(variant)
-  pieces = form.template.pieces(row.has_remainder(number)) else {
-    prove failing.stops(table, waiting, here, :no_spelling(Unspelled { set, variant, number }))
-    fail Problem.no_spelling(Unspelled { set, variant, number })
+  form = row.form(here.variant)
+  pieces = form.template.pieces(row.has_remainder(here.number)) else {
+    prove failing.stops(table, above, here, no_spelling(here))
+    fail no_spelling(here)
   }
 
-  waiting.push(Waiting { number, link: Link { set, variant, line: form.line } })
-  spec path = waiting
+  above.push(Asker { request: here, line: form.line })
+  spec path = above
   var text = "", parts = List<Part>()
   for done, piece in pieces {
-    invariant waiting == path and budget.limit == old budget.limit
+    invariant above == path and budget.limit == old budget.limit
     invariant parts.size == done and text.bytes == meaning.joined(parts)
     invariant every at, part in parts {
-      meaning.fills(
-        part,
-        table,
-        pieces[at],
-        row,
-        variant,
-        number,
-        meaning.is_due(wants_capital, parts, at),
-      )
+      meaning.fills(part, table, pieces[at], row, here, meaning.is_due(wants_capital, parts, at))
     }
 
     invariant budget.used == old budget.used + 1 + meaning.steps_of_all(parts)
       and budget.used <= budget.limit
 
-    proof meaning.take_at_least(table, set, variant, number, wants_capital, row, pieces, parts)
+    proof meaning.take_at_least(table, here, wants_capital, row, pieces, parts)
     is_capital_due = wants_capital and text.is_empty()
     part: Part = match piece {
       :literal(words) => :literal(if is_capital_due { capitals.capitalized(words) } else { words })
       :handoff(to) => {
-        handed = row.operand(to.operand, number)
-        inner = derive(
-          table,
-          to.set,
-          to.variant_from(variant),
-          handed,
-          is_capital_due or to.is_marked,
-          edit waiting,
-          edit budget,
-          asked,
-        )
+        handed = here.handed_on(row, to)
+        inner =
+          derive(table, handed, is_capital_due or to.is_marked, edit above, edit budget, asked)
         :handoff(to.operand, inner)
       }
     }
 
-    proof meaning.take_at_least(
-      table,
-      set,
-      variant,
-      number,
-      wants_capital,
-      row,
-      pieces,
-      parts + [part],
-    )
+    proof meaning.take_at_least(table, here, wants_capital, row, pieces, parts + [part])
     budget.spend(part.text().size / problem.bytes_per_step)
     text.add(part.text())
     parts.push(part)
   }
 
-  _ = waiting.pop()
+  _ = above.pop()
   Derivation {
     text,
-    number,
-    set,
-    variant,
+    number: here.number,
+    set: here.set,
+    variant: here.variant,
     heading: row.heading,
     divisor: row.divisor,
     line: form.line,
@@ -174,28 +141,21 @@ fn derive(
   }
 }
 
+fn no_spelling(here: Request) -> Problem {
+  :no_spelling(Unspelled { set: here.set, variant: here.variant, number: here.number })
+}
+
 // A set may hand back to itself a smaller number, or the same one in another variant.
-fn find_loop(
-  table: Table,
-  waiting: [Waiting],
-  set: Str,
-  variant: Str,
-  number: Number,
-  asked: ProofOnly<Request>,
-) -> Loop? {
-  spec here = Request { set, variant, number }
-  proved require failing.leads(table, asked, waiting, here) and failing.has_no_repeats(waiting)
+fn find_loop(table: Table, above: [Asker], here: Request, asked: ProofOnly<Request>) -> Loop? {
+  proved require failing.leads(table, asked, above, here) and failing.has_no_repeats(above)
   claim if result is some(found) {
-    failing.stops(table, waiting, here, :circular(found))
+    failing.stops(table, above, here, :circular(found))
   } else {
-    failing.is_new(waiting, here)
+    failing.is_new(above, here)
   }
 
-  first = try waiting.find_where(row => {
-    row.number == number and row.link.set == set and row.link.variant == variant
-  })
-
-  links = waiting[first..].map(row => row.link)
-  proof failing.closes_a_loop(table, asked, waiting, here, first, links)
-  Loop.new(number, links)
+  first = try above.find_where(asker => asker.request == here)
+  links = above[first..].map(asker => asker.link())
+  proof failing.closes_a_loop(table, asked, above, here, first, links)
+  Loop.new(here.number, links)
 }

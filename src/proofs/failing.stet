@@ -1,35 +1,32 @@
 part of failing
 
-proof fn each_hands_on(table: Table, asked: Request, path: [Waiting], here: Request, at: Int) {
+proof fn each_hands_on(table: Table, asked: Request, path: [Asker], here: Request, at: Int) {
   require leads(table, asked, path, here), 0 <= at < path.size
   decreases path.size
 
-  spec next = if at + 1 < path.size {
-    request_of(path[at + 1].link, path[at + 1].number)
-  } else {
-    here
-  }
-
-  claim hands_on(table, path[at].link, path[at].number, next)
+  spec next = if at + 1 < path.size { path[at + 1].request } else { here }
+  claim hands_on(table, path[at].request, path[at].line, next)
 
   last = path[path.size - 1]
   if at + 1 < path.size {
-    each_hands_on(table, asked, path[..path.size - 1], request_of(last.link, last.number), at)
+    each_hands_on(table, asked, path[..path.size - 1], last.request, at)
   }
 }
 
 // From any row of a path onward, the numbers only shrink, once they've lost their sign.
-proof fn only_shrinks(table: Table, asked: Request, path: [Waiting], here: Request, first: Int) {
+proof fn only_shrinks(table: Table, asked: Request, path: [Asker], here: Request, first: Int) {
   require leads(table, asked, path, here), 0 <= first < path.size
   decreases path.size
   claim here.number >= 0
-  claim if path[first].number >= 0 {
-    every at in first..path.size { here.number <= path[at].number <= path[first].number }
+  claim if path[first].request.number >= 0 {
+    every at in first..path.size {
+      here.number <= path[at].request.number <= path[first].request.number
+    }
   }
 
   last = path[path.size - 1]
   if first + 1 < path.size {
-    only_shrinks(table, asked, path[..path.size - 1], request_of(last.link, last.number), first)
+    only_shrinks(table, asked, path[..path.size - 1], last.request, first)
   }
 }
 
@@ -38,22 +35,23 @@ proof fn only_shrinks(table: Table, asked: Request, path: [Waiting], here: Reque
 pub proof fn closes_a_loop(
   table: Table,
   asked: Request,
-  path: [Waiting],
+  path: [Asker],
   here: Request,
   first: Int,
   links: [Link],
 ) {
   require leads(table, asked, path, here), has_no_repeats(path), 0 <= first < path.size
-  require request_of(path[first].link, path[first].number) == here
-  require links.size == path.size - first, every at, link in links { link == path[first + at].link }
+  require path[first].request == here
+  require links.size == path.size - first,
+    every at, link in links { link == path[first + at].link() }
   claim is_loop(table, here.number, links)
 
   only_shrinks(table, asked, path, here, first)
   prove every at, link in links {
     hands_on(
       table,
-      link,
-      here.number,
+      request_of(link, here.number),
+      link.line,
       request_of(links[if at + 1 < links.size { at + 1 } else { 0 }], here.number),
     )
   } by {
@@ -80,13 +78,13 @@ proof fn loop_has_no_answer(
   }
 }
 
-proof fn needs_all_it_leads_to(table: Table, asked: Request, path: [Waiting], here: Request) {
+proof fn needs_all_it_leads_to(table: Table, asked: Request, path: [Asker], here: Request) {
   require leads(table, asked, path, here), has_spelling(table, asked)
   decreases path.size
   claim has_spelling(table, here)
 
   if path.last() is some(last) {
-    above = request_of(last.link, last.number)
+    above = last.request
     needs_all_it_leads_to(table, asked, path[..path.size - 1], above)
     prove every found: Derivation {
       if answers(found, table, above) { has_spelling(table, here) }
@@ -97,7 +95,7 @@ proof fn needs_all_it_leads_to(table: Table, asked: Request, path: [Waiting], he
 pub proof fn only_depth_stops_a_spelling(table: Table, asked: Request, failure: Problem) {
   claim if has_spelling(table, asked) and runs_into(table, asked, failure) { failure is :too_deep }
 
-  prove every path: List<Waiting> {
+  prove every path: List<Asker> {
     every here: Request {
       if has_spelling(table, asked)
           and leads(table, asked, path, here)
@@ -111,7 +109,7 @@ pub proof fn only_depth_stops_a_spelling(table: Table, asked: Request, failure: 
   }
 }
 
-proof fn stop_has_no_spelling(table: Table, path: [Waiting], here: Request, failure: Problem) {
+proof fn stop_has_no_spelling(table: Table, path: [Asker], here: Request, failure: Problem) {
   require stops(table, path, here, failure)
   claim failure is :too_deep or not has_spelling(table, here)
 

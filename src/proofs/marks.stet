@@ -7,8 +7,8 @@ pub proof fn a_mark_changes_only_the_first_character(
   plain: Derivation,
   table: Table,
 ) {
-  require spells(plain, table, plain.set, plain.variant, plain.number)
-  require derives(marked, table, plain.set, plain.variant, plain.number, has_capital: true)
+  require spells(plain, table, request_for(plain))
+  require derives(marked, table, request_for(plain), has_capital: true)
   claim use_same_rows(marked, plain)
   claim marked.text.bytes == capitalized(plain.text) or marked.text == plain.text
 
@@ -42,8 +42,8 @@ proof fn keeps_rows(
   has_capital: Bool,
   other_has_capital: Bool,
 ) {
-  require derives(one, table, one.set, one.variant, one.number, has_capital)
-  require derives(other, table, one.set, one.variant, one.number, other_has_capital)
+  require derives(one, table, request_for(one), has_capital)
+  require derives(other, table, request_for(one), other_has_capital)
   claim use_same_rows(one, other)
 
   spec pieces = pieces_of(one, table)

@@ -9,8 +9,8 @@ proof fn is_unique(
   has_capital: Bool,
   other_has_capital: Bool,
 ) {
-  require derives(one, table, one.set, one.variant, one.number, has_capital)
-  require derives(other, table, one.set, one.variant, one.number, other_has_capital)
+  require derives(one, table, request_for(one), has_capital)
+  require derives(other, table, request_for(one), other_has_capital)
   claim one.text.is_empty() == other.text.is_empty()
   claim if has_capital == other_has_capital {
     one.text == other.text and steps(one) == steps(other)
@@ -77,9 +77,7 @@ proof fn add_up_alike(one: [Part], other: [Part]) {
 // Any spelling takes the steps of the parts that are done, and of its own next part.
 pub proof fn take_at_least(
   table: Table,
-  set: Str,
-  variant: Str,
-  number: Int,
+  request: Request,
   has_capital: Bool,
   row: Row,
   pieces: [Piece],
@@ -87,19 +85,19 @@ pub proof fn take_at_least(
 ) {
   require done.size <= pieces.size
   require every at, part in done {
-    fills(part, table, pieces[at], row, variant, number, is_due(has_capital, done, at))
+    fills(part, table, pieces[at], row, request, is_due(has_capital, done, at))
   }
 
   require every found: Derivation {
-    if derives(found, table, set, variant, number, has_capital) {
+    if derives(found, table, request, has_capital) {
       found.parts.size == pieces.size and every at, part in found.parts {
-        fills(part, table, pieces[at], row, variant, number, is_due(has_capital, found.parts, at))
+        fills(part, table, pieces[at], row, request, is_due(has_capital, found.parts, at))
       }
     }
   }
 
   claim every found: Derivation {
-    if derives(found, table, set, variant, number, has_capital) {
+    if derives(found, table, request, has_capital) {
       steps(found) >= 1 + steps_of_all(done)
         and if done.size < pieces.size {
           fills(
@@ -107,8 +105,7 @@ pub proof fn take_at_least(
             table,
             pieces[done.size],
             row,
-            variant,
-            number,
+            request,
             is_due(has_capital, done, done.size),
           ) and steps(found) >= 1 + steps_of_all(done) + steps_of(found.parts[done.size])
         }
