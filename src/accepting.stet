@@ -1,7 +1,7 @@
 // Derives the accepted text that matching found for a number.
 
-import ./capitals
 import ./derivation { Derivation, Part }
+import ./draft { Draft }
 import ./meaning
 import ./number_sets { Id, NumberSets }
 import ./problem { Budget, Problem }
@@ -41,10 +41,10 @@ pub fn derive(
 
   above.push(here)
   spec path = above
-  var text = "", parts = List<Part>(), handoffs = 0
+  var draft = Draft.new(wants_capital, pieces.size), handoffs = 0
   for done, piece in pieces {
-    invariant above == path and parts.size == done and text.bytes == meaning.joined(parts)
-    invariant every at, part in parts {
+    invariant above == path and draft.parts.size == done and draft.wants_capital == wants_capital
+    invariant every at, part in draft.parts {
       meaning.is_accepted_part(
         part,
         table,
@@ -52,13 +52,12 @@ pub fn derive(
         row,
         here,
         path,
-        meaning.is_due(wants_capital, parts, at),
+        meaning.is_due(wants_capital, draft.parts, at),
       )
     }
 
-    is_capital_due = wants_capital and text.is_empty()
     part: Part = match piece {
-      :literal(words) => :literal(if is_capital_due { capitals.capitalized(words) } else { words })
+      :literal(words) => draft.literal(words)
       :handoff(to) => {
         handed = here.handed_on(row, to)
         matched = pattern.conditions[handoffs].set
@@ -66,7 +65,7 @@ pub fn derive(
         inner = derive(
           table,
           handed,
-          is_capital_due or to.is_marked,
+          draft.wants_capital_from(to),
           matched,
           edit sets,
           edit above,
@@ -76,20 +75,9 @@ pub fn derive(
       }
     }
 
-    budget.spend(part.text().size / problem.bytes_per_step)
-    text.add(part.text())
-    parts.push(part)
+    draft.add(part, edit budget)
   }
 
   _ = above.pop()
-  Derivation {
-    text,
-    number: here.number,
-    set: here.set,
-    variant: here.variant,
-    heading: row.heading,
-    divisor: row.divisor,
-    line: form.line,
-    parts,
-  }
+  draft.finish(here, row, form.line)
 }

@@ -1,7 +1,7 @@
 // Spells a number by following handoffs from one row to the next.
 
-import ./capitals
 import ./derivation { Derivation, Part }
+import ./draft { Draft }
 import ./failing
 import ./meaning
 import ./problem { Budget, Link, Loop, Problem, Unspelled }
@@ -99,46 +99,40 @@ fn derive(
 
   above.push(Asker { request: here, line: form.line })
   spec path = above
-  var text = "", parts = List<Part>()
+  var draft = Draft.new(wants_capital, pieces.size)
   for done, piece in pieces {
     invariant above == path and budget.limit == old budget.limit
-    invariant parts.size == done and text.bytes == meaning.joined(parts)
-    invariant every at, part in parts {
-      meaning.fills(part, table, pieces[at], row, here, meaning.is_due(wants_capital, parts, at))
+    invariant draft.parts.size == done and draft.wants_capital == wants_capital
+    invariant every at, part in draft.parts {
+      meaning.fills(
+        part,
+        table,
+        pieces[at],
+        row,
+        here,
+        meaning.is_due(wants_capital, draft.parts, at),
+      )
     }
 
-    invariant budget.used == old budget.used + 1 + meaning.steps_of_all(parts)
+    invariant budget.used == old budget.used + 1 + meaning.steps_of_all(draft.parts)
       and budget.used <= budget.limit
 
-    proof meaning.take_at_least(table, here, wants_capital, row, pieces, parts)
-    is_capital_due = wants_capital and text.is_empty()
+    proof meaning.take_at_least(table, here, wants_capital, row, pieces, draft.parts)
     part: Part = match piece {
-      :literal(words) => :literal(if is_capital_due { capitals.capitalized(words) } else { words })
+      :literal(words) => draft.literal(words)
       :handoff(to) => {
         handed = here.handed_on(row, to)
-        inner =
-          derive(table, handed, is_capital_due or to.is_marked, edit above, edit budget, asked)
+        inner = derive(table, handed, draft.wants_capital_from(to), edit above, edit budget, asked)
         :handoff(to.operand, inner)
       }
     }
 
-    proof meaning.take_at_least(table, here, wants_capital, row, pieces, parts + [part])
-    budget.spend(part.text().size / problem.bytes_per_step)
-    text.add(part.text())
-    parts.push(part)
+    proof meaning.take_at_least(table, here, wants_capital, row, pieces, draft.parts + [part])
+    draft.add(part, edit budget)
   }
 
   _ = above.pop()
-  Derivation {
-    text,
-    number: here.number,
-    set: here.set,
-    variant: here.variant,
-    heading: row.heading,
-    divisor: row.divisor,
-    line: form.line,
-    parts,
-  }
+  draft.finish(here, row, form.line)
 }
 
 fn no_spelling(here: Request) -> Problem {
