@@ -1,23 +1,14 @@
 // Matches a text against a table, and describes all the numbers that could have been spelled so.
 
-import ./alike { Typed }
-import ./capitals
 import ./number_sets { Condition, Id, NumberSets, Pattern, Range }
 import ./problem { Budget, Link, Loop, Problem }
 import ./returns { Returns }
 import ./rule_set { Divisor, Form, Row, Table }
 import ./template { Handoff, Piece }
-
-// What a number's text has to be. Offsets are into the text, or are those that Typed gives. Also
-// lines count only toward a text that's alike.
-pub type Wanted = exactly(Str) | alike(read Typed) | any_spelling
-
-// A capital is due from the start of a handoff that has a ^, until that has some text or ends. The
-// offset can't tell, since white space may be alike without moving it.
-pub data Position { offset: Size, is_capital_due: Bool = false }
+import ./wanted { Position, Wanted }
 
 // Asks which numbers in a range have a spelling that's found at this position. The range
-// shrinks with each quotient, which is what ends the recursion in a row such as "<q> hundred".
+// shrinks with each quotient, so a row such as "<q> hundred" leads to only a few more goals.
 pub data Goal { set: Text, variant: Text, range: Range, start: Position }
 
 // The magnitudes of the numbers whose spelling runs from a goal's start to `end`.
@@ -182,20 +173,8 @@ fn Matcher.next_row(self, edit task: Task, edit budget: Budget) fails Problem {
     high = min(set.last_with_same_row(low), task.goal.range.high)
     if set.row_for(low) is some(row) {
       magnitudes = if low >= 0 { Range { low, high } } else { Range { low: -high, high: -low } }
-      if @wanted is :alike(_) {
-        for choice in 0..=table.also_for(row.form(task.goal.variant)).size {
-          if choice > 0 { budget.spend() }
-          chosen = table.choice(row, task.goal.variant, choice)
-          if not chosen.form(task.goal.variant).divides {
-            @add_attempts(edit task, chosen, choice, magnitudes, edit budget)
-            continue
-          }
-
-          for part in split_by_kept(magnitudes, chosen.divisor) {
-            if part.low > part.high { continue }
-            @add_attempts(edit task, chosen, choice, part, edit budget)
-          }
-        }
+      if @wanted.counts_also_lines() {
+        @add_accepted_wordings(edit task, row, magnitudes, edit budget)
       } else {
         @add_attempts(edit task, row, 0, magnitudes, edit budget)
       }
@@ -231,7 +210,32 @@ fn Matcher.meets_obstacle(edit self, goal: Goal) -> Bool {
   false
 }
 
-// Adds an attempt for each of the row's wordings, unless it plainly doesn't match.
+// Adds the attempts for the row's wording, and for each of that wording's also lines.
+fn Matcher.add_accepted_wordings(
+  self,
+  edit task: Task,
+  row: Row,
+  range: Range,
+  edit budget: Budget,
+) {
+  from row
+  claim if succeeds { budget.left() <= (old budget).left() }
+
+  table = task.table
+  for choice in 0..=table.also_for(row.form(task.goal.variant)).size {
+    if choice > 0 { budget.spend() }
+    chosen = table.choice(row, task.goal.variant, choice)
+    if chosen.form(task.goal.variant).divides {
+      for part in split_by_kept(range, chosen.divisor) {
+        if part.low <= part.high { @add_attempts(edit task, chosen, choice, part, edit budget) }
+      }
+    } else {
+      @add_attempts(edit task, chosen, choice, range, edit budget)
+    }
+  }
+}
+
+// Adds an attempt for each way that a wording's brackets can go, unless it plainly doesn't match.
 fn Matcher.add_attempts(
   self,
   edit task: Task,
@@ -248,12 +252,12 @@ fn Matcher.add_attempts(
 
   // Most rows are one word, and are passed over before their remainders are worked out.
   if not form.depends_on_remainder {
-    if not @may_match(form.template.pieces(true) else return, start, edit budget) { return }
+    if not @wanted.may_match(form.template.pieces(true) else return, start, edit budget) { return }
   }
 
   for remainders in remainder_cases(range, row.divisor, form) {
     pieces = form.template.pieces(remainders.low > 0) else return
-    if form.depends_on_remainder and not @may_match(pieces, start, edit budget) { continue }
+    if form.depends_on_remainder and not @wanted.may_match(pieces, start, edit budget) { continue }
     task.attempts.push(Attempt {
       row,
       line: form.line,
@@ -264,11 +268,6 @@ fn Matcher.add_attempts(
   }
 }
 
-inline fn Matcher.may_match(self, pieces: [Piece], start: Position, edit budget: Budget) -> Bool {
-  [:literal(words), ..] = pieces else return true
-  @after(words, start, edit budget) is not none
-}
-
 // Matches the pieces that are left, or returns a goal whose rows have to be tried first.
 fn Matcher.extend(edit self, edit attempt: Attempt, goal: Goal, edit budget: Budget) -> Goal? {
   claim if succeeds { budget.left() <= (old budget).left() }
@@ -276,7 +275,7 @@ fn Matcher.extend(edit self, edit attempt: Attempt, goal: Goal, edit budget: Bud
   while attempt.pieces is [piece, ..] and not attempt.partials.is_empty() {
     match piece {
       :literal(words) => for partial in replace(edit attempt.partials, []) {
-        end = @after(words, partial.end, edit budget) else continue
+        end = @wanted.after(words, partial.end, edit budget) else continue
         attempt.extended.push(Partial { ..partial, end })
       }
       :handoff(to) => {
@@ -289,9 +288,8 @@ fn Matcher.extend(edit self, edit attempt: Attempt, goal: Goal, edit budget: Bud
 
         range = attempt.pattern.range_of(to.operand)
         while attempt.tried < attempt.partials.size {
-          // Where any spelling will do, a capital would only split the matches for nothing.
           var start = attempt.partials[attempt.tried].end
-          if to.is_marked and @wanted is not :any_spelling { start.is_capital_due = true }
+          if to.is_marked and @wanted.minds_capitals() { start.is_capital_due = true }
           inner = Goal { set: to.set, variant: to.variant_from(goal.variant), range, start }
           found = @enter(inner, edit budget) else return inner
           attempt.add_handoff(found, edit budget)
@@ -321,36 +319,6 @@ fn Attempt.add_handoff(edit self, matches: [Match], edit budget: Budget) fails P
   }
 
   @tried += 1
-}
-
-// Returns the position after a literal, if it matches at this one. No literal is empty.
-inline fn Matcher.after(self, words: Str, start: Position, edit budget: Budget) -> Position? {
-  end = if start.is_capital_due {
-    @offset_after_capitalized(words, start.offset, edit budget)
-  } else {
-    @offset_after(words, start.offset, edit budget)
-  }
-
-  Position { offset: try end }
-}
-
-// The capital matters even to a text that's alike, since ı isn't alike with its capital, I.
-fn Matcher.offset_after_capitalized(self, words: Str, offset: Size, edit budget: Budget) -> Size? {
-  (capital, rest) = capitals.split_off_capital(words)
-  after_capital = try @offset_after(capital, offset, edit budget)
-  @offset_after(rest, after_capital, edit budget)
-}
-
-inline fn Matcher.offset_after(self, words: Str, offset: Size, edit budget: Budget) -> Size? {
-  match @wanted {
-    :exactly(text) => {
-      if words.size > text.size - offset { return none }
-      budget.spend(words.size / problem.bytes_per_step)
-      if text.bytes[offset..].starts_with(words) { offset + words.size } else { none }
-    }
-    :alike(typed) => typed.after(words, offset, edit budget)
-    :any_spelling => offset
-  }
 }
 
 // Only 0 is its own quotient, and only a number below the divisor is its own remainder. So in each
