@@ -117,7 +117,11 @@ pub fn Rules.read(
     fails
   }
 
-  match @read_all(set, text, 2, variant, max_steps) {
+  numbers = @read_all(set, text, 2, variant, max_steps)
+
+  // Without this step, proving that the number spells to the text takes a long search.
+  prove if numbers is [only] { numbers.has(only) }
+  match numbers {
     [] => fail :unreadable
     [number] => number
     [first, second, ..] => fail :ambiguous(first, second)

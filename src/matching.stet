@@ -1,8 +1,12 @@
 // Matches a text against a table, and describes all the numbers that could have been spelled so.
+//
+// Each goal gets a task, which tries the rows of its set. When a wording hands on to a goal whose
+// matches aren't known yet, the task waits for that goal's own. The tasks are kept in a list, since
+// a recursion this deep wouldn't fit in JavaScript's or Wasm's stack.
 
+import ./match_cache { MatchCache }
 import ./number_sets { Condition, Id, NumberSets, Pattern, Range }
 import ./problem { Budget, Link, Loop, Problem }
-import ./returns { Returns }
 import ./rule_set { Divisor, Form, Row, Table }
 import ./template { Handoff, Piece }
 import ./wanted { Position, Wanted }
@@ -17,13 +21,19 @@ pub data Match { end: Position, numbers: Id }
 // The first few pieces of a row's wording match up to `end`, given these conditions.
 data Partial { end: Position, conditions: List<Condition> }
 
+// One time that a goal is asked for. `id` is the goal's in the cache. The tasks from `held_from` on
+// are its *holders*: each has handed all of its numbers on unchanged, down to this goal.
+pub data Visit { goal: Goal, id: Size, held_from: Size }
+
 // A goal that's being matched. Its rows from `low` on haven't been begun. `attempts` has what's
-// left to try of the row before those, with the next one last.
-data Task {
+// left to try of the row before those, with the next one last. `line` is that of the wording that's
+// being tried.
+pub type Task {
   table: read Table,
-  goal: Goal,
+  pub readonly visit: Visit,
   low: i128,
   attempts: List<Attempt> = [],
+  line: Int = 0,
   by_end: Map<Position, List<Pattern>> = Map(),
 }
 
@@ -39,10 +49,6 @@ data Attempt {
   extended: List<Partial> = [],
 }
 
-// A row that's waiting for one of its handoffs to be matched. `keeps_numbers` says that the handoff
-// passes on each of the row's numbers unchanged.
-data Waiting { link: Link, keeps_numbers: Bool = false }
-
 pub type Matcher {
   table: read Table,
   wanted: Wanted,
@@ -50,15 +56,12 @@ pub type Matcher {
 
   // The first loop or missing name that was met. The numbers behind it have no spelling.
   pub readonly obstacle: Problem? = none,
-  matches: Map<Goal, List<Match>> = Map(),
-  waiting: List<Waiting> = [],
-
-  // These take the place of `matches` when also lines count.
-  returns: Returns = Returns.new(),
-  matches_by_barred: Map<(Size, List<Int>), List<Match>> = Map(),
+  cache: MatchCache,
 }
 
-pub fn Matcher.new(table: Table, wanted: Wanted) -> Matcher { Matcher { table, wanted } }
+pub fn Matcher.new(table: Table, wanted: Wanted) -> Matcher {
+  Matcher { table, wanted, cache: MatchCache.new(wanted.counts_also_lines()) }
+}
 
 // Returns the numbers in a range that match each beginning of the text. The range can't have both
 // signs.
@@ -72,91 +75,124 @@ pub fn Matcher.match_beginnings(
   require range.low >= 0 or range.high < 0
 
   goal = Goal { set, variant, range, start: Position { offset: 0 } }
-  if @enter(goal, edit budget) is some(found) { return found }
+  first = Visit { id: @cache.id_of(goal), goal, held_from: 0 }
+  var tasks = List<Task>()
+  if @known_matches(first, tasks, edit budget) is some(found) { return found }
 
-  // Each task waits for the next. A recursion this deep wouldn't fit in JavaScript's or Wasm's
-  // stack.
-  var tasks: List<Task> = [@begin(goal, edit budget)]
+  // Each task waits for the next.
+  tasks.push(@begin(first, edit budget))
   loop {
     decreases 2 * budget.left() + tasks.size
 
-    if @advance(edit tasks[tasks.size - 1], edit budget) is some(inner) {
+    if @advance(edit tasks, edit budget) is some(inner) {
+      if tasks.size >= problem.max_nesting { fail :too_deep }
       tasks.push(@begin(inner, edit budget))
     } else {
-      found = @finish(tasks.remove(tasks.size - 1), edit budget)
+      done = tasks.remove(tasks.size - 1)
+      found = @finish(done, tasks, edit budget)
       edit task = tasks.last() else return found
       task.attempts[task.attempts.size - 1].add_handoff(found, edit budget)
     }
   }
 }
 
-// Returns a goal's matches, unless its rows have to be tried.
-fn Matcher.enter(edit self, goal: Goal, edit budget: Budget) -> List<Match>? fails Problem {
-  if @wanted is :alike(_) {
-    @returns.enter(goal, is_kept: @waiting.last()?.keeps_numbers == true)
-  }
+// Returns a goal's matches, unless its rows have to be tried. `above` has the tasks that wait for
+// it.
+fn Matcher.known_matches(
+  edit self,
+  visit: Visit,
+  above: [Task],
+  edit budget: Budget,
+) -> List<Match>? fails Problem {
+  claim if succeeds { budget.left() <= (old budget).left() }
 
-  found = @recall(goal, edit budget) else {
-    if not @meets_obstacle(goal) { return none }
-    @remember(goal, [], edit budget)
-    List<Match>()
-  }
-
-  if @wanted is :alike(_) { @returns.leave(edit budget) }
-  found
+  holders = above[visit.held_from..]
+  if @cache.recall(visit.id, holders, edit budget) is some(found) { return found }
+  if not @meets_obstacle(visit, above) { return none }
+  @cache.remember(visit.id, holders, [], edit budget)
+  List<Match>()
 }
 
-// Starts a goal's task, and its entry in `waiting`, whose line is set at each handoff.
-fn Matcher.begin(edit self, take goal: Goal, edit budget: Budget) -> Task fails Problem {
-  if @waiting.size >= problem.max_nesting { fail :too_deep }
-  @waiting.push(Waiting { link: Link { set: goal.set, variant: goal.variant, line: 0 } })
-  var task = Task { table: @table, low: goal.range.low, goal }
+// If numbers come back to a holder's set and variant, then each of them is on the loop, and no
+// spelling is lost by giving up on the goal.
+fn Matcher.meets_obstacle(edit self, visit: Visit, above: [Task]) -> Bool {
+  goal = visit.goal
+  if problem.missing_name(@table, goal.set, goal.variant, above.last()?.line) is some(missing) {
+    if @obstacle is none { @obstacle = missing }
+    return true
+  }
+
+  holders = above[visit.held_from..]
+  first = holders.find_last_where(holder => {
+    holder.visit.goal.set == goal.set and holder.visit.goal.variant == goal.variant
+  }) else return false
+
+  if @obstacle is none {
+    @obstacle = :circular(Loop.new(goal.range.low, holders[first..].map(holder => holder.link())))
+  }
+
+  true
+}
+
+fn Task.link(self) -> Link {
+  Link { set: @visit.goal.set, variant: @visit.goal.variant, line: @line }
+}
+
+fn Matcher.begin(edit self, take visit: Visit, edit budget: Budget) -> Task fails Problem {
+  claim if succeeds { budget.left() < (old budget).left() }
+
+  var task = Task { table: @table, low: visit.goal.range.low, visit }
   @next_row(edit task, edit budget)
   task
 }
 
-// Works on a task until it's done, or returns a goal whose rows have to be tried first.
-fn Matcher.advance(edit self, edit task: Task, edit budget: Budget) -> Goal? fails Problem {
-  claim if succeeds { budget.left() <= (old budget).left() }
+// Works on the last task until it's done, or returns a visit whose rows have to be tried first.
+fn Matcher.advance(edit self, edit tasks: List<Task>, edit budget: Budget) -> Visit? fails Problem {
+  claim if succeeds {
+    budget.left() <= (old budget).left() and tasks.size == old tasks.size
+  }
 
+  last = tasks.size - 1
   loop {
     decreases budget.left()
 
-    while edit task.attempts.last() is some(attempt) {
-      if @extend(edit attempt, task.goal, edit budget) is some(inner) { return inner }
-      Attempt { pattern, partials, .. } = task.attempts.remove(task.attempts.size - 1)
-      for Partial { end, conditions } in take partials {
-        task.by_end.get_or_insert(end, []).push(Pattern { ..pattern, conditions })
+    while not tasks[last].attempts.is_empty() {
+      decreases tasks[last].attempts.size
+
+      // The attempt is taken out while it's extended, since that has to read all of the tasks.
+      var attempt = tasks[last].attempts.remove(tasks[last].attempts.size - 1)
+      tasks[last].line = attempt.line
+      if @extend(edit attempt, tasks, edit budget) is some(inner) {
+        tasks[last].attempts.push(attempt)
+        return inner
       }
+
+      tasks[last].add_patterns(attempt)
     }
 
-    if task.low > task.goal.range.high { return none }
-    @next_row(edit task, edit budget)
+    if not tasks[last].has_rows_left() { return none }
+    @next_row(edit tasks[last], edit budget)
   }
 }
 
-fn Matcher.finish(edit self, take task: Task, edit budget: Budget) -> List<Match> fails Problem {
-  _ = @waiting.pop()
+fn Task.has_rows_left(self) -> Bool { @low <= @visit.goal.range.high }
+
+// Keeps each way in which a finished attempt matched.
+fn Task.add_patterns(edit self, take attempt: Attempt) {
+  Attempt { pattern, partials, .. } = take attempt
+  for Partial { end, conditions } in take partials {
+    @by_end.get_or_insert(end, []).push(Pattern { ..pattern, conditions })
+  }
+}
+
+fn Matcher.finish(edit self, take task: Task, above: [Task], edit budget: Budget) -> List<Match>
+    fails Problem {
+  claim if succeeds { budget.left() <= (old budget).left() }
+
   var found = List<Match>()
   for end, patterns in take task.by_end { found.push(Match { end, numbers: @sets.add(patterns) }) }
-  @remember(task.goal, found, edit budget)
-  if @wanted is :alike(_) { @returns.leave(edit budget) }
+  @cache.remember(task.visit.id, above[task.visit.held_from..], found, edit budget)
   found
-}
-
-// A number on a loop has no spelling, however it got there. But it may leave the loop by an also
-// line, so its accepted texts depend on where it has been.
-fn Matcher.recall(self, goal: Goal, edit budget: Budget) -> List<Match>? fails Problem {
-  if @wanted is :alike(_) { return try @matches_by_barred.get(@returns.key(edit budget)) }
-  try @matches.get(goal)
-}
-
-fn Matcher.remember(edit self, goal: Goal, found: [Match], edit budget: Budget) fails Problem {
-  if @wanted is :alike(_) {
-    @matches_by_barred[@returns.key(edit budget)] = found
-  } else {
-    @matches[goal] = found
-  }
 }
 
 // Goes on to the next row that has a wording worth trying, if any does, and lists its attempts.
@@ -164,13 +200,13 @@ fn Matcher.next_row(self, edit task: Task, edit budget: Budget) fails Problem {
   claim if succeeds { budget.left() < (old budget).left() }
 
   table = task.table
-  set = table.sets[task.goal.set]
+  set = table.sets[task.visit.goal.set]
   loop {
     decreases budget.left()
 
     budget.spend()
     low = task.low
-    high = min(set.last_with_same_row(low), task.goal.range.high)
+    high = min(set.last_with_same_row(low), task.visit.goal.range.high)
     if set.row_for(low) is some(row) {
       magnitudes = if low >= 0 { Range { low, high } } else { Range { low: -high, high: -low } }
       if @wanted.counts_also_lines() {
@@ -181,33 +217,10 @@ fn Matcher.next_row(self, edit task: Task, edit budget: Budget) fails Problem {
     }
 
     task.low = high + 1
-    if not task.attempts.is_empty() or task.low > task.goal.range.high { break }
+    if not task.attempts.is_empty() or not task.has_rows_left() { break }
   }
 
   task.attempts.reverse()
-}
-
-// If numbers come back to a set and variant by handoffs that all kept them, then each of them is on
-// the loop, and no spelling is lost by giving up on the goal.
-fn Matcher.meets_obstacle(edit self, goal: Goal) -> Bool {
-  line = @waiting.last()?.link.line
-  if problem.missing_name(@table, goal.set, goal.variant, line) is some(missing) {
-    if @obstacle is none { @obstacle = missing }
-    return true
-  }
-
-  for at, row in reverse @waiting {
-    if not row.keeps_numbers { break }
-    if row.link.set == goal.set and row.link.variant == goal.variant {
-      if @obstacle is none {
-        @obstacle = :circular(Loop.new(goal.range.low, @waiting[at..].map(each => each.link)))
-      }
-
-      return true
-    }
-  }
-
-  false
 }
 
 // Adds the attempts for the row's wording, and for each of that wording's also lines.
@@ -222,10 +235,10 @@ fn Matcher.add_accepted_wordings(
   claim if succeeds { budget.left() <= (old budget).left() }
 
   table = task.table
-  for choice in 0..=table.also_for(row.form(task.goal.variant)).size {
+  for choice in 0..=table.also_for(row.form(task.visit.goal.variant)).size {
     if choice > 0 { budget.spend() }
-    chosen = table.choice(row, task.goal.variant, choice)
-    if chosen.form(task.goal.variant).divides {
+    chosen = table.choice(row, task.visit.goal.variant, choice)
+    if chosen.form(task.visit.goal.variant).divides {
       for part in split_by_kept(range, chosen.divisor) {
         if part.low <= part.high { @add_attempts(edit task, chosen, choice, part, edit budget) }
       }
@@ -247,8 +260,8 @@ fn Matcher.add_attempts(
   from row
   claim if succeeds { budget.left() <= (old budget).left() }
 
-  form = row.form(task.goal.variant)
-  start = task.goal.start
+  form = row.form(task.visit.goal.variant)
+  start = task.visit.goal.start
 
   // Most rows are one word, and are passed over before their remainders are worked out.
   if not form.depends_on_remainder {
@@ -268,10 +281,12 @@ fn Matcher.add_attempts(
   }
 }
 
-// Matches the pieces that are left, or returns a goal whose rows have to be tried first.
-fn Matcher.extend(edit self, edit attempt: Attempt, goal: Goal, edit budget: Budget) -> Goal? {
+// Matches what's left of the last task's attempt, or returns a visit whose rows have to be tried
+// first.
+fn Matcher.extend(edit self, edit attempt: Attempt, tasks: [Task], edit budget: Budget) -> Visit? {
   claim if succeeds { budget.left() <= (old budget).left() }
 
+  own = tasks[tasks.size - 1].visit
   while attempt.pieces is [piece, ..] and not attempt.partials.is_empty() {
     match piece {
       :literal(words) => for partial in replace(edit attempt.partials, []) {
@@ -281,17 +296,15 @@ fn Matcher.extend(edit self, edit attempt: Attempt, goal: Goal, edit budget: Bud
       :handoff(to) => {
         // A handoff that keeps a number keeps the smaller ones too, down to zero.
         high = attempt.pattern.range.high
-        edit waiting = @waiting[@waiting.size - 1]
-        waiting.keeps_numbers =
-          goal.range.low >= 0 and attempt.row.operand(to.operand, high) == high
-        waiting.link.line = attempt.line
-
+        is_kept = own.goal.range.low >= 0 and attempt.row.operand(to.operand, high) == high
+        held_from = if is_kept { own.held_from } else { tasks.size }
         range = attempt.pattern.range_of(to.operand)
         while attempt.tried < attempt.partials.size {
           var start = attempt.partials[attempt.tried].end
           if to.is_marked and @wanted.minds_capitals() { start.is_capital_due = true }
-          inner = Goal { set: to.set, variant: to.variant_from(goal.variant), range, start }
-          found = @enter(inner, edit budget) else return inner
+          goal = Goal { set: to.set, variant: to.variant_from(own.goal.variant), range, start }
+          inner = Visit { id: @cache.id_of(goal), goal, held_from }
+          found = @known_matches(inner, tasks, edit budget) else return inner
           attempt.add_handoff(found, edit budget)
         }
       }
