@@ -148,7 +148,10 @@ fn find_loop(table: Table, above: [Asker], here: Request, asked: ProofOnly<Reque
     failing.is_new(above, here)
   }
 
-  first = try above.find_where(asker => asker.request == here)
+  // A handoff never makes a number grow, so only the last few askers can have this one.
+  proof failing.keeps_its_last_number(table, asked, above, here)
+  start = above.partition_point(asker => asker.request.number != here.number)
+  first = start + try above[start..].find_where(asker => asker.request == here)
   links = above[first..].map(asker => asker.link())
   proof failing.closes_a_loop(table, asked, above, here, first, links)
   Loop.new(here.number, links)

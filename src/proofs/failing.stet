@@ -30,6 +30,18 @@ proof fn only_shrinks(table: Table, asked: Request, path: [Asker], here: Request
   }
 }
 
+// Once a path has the number that it ends with, it has no other.
+pub proof fn keeps_its_last_number(table: Table, asked: Request, path: [Asker], here: Request) {
+  require leads(table, asked, path, here)
+  claim every first in 0..path.size {
+    if path[first].request.number == here.number {
+      every at in first..path.size { path[at].request.number == here.number }
+    }
+  } by {
+    only_shrinks(table, asked, path, here, first)
+  }
+}
+
 // A path that comes back to one of its rows has gone round a loop, with the same number all the
 // way.
 pub proof fn closes_a_loop(
