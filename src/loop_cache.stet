@@ -5,7 +5,7 @@
 // holders would close a loop, so that place is *barred*. Only the barred places that a goal reaches
 // can affect its matches. A table without loops has none, and each of its goals is matched once.
 
-import ./matching { Goal, Match, Task }
+import ./matching { Goal, Match, Task, Visit }
 import ./problem { Budget, Problem }
 
 // Looking a place up is much less work than trying a row.
@@ -33,23 +33,29 @@ pub fn LoopCache.add(edit self, goal: Goal) {
   @goals.push(Reach { place, reached: Set.of([place]) })
 }
 
-pub fn LoopCache.recall(edit self, id: Size, holders: [Task], edit budget: Budget) -> List<Match>?
+pub fn LoopCache.recall(edit self, visit: Visit, above: [Task], edit budget: Budget) -> List<Match>?
     fails Problem {
-  found: List<Match> = try @matches.get(@key(id, holders, edit budget))
-  @pass_up(id, holders, edit budget)
+  found: List<Match> = try @matches.get(@key(visit, above, edit budget))
+  @pass_up(visit, above, edit budget)
   found
 }
 
 // Matching the goal may have reached more places, so its key may not be the one that was missed.
-pub fn LoopCache.remember(edit self, id: Size, holders: [Task], found: [Match], edit budget: Budget)
-    fails Problem {
-  @matches[@key(id, holders, edit budget)] = found
-  @pass_up(id, holders, edit budget)
+pub fn LoopCache.remember(
+  edit self,
+  visit: Visit,
+  above: [Task],
+  take found: List<Match>,
+  edit budget: Budget,
+) fails Problem {
+  @matches[@key(visit, above, edit budget)] = found
+  @pass_up(visit, above, edit budget)
 }
 
-fn LoopCache.key(self, id: Size, holders: [Task], edit budget: Budget) -> Key fails Problem {
+fn LoopCache.key(self, visit: Visit, above: [Task], edit budget: Budget) -> Key fails Problem {
+  holders = visit.holders(above)
   budget.spend(holders.size / places_per_step)
-  reached = @goals[id].reached
+  reached = @goals[visit.id].reached
   var barred = List<Int>()
   for holder in holders {
     place = @goals[holder.visit.id].place
@@ -57,13 +63,13 @@ fn LoopCache.key(self, id: Size, holders: [Task], edit budget: Budget) -> Key fa
   }
 
   barred.sort()
-  Key { id, barred }
+  Key { id: visit.id, barred }
 }
 
 // Records that the nearest holder, if there is one, reaches all that the goal does.
-fn LoopCache.pass_up(edit self, id: Size, holders: [Task], edit budget: Budget) fails Problem {
-  holder = holders.last() else return
-  places = @goals[id].reached.keys()
+fn LoopCache.pass_up(edit self, visit: Visit, above: [Task], edit budget: Budget) fails Problem {
+  holder = visit.holders(above).last() else return
+  places = @goals[visit.id].reached.keys()
   budget.spend(places.size / places_per_step)
   @goals[holder.visit.id].reached.extend(places)
 }

@@ -1,7 +1,7 @@
 // Keeps each goal's matches, so that its rows needn't be tried again.
 
 import ./loop_cache { LoopCache }
-import ./matching { Goal, Match, Task }
+import ./matching { Goal, Match, Task, Visit }
 import ./problem { Budget, Problem }
 
 // A number on a loop has no spelling, however it got there, so a goal's id is all that its
@@ -16,36 +16,39 @@ pub fn MatchCache.new(counts_also_lines: Bool) -> MatchCache {
 
 // Goals are numbered from 0, as they're first met.
 pub fn MatchCache.id_of(edit self, goal: Goal) -> Size {
-  next = @ids.size
-  id = @ids.get_or_insert(goal, next)
-  if id == next {
-    match edit @store {
-      :by_id(matches) => matches.push(none)
-      :by_loops(cache) => cache.add(goal)
-    }
+  if @ids.get(goal) is some(known) { return known }
+  id = @ids.size
+  @ids[goal] = id
+  match edit @store {
+    :by_id(matches) => matches.push(none)
+    :by_loops(cache) => cache.add(goal)
   }
 
   id
 }
 
-// Returns the goal's matches, if they're known for such holders.
-pub fn MatchCache.recall(edit self, id: Size, holders: [Task], edit budget: Budget) -> List<Match>?
-    fails Problem {
+// Returns the goal's matches, if they're known for holders such as this visit's.
+pub fn MatchCache.recall(
+  edit self,
+  visit: Visit,
+  above: [Task],
+  edit budget: Budget,
+) -> List<Match>? fails Problem {
   match edit @store {
-    :by_id(matches) => matches[id]
-    :by_loops(cache) => cache.recall(id, holders, edit budget)
+    :by_id(matches) => matches[visit.id]
+    :by_loops(cache) => cache.recall(visit, above, edit budget)
   }
 }
 
 pub fn MatchCache.remember(
   edit self,
-  id: Size,
-  holders: [Task],
-  found: [Match],
+  visit: Visit,
+  above: [Task],
+  take found: List<Match>,
   edit budget: Budget,
 ) fails Problem {
   match edit @store {
-    :by_id(matches) => matches[id] = copy found
-    :by_loops(cache) => cache.remember(id, holders, found, edit budget)
+    :by_id(matches) => matches[visit.id] = found
+    :by_loops(cache) => cache.remember(visit, above, found, edit budget)
   }
 }

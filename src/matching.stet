@@ -25,15 +25,19 @@ data Partial { end: Position, conditions: List<Condition> }
 // are its *holders*: each has handed all of its numbers on unchanged, down to this goal.
 pub data Visit { goal: Goal, id: Size, held_from: Size }
 
+// `above` has all of the tasks that are waiting for this visit.
+pub fn Visit.holders(self, above: [Task]) -> [Task] { above[@held_from..] }
+
 // A goal that's being matched. Its rows from `low` on haven't been begun. `attempts` has what's
 // left to try of the row before those, with the next one last. `line` is that of the wording that's
-// being tried.
+// being tried, and `paused` has its attempt while that waits for a handoff's matches.
 pub type Task {
   table: read Table,
   pub readonly visit: Visit,
   low: i128,
   attempts: List<Attempt> = [],
   line: Int = 0,
+  paused: Attempt? = none,
   by_end: Map<Position, List<Pattern>> = Map(),
 }
 
@@ -91,13 +95,13 @@ pub fn Matcher.match_beginnings(
       done = tasks.remove(tasks.size - 1)
       found = @finish(done, tasks, edit budget)
       edit task = tasks.last() else return found
-      task.attempts[task.attempts.size - 1].add_handoff(found, edit budget)
+      edit attempt = task.paused else panic("a task only waits for a handoff")
+      attempt.add_handoff(found, edit budget)
     }
   }
 }
 
-// Returns a goal's matches, unless its rows have to be tried. `above` has the tasks that wait for
-// it.
+// Returns a goal's matches, unless its rows have to be tried.
 fn Matcher.known_matches(
   edit self,
   visit: Visit,
@@ -106,10 +110,9 @@ fn Matcher.known_matches(
 ) -> List<Match>? fails Problem {
   claim if succeeds { budget.left() <= (old budget).left() }
 
-  holders = above[visit.held_from..]
-  if @cache.recall(visit.id, holders, edit budget) is some(found) { return found }
+  if @cache.recall(visit, above, edit budget) is some(found) { return found }
   if not @meets_obstacle(visit, above) { return none }
-  @cache.remember(visit.id, holders, [], edit budget)
+  @cache.remember(visit, above, [], edit budget)
   List<Match>()
 }
 
@@ -122,7 +125,7 @@ fn Matcher.meets_obstacle(edit self, visit: Visit, above: [Task]) -> Bool {
     return true
   }
 
-  holders = above[visit.held_from..]
+  holders = visit.holders(above)
   first = holders.find_last_where(holder => {
     holder.visit.goal.set == goal.set and holder.visit.goal.variant == goal.variant
   }) else return false
@@ -156,14 +159,14 @@ fn Matcher.advance(edit self, edit tasks: List<Task>, edit budget: Budget) -> Vi
   loop {
     decreases budget.left()
 
-    while not tasks[last].attempts.is_empty() {
-      decreases tasks[last].attempts.size
+    loop {
+      decreases tasks[last].attempts.size + if tasks[last].paused is none { 0 } else { 1 }
 
       // The attempt is taken out while it's extended, since that has to read all of the tasks.
-      var attempt = tasks[last].attempts.remove(tasks[last].attempts.size - 1)
+      var attempt = tasks[last].paused.take() else tasks[last].attempts.pop() else break
       tasks[last].line = attempt.line
       if @extend(edit attempt, tasks, edit budget) is some(inner) {
-        tasks[last].attempts.push(attempt)
+        tasks[last].paused = attempt
         return inner
       }
 
@@ -177,8 +180,8 @@ fn Matcher.advance(edit self, edit tasks: List<Task>, edit budget: Budget) -> Vi
 
 fn Task.has_rows_left(self) -> Bool { @low <= @visit.goal.range.high }
 
-// Keeps each way in which a finished attempt matched.
-fn Task.add_patterns(edit self, take attempt: Attempt) {
+// Keeps each way in which a finished attempt matched. It's `inline` for JavaScript's speed.
+inline fn Task.add_patterns(edit self, take attempt: Attempt) {
   Attempt { pattern, partials, .. } = take attempt
   for Partial { end, conditions } in take partials {
     @by_end.get_or_insert(end, []).push(Pattern { ..pattern, conditions })
@@ -191,7 +194,7 @@ fn Matcher.finish(edit self, take task: Task, above: [Task], edit budget: Budget
 
   var found = List<Match>()
   for end, patterns in take task.by_end { found.push(Match { end, numbers: @sets.add(patterns) }) }
-  @cache.remember(task.visit.id, above[task.visit.held_from..], found, edit budget)
+  @cache.remember(task.visit, above, found, edit budget)
   found
 }
 
