@@ -115,7 +115,8 @@ test "damage to a table is often light enough to get past the parser" {
   for fate in Fate.all { expect fates.count(each => each == fate) >= 10 }
 }
 
-test "a damaged text is unreadable, or is another number's spelling" (seed: u64) {
+// Returns whether the damaged text could still be read.
+fn try_damaged_text(seed: u64) -> Bool {
   var rng = random.new(seed)
   rules = spellout.parse(any_sample(edit rng))
   set = rules.sets()[0]
@@ -124,8 +125,19 @@ test "a damaged text is unreadable, or is another number's spelling" (seed: u64)
   text = mistyped(whole, edit rng)
   number = rules.read(set, text, variant) catch problem {
     expect problem == :unreadable
-    return
+    return false
   }
 
   expect rules.spell(set, number, variant).text == text
+  true
+}
+
+test "a damaged text is unreadable, or is another number's spelling" (seed: u64) {
+  _ = try_damaged_text(seed)
+}
+
+// That's so rare that the test above may never compare a spelling.
+test "some damaged texts can still be read" {
+  set_time_limit(120s)
+  expect List.filled_by(600, seed => try_damaged_text(u64(seed))).has(true)
 }
